@@ -1,0 +1,11 @@
+// Spends and returns are whole numbers inside the program, so that sums and bounds are exact.
+
+pub const max_cents = 100_000_000_000_000         // a trillion
+pub const max_micros = 1_000_000_000_000_000_000  // a trillion
+
+// A spend, in hundredths of the currency.
+pub type Cents = Int where 0 <= it <= max_cents
+
+// A return, in millionths of whatever the curves measure. The range leaves room above
+// `max_micros`, since an upper estimate of a return is a little larger than the return.
+pub type Micros = Int where 0 <= it <= 2 * max_micros

@@ -1,0 +1,28 @@
+import ./amounts { max_cents }
+
+fn curve_of(shape: Shape) -> Curve { :smooth(Formula { saturation: 1_000_000, shape }) }
+
+test "a Hill curve reaches half of its saturation at its half spend" {
+  curve = curve_of(:hill(100, 2.0))
+  expect [0, 50, 100, 300].map(spend => curve.response(spend)) == [0, 200_000, 500_000, 900_000]
+}
+
+test "a logistic curve is the textbook one, rescaled to start at 0" (spend: u8) {
+  at_zero = 1.0 / (1.0 + F64(100.0 / 30.0).exp())
+  textbook = 1.0 / (1.0 + ((100.0 - F64(spend)) / 30.0).exp())
+  expected = 1_000_000.0 * (textbook - at_zero) / (1.0 - at_zero)
+  expect (F64(curve_of(:logistic(100, 30)).response(spend)) - expected).abs() < 1.001
+}
+
+test "a formula rises from nothing to at most its saturation" (shape: Shape, a: Cents, b: Cents) {
+  curve = curve_of(shape)
+  expect curve.response(0) == 0
+  expect curve.response(min(a, b)) <= curve.response(max(a, b)) <= 1_000_000
+}
+
+test "the steepest curves don't overflow" {
+  expect curve_of(:hill(max_cents, 1000.0)).response(1) == 0
+  expect curve_of(:hill(1, 1000.0)).response(max_cents) == 1_000_000
+  expect curve_of(:logistic(max_cents, 1)).response(1) == 0
+  expect curve_of(:logistic(0, 1)).response(max_cents) == 1_000_000
+}
