@@ -9,3 +9,7 @@ pub type Cents = Int where 0 <= it <= max_cents
 // A return, in millionths of whatever the curves measure. The range leaves room above
 // `max_micros`, since an upper estimate of a return is a little larger than the return.
 pub type Micros = Int where 0 <= it <= 2 * max_micros
+
+// The same two amounts, as users write and read them.
+pub type Money = Decimal(2) where 0 <= it <= 1_000_000_000_000
+pub type Return = Decimal(6) where 0 <= it <= 1_000_000_000_000
