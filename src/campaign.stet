@@ -13,3 +13,24 @@ pub data Channel {
 pub data Group { name: Text, limit: Cents }
 
 pub data Campaign { budget: Cents, channels: List<Channel>, groups: List<Group> }
+
+pub spec fn Channel.allows(self, spend: Int) -> Bool {
+  spend == 0 or @min_buy <= spend <= @max_spend
+}
+
+pub spec fn Campaign.is_in_group(self, channel: Int, group: Int) -> Bool {
+  0 <= channel < @channels.size
+    and any member_of in @channels[channel].groups { member_of == group }
+}
+
+// What a group gets from `spends`, which are in the order of the channels.
+pub spec fn Campaign.group_spend(self, group: Int, spends: [Int]) -> Int {
+  range_list(0, spends.size).sum(i => if @is_in_group(i, group) { spends[i] } else { 0 })
+}
+
+pub spec fn Campaign.allows(self, spends: [Int]) -> Bool {
+  spends.size == @channels.size
+    and spends.sum() <= @budget
+    and every i in 0..spends.size { @channels[i].allows(spends[i]) }
+    and every g in 0..@groups.size { @group_spend(g, spends) <= @groups[g].limit }
+}

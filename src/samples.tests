@@ -1,0 +1,96 @@
+// Small campaigns for tests, and a slow model of the spec that tries every split of one.
+import random
+import ./amounts { max_cents }
+import ./campaign { Campaign, Channel, Group }
+import ./curve { Curve, Formula }
+import ./polyline { Point, Polyline }
+
+pub fn hill(saturation: Int, half_spend: Int, steepness: F64) -> Curve {
+  :smooth(Formula { saturation, shape: :hill(half_spend, steepness) })
+}
+
+pub fn points(pairs: [(Int, Int)]) -> Curve {
+  :points(
+    Polyline.through(
+      [Point { spend: 0, height: 0 }] + pairs.map(((spend, height)) => Point { spend, height })
+    )
+  )
+}
+
+pub fn channel(curve: Curve, min_buy: Int = 1, groups: [Size] = []) -> Channel {
+  Channel { name: "channel", curve, min_buy, max_spend: max_cents, groups: copy groups }
+}
+
+pub fn group(limit: Int) -> Group { Group { name: "group", limit } }
+
+// Returns up to four channels, in groups that may overlap, with a budget of a few cents.
+pub fn small_campaign(seed: u64, has_formulas: Bool) -> Campaign {
+  var rng = random.new(seed), channels = List<Channel>()
+  groups = List.filled_by(rng.below(4), _ => group(rng.below(16)))
+  for _ in 0..rng.below(5) {
+    if channels.last() is some(previous) and rng.below(4) == 0 {
+      channels.push(copy previous)
+      continue
+    }
+
+    var next =
+      channel(small_curve(edit rng, has_formulas), min_buy: 1 + rng.below(2) * rng.below(8))
+    if rng.below(3) == 0 { next.max_spend = rng.below(12) }
+    for g in 0..groups.size {
+      if rng.below(2) == 0 { next.groups.push(g) }
+    }
+
+    channels.push(next)
+  }
+
+  Campaign { budget: rng.below(21), channels, groups }
+}
+
+fn small_curve(edit rng: random.Rng, has_formulas: Bool) -> Curve {
+  saturation = 1_000_000_000 + rng.below(1_000_000_000)
+  match if has_formulas { rng.below(3) } else { 2 } {
+    0 => hill(saturation, 1 + rng.below(10), 0.5 + 5.0 * rng.float())
+    1 => :smooth(Formula { saturation, shape: :logistic(rng.below(12), 1 + rng.below(3)) })
+    else => {
+      var pairs = List<(Int, Int)>(), spend = 0, height = 0
+      for _ in 0..=rng.below(4) {
+        spend += 1 + rng.below(6)
+        height += rng.below(3) * rng.below(saturation / 4)
+        pairs.push((spend, height))
+      }
+
+      points(pairs)
+    }
+  }
+}
+
+pub fn keeps_the_rules(campaign: Campaign, spends: [Int]) -> Bool {
+  var group_totals = List.filled(campaign.groups.size, 0)
+  for i, spend in spends {
+    each_channel = campaign.channels[i]
+    if spend != 0 and not (each_channel.min_buy <= spend <= each_channel.max_spend) { return false }
+    for g in each_channel.groups { group_totals[g] += spend }
+  }
+
+  for g, total in group_totals {
+    if total > campaign.groups[g].limit { return false }
+  }
+
+  spends.sum() <= campaign.budget
+}
+
+// Returns the highest total return of any split, by trying them all.
+pub fn best_by_brute_force(campaign: Campaign) -> Int { best_after(campaign, []) }
+
+fn best_after(campaign: Campaign, spends: [Int]) -> Int {
+  next = campaign.channels.get(spends.size) else return 0
+  var best = 0
+  for spend in 0..=campaign.budget - spends.sum() {
+    longer = copy spends + [spend]
+    if keeps_the_rules(campaign, longer) {
+      best = max(best, next.curve.response(spend) + best_after(campaign, longer))
+    }
+  }
+
+  best
+}
