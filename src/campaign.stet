@@ -34,3 +34,10 @@ pub spec fn Campaign.allows(self, spends: [Int]) -> Bool {
     and every i in 0..spends.size { @channels[i].allows(spends[i]) }
     and every g in 0..@groups.size { @group_spend(g, spends) <= @groups[g].limit }
 }
+
+// Returns the most that a channel could get if it were the only one funded.
+pub fn Campaign.reach(self, channel: Channel) -> Cents {
+  var most = min(@budget, channel.max_spend)
+  for g in channel.groups { most = min(most, @groups[g].limit) }
+  if most >= channel.min_buy { most } else { 0 }
+}

@@ -41,3 +41,13 @@ pub fn Formula.height(self, spend: Cents) -> F64 {
 
   F64(@saturation) * share
 }
+
+// Returns the spend, in cents, at which the curve is steepest.
+pub fn Formula.inflection(self) -> F64 {
+  match @shape {
+    :hill(_, steepness) if steepness <= 1.0 => 0.0
+    :hill(half_spend, steepness) =>
+      F64(half_spend) * ((steepness - 1.0) / (steepness + 1.0)).pow(1.0 / steepness)
+    :logistic(midpoint, _) => F64(midpoint)
+  }
+}
