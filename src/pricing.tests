@@ -1,0 +1,29 @@
+import ./samples { best_by_brute_force, channel, group, points, small_campaign }
+import ./outline
+
+test "the right prices give a tight bound, and others a looser one" {
+  campaign = Campaign {
+    budget: 15,
+    channels: [channel(points([(10, 50)]), groups: [0]), channel(points([(20, 40)]))],
+    groups: [group(5)],
+  }
+
+  outlines = outline.of_channels(campaign, 0.001)
+  ranges = [Range { low: 0, high: 15 }; 2]
+  expect Prices { scale: 10, budget: 20, groups: [30] }.bound(campaign, outlines, ranges) == 45
+  expect Prices { scale: 1, budget: 2, groups: [0] }.bound(campaign, outlines, ranges) == 60
+  expect Prices { scale: 1, budget: 0, groups: [0] }.bound(campaign, outlines, ranges) == 80
+}
+
+test "any prices give a true bound" (seed: u64, scale: Scale, budget: u32, for_groups: [u32; 3]) {
+  campaign = small_campaign(seed, has_formulas: true)
+  prices = Prices {
+    scale,
+    budget,
+    groups: List.filled_by(campaign.groups.size, g => for_groups[g]),
+  }
+
+  ranges = campaign.channels.map(_ => Range { low: 0, high: campaign.budget })
+  expect prices.bound(campaign, outline.of_channels(campaign, 0.001), ranges)
+    >= best_by_brute_force(campaign)
+}
