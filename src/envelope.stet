@@ -1,0 +1,62 @@
+// The concave envelope of a channel's outline, over the spends that it may have in a range.
+import ./amounts { Cents }
+import ./polyline { Point, Polyline, ceiling_between }
+import ./pricing { Range }
+
+// Segment k runs from corner k to corner k + 1, and is steeper than those after it.
+pub data Envelope { corners: List<Point>, slopes: List<F64> } where corners.size == slopes.size + 1
+
+// The range has to hold a spend that the channel allows.
+pub fn Envelope.of_outline(outline: Polyline, min_buy: Cents, range: Range) -> Envelope {
+  var points = List<Point>()
+  if range.low == 0 { points.push(Point { spend: 0, height: 0 }) }
+
+  first = max(range.low, min_buy)
+  if first == range.high {
+    points.push(Point { spend: first, height: outline.at(first) })
+  } else if first < range.high {
+    (from, to) = (outline.segment_of(first), outline.segment_of(range.high))
+    points.push(point_above(outline, from, first))
+    points.extend(outline.points[from + 1..to + 1])
+    points.push(point_above(outline, to, range.high))
+  }
+
+  Envelope.over(points)
+}
+
+fn point_above(outline: Polyline, segment: Size, spend: Cents) -> Point {
+  height = ceiling_between(outline.points[segment], outline.points[segment + 1], spend)
+  Point { spend, height }
+}
+
+// Returns the upper hull of points that are in order of spend. It ends at the first highest one,
+// because spending more than that never helps.
+pub fn Envelope.over(points: [Point]) -> Envelope {
+  require points.size > 0
+
+  var corners: List<Point> = [points[0]], slopes = List<F64>()
+  for point in points[1..] {
+    if point.height <= corners[slopes.size].height { continue }
+
+    var slope = slope_between(corners[slopes.size], point)
+    while slopes.last() is some(previous) and previous <= slope {
+      corners.truncate(slopes.size)
+      slopes.truncate(slopes.size - 1)
+      slope = slope_between(corners[slopes.size], point)
+    }
+
+    corners.push(point)
+    slopes.push(slope)
+  }
+
+  Envelope { corners, slopes }
+}
+
+fn slope_between(left: Point, right: Point) -> F64 {
+  F64(right.height - left.height) / F64(right.spend - left.spend)
+}
+
+// Returns the corner that pays best when each cent costs `price`.
+pub fn Envelope.best_corner(self, price: F64) -> Size {
+  @slopes.partition_point(slope => slope > price)
+}

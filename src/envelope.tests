@@ -1,0 +1,31 @@
+import ./outline
+import ./samples { points, small_campaign }
+
+fn corners_of(min_buy: Int, low: Int, high: Int) -> Text {
+  :points(s_curve) = points([(10, 5), (20, 60), (40, 80)]) else panic("it's made of points")
+  envelope = Envelope.of_outline(s_curve, min_buy, Range { low, high })
+  envelope.corners.map(corner => "{corner.spend}:{corner.height}").join(" ")
+}
+
+test corners_of {
+  1, 0, 100  => "0:0 20:60 40:80"
+  30, 0, 100 => "0:0 30:70 40:80"
+  50, 0, 100 => "0:0 50:80"
+  1, 0, 15   => "0:0 15:33"
+  1, 15, 30  => "15:33 20:60 30:70"
+  1, 15, 15  => "15:32"
+  1, 0, 0    => "0:0"
+}
+
+test "an envelope's best corner pays at least as well as any spend" (seed: u64, price: u32) {
+  campaign = small_campaign(seed, has_formulas: true)
+  for i, line in outline.of_channels(campaign, 0.001) {
+    channel = campaign.channels[i]
+    high = campaign.reach(channel)
+    envelope = Envelope.of_outline(line, channel.min_buy, Range { low: 0, high })
+    best = envelope.corners[envelope.best_corner(F64(price))]
+    for spend in channel.min_buy..=high {
+      expect best.height - price * best.spend >= channel.curve.response(spend) - price * spend
+    }
+  }
+}
