@@ -1,0 +1,258 @@
+// Finds the best split when each channel's curve is replaced by a concave envelope.
+//
+// That's a linear program, with a row for the budget and one for each group, which may overlap in
+// any way. It's solved by the dual simplex method, stepping over many corners at a time. Every
+// variable is bounded, so any basis is a valid start, and each solve begins where the last ended.
+//
+// This is floating point, and nothing trusts it: its spends go through `Split.fit`, and its prices
+// through `Prices.bound`.
+import ./amounts { Cents }
+import ./campaign { Campaign }
+import ./envelope { Envelope }
+import ./polyline { Point }
+import ./pricing { Price, Prices, max_price, max_scale }
+
+// A channel's spend, or what's left unused of one row's limit. A basic variable lies on the segment
+// that begins at `corner`, and any other is at that corner.
+data Variable { rows: List<Size>, envelope: Envelope, corner: Size = 0, is_basic: Bool = false }
+
+// A basic variable, the slope that it lies on, and its row of the inverse of the basis.
+data Basic { variable: Size, slope: F64, inverse: List<F64> }
+
+// Row 0 is the budget, and the groups follow. The channels' variables come before the rows'.
+pub type Relaxation { limits: List<F64>, variables: List<Variable>, basis: List<Basic> }
+
+pub data Position { spend: F64, height: F64 }
+pub data Solution { positions: List<Position>, prices: Prices }
+
+// A basic variable that's off its segment, by `excess` cents. That's negative if it's too low.
+data Violation { row: Size, excess: F64 }
+
+// After the prices have moved by `distance`, a variable crosses its next segment. Its own price
+// falls by `rate` for each unit of distance.
+data Crossing { distance: F64, variable: Size, price: F64, rate: F64 }
+
+// Anything smaller in the inverse of a matrix of zeros and ones is rounding error.
+const negligible = 1e-9
+
+// Each channel is held at 0 until it's given an envelope.
+pub fn Relaxation.new(campaign: Campaign) -> Relaxation {
+  limits = [campaign.budget] + campaign.groups.map(group => group.limit)
+  var variables = campaign.channels.map(channel => Variable {
+    rows: [Size(0)] + channel.groups.map(g => Size(g + 1)),
+    envelope: level_envelope(0),
+  })
+
+  for row, limit in limits {
+    variables.push(Variable { rows: [row], envelope: level_envelope(limit) })
+  }
+
+  var relaxation = Relaxation { limits: limits.map(limit => F64(limit)), variables, basis: [] }
+  relaxation.reset_basis()
+  relaxation
+}
+
+fn level_envelope(width: Cents) -> Envelope {
+  Envelope {
+    corners: [Point { spend: 0, height: 0 }, Point { spend: width, height: 0 }],
+    slopes: [0.0],
+  }
+}
+
+pub fn Relaxation.set_envelope(edit self, channel: Size, take envelope: Envelope) {
+  @variables[channel].envelope = envelope
+}
+
+fn Relaxation.channel_count(self) -> Size { @variables.size - @limits.size }
+
+fn Relaxation.reset_basis(edit self) {
+  channel_count = @channel_count()
+  for j, edit variable in @variables { variable.is_basic = j >= channel_count }
+  @basis = List.filled_by(@limits.size, row => Basic {
+    variable: channel_count + row,
+    slope: 0.0,
+    inverse: List.filled_by(@limits.size, column => if column == row { 1.0 } else { 0.0 }),
+  })
+}
+
+// The envelopes' first corners have to fit within the limits.
+pub fn Relaxation.solve(edit self) -> Solution {
+  // If even a fresh start stalls, its prices still give a true bound, only a looser one.
+  if not @optimize() {
+    @reset_basis()
+    _ = @optimize()
+  }
+
+  var positions = @variables.map(variable => variable.position_at(0.0, 0.0))
+  for row, offset in @basic_offsets() {
+    basic = @basis[row]
+    positions[basic.variable] = @variables[basic.variable].position_at(offset, basic.slope)
+  }
+
+  positions.truncate(@channel_count())
+  Solution { positions, prices: exact_prices(@row_prices()) }
+}
+
+fn Variable.position_at(self, offset: F64, slope: F64) -> Position {
+  corner = @envelope.corners[@corner]
+  Position { spend: F64(corner.spend) + offset, height: F64(corner.height) + slope * offset }
+}
+
+// Returns false if ties or rounding errors kept it from finishing.
+fn Relaxation.optimize(edit self) -> Bool {
+  @settle_on_envelopes()
+  for _ in 0..100 + 50 * @limits.size {
+    violation = @worst_violation() else return true
+    entering = @move_prices(violation) else return false
+    @pivot(violation.row, entering)
+  }
+
+  false
+}
+
+// Puts each basic variable on a segment near its old slope, and each other where it pays best.
+fn Relaxation.settle_on_envelopes(edit self) {
+  for edit basic in @basis {
+    edit variable = @variables[basic.variable]
+    slopes = variable.envelope.slopes
+    variable.corner = min(variable.envelope.best_corner(basic.slope), max(slopes.size - 1, 0))
+
+    // A variable that's fixed has no segment, and suits any slope.
+    if slopes.size > 0 { basic.slope = slopes[variable.corner] }
+  }
+
+  prices = @row_prices()
+  for edit variable in @variables {
+    if not variable.is_basic {
+      variable.corner = variable.envelope.best_corner(variable.total_of(prices))
+    }
+  }
+}
+
+fn Variable.total_of(self, by_row: [F64]) -> F64 {
+  var total = 0.0
+  for row in @rows { total += by_row[row] }
+  total
+}
+
+// Returns the prices at which every basic variable just pays its way.
+fn Relaxation.row_prices(self) -> List<F64> {
+  var prices = List.filled(@limits.size, 0.0)
+  for basic in @basis {
+    for row, weight in basic.inverse { prices[row] += basic.slope * weight }
+  }
+
+  prices
+}
+
+// Returns how far past its corner each basic variable has to be, for every row to add up.
+fn Relaxation.basic_offsets(self) -> List<F64> {
+  var left = copy @limits
+  for variable in @variables {
+    spend = F64(variable.envelope.corners[variable.corner].spend)
+    for row in variable.rows { left[row] -= spend }
+  }
+
+  @basis.map(basic => {
+    var offset = 0.0
+    for row, weight in basic.inverse { offset += weight * left[row] }
+    offset
+  })
+}
+
+// The error in a spend, in cents, that's put down to rounding.
+fn Relaxation.slack(self) -> F64 { 1e-6 + 1e-15 * @limits[0] }
+
+fn Relaxation.worst_violation(self) -> Violation? {
+  var worst = Violation { row: 0, excess: 0.0 }
+  for row, offset in @basic_offsets() {
+    variable = @variables[@basis[row].variable]
+    width = if variable.envelope.slopes.is_empty() { 0.0 } else { variable.width(variable.corner) }
+    excess = offset - offset.clamp(0.0, width)
+    if excess.abs() > worst.excess.abs() { worst = Violation { row, excess } }
+  }
+
+  if worst.excess.abs() > @slack() { worst } else { none }
+}
+
+fn Variable.width(self, segment: Size) -> F64 {
+  F64(@envelope.corners[segment + 1].spend - @envelope.corners[segment].spend)
+}
+
+// Takes the violating variable out of the basis, and moves the prices until others have taken up
+// its excess. Returns the variable that takes up the last of it, left on the segment where it does.
+fn Relaxation.move_prices(edit self, violation: Violation) -> Size? {
+  prices = @row_prices()
+  leaving = @basis[violation.row]
+  edit left_basis = @variables[leaving.variable]
+  left_basis.is_basic = false
+  if violation.excess > 0.0 and left_basis.envelope.slopes.size > 0 { left_basis.corner += 1 }
+
+  var first_crossings = List<Crossing>()
+  for j, variable in @variables {
+    rate = violation.excess.sign() * variable.total_of(leaving.inverse)
+    if variable.is_basic or rate.abs() < negligible { continue }
+    if variable.next_crossing(j, variable.total_of(prices), rate) is some(crossing) {
+      first_crossings.push(crossing)
+    }
+  }
+
+  var crossings = Heap.of(first_crossings, is_sooner)
+  var excess = violation.excess.abs() - @slack()
+  loop {
+    crossing = try crossings.pop(is_sooner)
+    edit variable = @variables[crossing.variable]
+    if crossing.rate < 0.0 { variable.corner -= 1 }
+    excess -= crossing.rate.abs() * variable.width(variable.corner)
+    if excess <= 0.0 { return crossing.variable }
+
+    if crossing.rate > 0.0 { variable.corner += 1 }
+    if variable.next_crossing(crossing.variable, crossing.price, crossing.rate) is some(next) {
+      crossings.push(next, is_sooner)
+    }
+  }
+}
+
+fn Variable.next_crossing(self, index: Size, price: F64, rate: F64) -> Crossing? {
+  slope = try @envelope.slopes.get(if rate > 0.0 { @corner } else { @corner - 1 })
+  Crossing { distance: (price - slope) / rate, variable: index, price, rate }
+}
+
+// In a tie, the channel that's listed first gains money first and loses it last.
+fn is_sooner(a: Crossing, b: Crossing) -> Bool {
+  if a.distance != b.distance { return a.distance < b.distance }
+  a.rate.sign() * F64(a.variable) < b.rate.sign() * F64(b.variable)
+}
+
+fn Relaxation.pivot(edit self, row: Size, entering: Size) {
+  edit variable = @variables[entering]
+  variable.is_basic = true
+  divisor = variable.total_of(@basis[row].inverse)
+  inverse = @basis[row].inverse.map(weight => weight / divisor)
+  for edit basic in @basis {
+    factor = variable.total_of(basic.inverse)
+    if factor == 0.0 { continue }
+    for column, edit weight in basic.inverse {
+      weight -= factor * inverse[column]
+      if weight.abs() < negligible { weight = 0.0 }
+    }
+  }
+
+  @basis[row] = Basic {
+    variable: entering,
+    slope: variable.envelope.slopes[variable.corner],
+    inverse,
+  }
+}
+
+// Converts prices to fixed point, as finely as the highest allows. Any prices give a true bound, so
+// it's safe to clamp them. Raising a negative one to 0 never loosens it.
+fn exact_prices(row_prices: [F64]) -> Prices {
+  var scale = max_scale
+  for price in row_prices {
+    while scale > 1 and price * F64(scale) > F64(max_price) { scale /= 2 }
+  }
+
+  fixed = row_prices.map(price => Price((price * F64(scale)).round().to_int_clamped(0, max_price)))
+  Prices { scale, budget: fixed[0], groups: copy fixed[1..] }
+}
