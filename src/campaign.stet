@@ -37,7 +37,28 @@ pub spec fn Campaign.allows(self, spends: [Int]) -> Bool {
 
 // Returns the most that a channel could get if it were the only one funded.
 pub fn Campaign.reach(self, channel: Channel) -> Cents {
+  claim every spend: Int {
+    if @could_afford(channel, spend) { spend <= result }
+  }
+
   var most = min(@budget, channel.max_spend)
   for g in channel.groups { most = min(most, @groups[g].limit) }
   if most >= channel.min_buy { most } else { 0 }
+}
+
+pub spec fn Campaign.could_afford(self, channel: Channel, spend: Int) -> Bool {
+  channel.allows(spend)
+    and spend <= @budget
+    and every g in channel.groups { g >= @groups.size or spend <= @groups[g].limit }
+}
+
+// No spend is negative, so a split that keeps to a limit has each of its spends within that limit.
+pub proof fn Campaign.is_within_reach(self, spends: [Int], i: Int) {
+  require @allows(spends) and 0 <= i < spends.size
+  claim spends[i] >= 0 and @could_afford(@channels[i], spends[i])
+
+  prove every j in 0..spends.size { spends[j] >= 0 }
+  prove every g in 0..@groups.size {
+    if @is_in_group(i, g) { spends[i] <= @group_spend(g, spends) }
+  }
 }

@@ -69,6 +69,29 @@ pub fn Prices.bound(self, campaign: Campaign, outlines: [Polyline], ranges: [Ran
   Int(max(total, 0) / @scale)
 }
 
+// If the low ends of the ranges already break a limit, returns prices that show it: they make that
+// limit so dear that the bound is 0.
+pub fn Prices.ruling_out(campaign: Campaign, ranges: [Range]) -> Prices? {
+  var total: i128 = 0, by_group = campaign.groups.map(_ => i128(0))
+  for i, range in ranges {
+    total += range.low
+    for g in campaign.channels[i].groups { by_group[g] += range.low }
+  }
+
+  budget = price_if_broken(total, campaign.budget)
+  groups =
+    List.filled_by(by_group.size, g => price_if_broken(by_group[g], campaign.groups[g].limit))
+  if budget > 0 or groups.any(price => price > 0) {
+    Prices { scale: 1, budget, groups }
+  } else {
+    none
+  }
+}
+
+fn price_if_broken(spend: i128, limit: Cents) -> Price {
+  if spend > limit { max_price } else { 0 }
+}
+
 spec fn Prices.group_price(self, campaign: Campaign, channel: Int, group: Int) -> Int {
   if campaign.is_in_group(channel, group) and 0 <= group < @groups.size {
     @groups[group]

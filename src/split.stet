@@ -58,3 +58,5 @@ fn use_room(edit rooms: List<Int>, groups: [Size], spend: Int) {
 pub fn Split.responses(self, campaign: Campaign) -> List<Int> {
   List.filled_by(@spends.size, i => campaign.channels[i].curve.response(@spends[i]))
 }
+
+pub fn Split.total_response(self, campaign: Campaign) -> Int { @responses(campaign).sum() }
