@@ -18,6 +18,8 @@ pub type Shape =
 
 // Returns what `spend` earns, to a millionth.
 pub fn Curve.response(self, spend: Cents) -> Micros {
+  claim if self is :points(line) { line.covers(spend, result) }
+
   match self {
     :points(line) => line.at(spend)
     :smooth(formula) =>

@@ -1,0 +1,68 @@
+// The program's answer: a split, a bound on every other, and whether the two are close.
+import ./campaign { Campaign }
+import ./outline
+import ./polyline { Polyline }
+import ./pricing { is_possible }
+import ./search { Effort, Findings, Tolerance, is_close_enough }
+import ./split { Split }
+
+// `earnings` has each channel's return, and `total` is their sum.
+pub data Plan {
+  split: Split,
+  earnings: List<Int>,
+  total: Int,
+  bound: Int,
+  is_optimal: Bool,
+  node_count: Size,
+  ran_out: Bool,
+}
+
+pub fn best(campaign: Campaign, effort: Effort) -> Plan {
+  claim result.split.is_valid_for(campaign)
+  claim result.total == result.earnings.sum() and result.earnings.size == campaign.channels.size
+  claim every i in 0..campaign.channels.size {
+    result.earnings[i] == campaign.channels[i].curve.response(result.split.spends[i])
+  }
+
+  // The tolerance's units are ten-thousandths of a percent.
+  claim result.is_optimal
+    == ((result.bound - result.total) * 100 * 10_000 <= effort.tolerance.units * result.total)
+
+  // A curve that's given as points is its own outline. That the others' are above them is tested.
+  claim every spends: List<Int> {
+    every earnings: List<Int> {
+      if is_possible(campaign, outlines_for(campaign, effort.tolerance), spends, earnings) {
+        earnings.sum() <= result.bound
+      }
+    }
+  }
+
+  outlines = outlines_for(campaign, effort.tolerance)
+  findings = search.run(campaign, outlines, effort)
+  split = Split.fit(campaign, findings.spends)
+  earnings = split.responses(campaign)
+  total = earnings.sum()
+  bound = findings.certificate.bound(campaign, outlines)
+  if bound < total { panic("an outline is below its curve") }
+
+  Plan {
+    split,
+    earnings,
+    total,
+    bound,
+    is_optimal: is_close_enough(total, bound, effort.tolerance),
+    node_count: findings.certificate.nodes.size,
+    ran_out: findings.ran_out,
+  }
+}
+
+// The outlines' error takes up at most half of the tolerance, so the search can close the rest.
+// Finer ones than the lower limit would be too long, and coarser ones than the upper save no time.
+fn outlines_for(campaign: Campaign, tolerance: Tolerance) -> List<Polyline> {
+  claim result.size == campaign.channels.size
+  claim every i in 0..result.size {
+    if campaign.channels[i].curve is :points(line) { result[i] == line }
+  }
+
+  outline.of_channels(campaign, (F64(tolerance) / 100.0 / 2.0).clamp(5e-7, 1e-3))
+}

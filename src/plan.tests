@@ -1,0 +1,38 @@
+import ./samples { best_by_brute_force, channel, hill, keeps_the_rules, small_campaign }
+
+const usual = Effort { tolerance: 0.01, max_nodes: 100_000 }
+
+test "with no tolerance, curves of points get the very best split" (seed: u64) {
+  campaign = small_campaign(seed, has_formulas: false)
+  plan = best(campaign, Effort { ..usual, tolerance: 0 })
+  expect keeps_the_rules(campaign, plan.split.spends)
+  expect plan.total == best_by_brute_force(campaign)
+  expect plan.bound == plan.total and plan.is_optimal
+}
+
+test "any curves get a split within the tolerance of the best" (seed: u64) {
+  campaign = small_campaign(seed, has_formulas: true)
+  plan = best(campaign, usual)
+  highest = best_by_brute_force(campaign)
+  expect keeps_the_rules(campaign, plan.split.spends)
+  expect plan.total <= highest <= plan.bound
+  expect plan.is_optimal and (highest - plan.total) * 10_000 <= plan.total
+}
+
+test "a search that's cut short still has a true bound" (
+  seed: u64,
+  nodes: u8,
+  tolerance: Tolerance,
+) {
+  campaign = small_campaign(seed, has_formulas: true)
+  max_nodes = 1 + Int(nodes % 6)
+  plan = best(campaign, Effort { tolerance, max_nodes })
+  expect plan.node_count <= max_nodes
+  expect plan.total <= best_by_brute_force(campaign) <= plan.bound
+}
+
+test "one of two channels is funded properly, rather than both thinly" {
+  curve = hill(1_000_000_000, 100_000, 4.0)
+  campaign = Campaign { budget: 150_000, channels: [channel(curve), channel(curve)], groups: [] }
+  expect best(campaign, usual).split.spends.sorted() == [0, 150_000]
+}

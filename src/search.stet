@@ -1,0 +1,154 @@
+// Branch and bound over ranges of spend, always working on the node that promises the most.
+import ./campaign { Campaign }
+import ./certificate { Certificate, Cut, Node, Side, full_ranges }
+import ./envelope { Envelope }
+import ./polyline { Polyline }
+import ./pricing { Prices, Range }
+import ./relaxation { Position, Relaxation }
+import ./split { Split }
+
+// The tolerance is a percentage of the return that was found.
+pub type Tolerance = Decimal(4) where 0 <= it <= 100
+pub type NodeCount = Int where it >= 1
+pub data Effort { tolerance: Tolerance, max_nodes: NodeCount }
+
+// `ran_out` says that the search stopped at `max_nodes`, with work left to do.
+pub data Findings { spends: List<Int>, certificate: Certificate, ran_out: Bool }
+
+// A leaf that may hold a better split, the relaxation's estimate for it, and where to cut it. It
+// has no cut if the envelopes already meet the outlines at the relaxation's split.
+data Lead { estimate: Int, node: Size, cut: Cut? }
+
+// How a node other than the root was reached.
+data Origin { parent: Size, cut: Cut, side: Side }
+
+type Search {
+  campaign: read Campaign,
+  outlines: [Polyline],
+  relaxation: Relaxation,
+  enveloped: List<Range?>,  // the range that each of the relaxation's envelopes was made for
+  nodes: List<Node> = [],
+  origins: List<Origin?> = [],
+  leads: Heap<Lead> = Heap(),
+  best_spends: List<Int>,
+  best_total: Int = 0,
+}
+
+pub fn is_close_enough(total: Int, bound: Int, tolerance: Tolerance) -> Bool {
+  (i128(bound) - total) * 1_000_000 <= i128(total) * tolerance.units
+}
+
+pub fn run(campaign: Campaign, outlines: [Polyline], effort: Effort) -> Findings {
+  var search = Search {
+    campaign,
+    outlines,
+    relaxation: Relaxation.new(campaign),
+    enveloped: List.filled(outlines.size, none),
+    best_spends: List.filled(outlines.size, 0),
+  }
+
+  root_ranges = full_ranges(campaign)
+  search.add_leaf(root_ranges, none)
+  var ran_out = false
+  while search.leads.pop(is_more_promising) is some(lead) {
+    if is_close_enough(search.best_total, lead.estimate, effort.tolerance) { break }
+    cut = lead.cut else break  // The outlines allow no lower bound than this one.
+    ran_out = search.nodes.size + 2 > effort.max_nodes
+    if ran_out { break }
+
+    search.branch(lead.node, cut, root_ranges)
+  }
+
+  Findings { spends: search.best_spends, certificate: Certificate { nodes: search.nodes }, ran_out }
+}
+
+// In a tie, the newer lead is deeper in the tree, and so nearer to a real split.
+fn is_more_promising(a: Lead, b: Lead) -> Bool { (a.estimate, a.node) > (b.estimate, b.node) }
+
+fn Search.branch(edit self, node: Size, cut: Cut, root_ranges: [Range]) {
+  ranges = @ranges_of(node, root_ranges)
+  @nodes[node] = :fork(cut, @nodes.size, @nodes.size + 1)
+  for side in [Side.below, :above] {
+    var narrowed = copy ranges
+    cut.narrow(side, @campaign, edit narrowed)
+    @add_leaf(narrowed, Origin { parent: node, cut, side })
+  }
+}
+
+// Replays the cuts on the way to a node, which takes far less memory than keeping its ranges.
+fn Search.ranges_of(self, node: Size, root_ranges: [Range]) -> List<Range> {
+  var path = List<Origin>(), current = node
+  while @origins[current] is some(origin) {
+    path.push(origin)
+    current = origin.parent
+  }
+
+  var ranges = copy root_ranges
+  for step in reverse path { step.cut.narrow(step.side, @campaign, edit ranges) }
+  ranges
+}
+
+fn Search.add_leaf(edit self, ranges: [Range], origin: Origin?) {
+  node = @nodes.size
+  @origins.push(origin)
+  if Prices.ruling_out(@campaign, ranges) is some(prices) {
+    @nodes.push(:leaf(prices))
+    return
+  }
+
+  @update_envelopes(ranges)
+  solution = @relaxation.solve()
+  @nodes.push(:leaf(solution.prices))
+
+  split = Split.fit(@campaign, solution.positions.map(position => rounded_down(position.spend)))
+  total = split.total_response(@campaign)
+  if total > @best_total {
+    @best_total = total
+    @best_spends = copy split.spends
+  }
+
+  var height = 0.0
+  for position in solution.positions { height += position.height }
+  estimate = rounded_down(height)
+  if estimate > @best_total {
+    cut = choose_cut(@outlines, ranges, solution.positions, split.spends)
+    @leads.push(Lead { estimate, node, cut }, is_more_promising)
+  }
+}
+
+fn Search.update_envelopes(edit self, ranges: [Range]) {
+  for i, range in ranges {
+    if @enveloped[i] == range { continue }
+    @enveloped[i] = range
+    @relaxation.set_envelope(
+      i,
+      Envelope.of_outline(@outlines[i], @campaign.channels[i].min_buy, range),
+    )
+  }
+}
+
+// A number that's a rounding error short of a whole one counts as that one.
+pub fn rounded_down(x: F64) -> Int {
+  (x + 0.001).floor().to_int() else panic("amounts are in range")
+}
+
+// Cuts the channel whose envelope promised the most that its real spend didn't deliver.
+fn choose_cut(outlines: [Polyline], ranges: [Range], positions: [Position], spends: [Int]) -> Cut? {
+  var chosen: Cut? = none, largest_shortfall = 0.001
+  for channel, range in ranges {
+    if range.low == range.high { continue }
+    position = positions[channel]
+    shortfall = position.height - F64(outlines[channel].at(spends[channel]))
+    if shortfall > largest_shortfall {
+      largest_shortfall = shortfall
+
+      // Each side has to keep at least one spend.
+      chosen = Cut {
+        channel,
+        threshold: rounded_down(position.spend).clamp(range.low, range.high - 1),
+      }
+    }
+  }
+
+  chosen
+}
