@@ -60,3 +60,12 @@ pub fn Split.responses(self, campaign: Campaign) -> List<Int> {
 }
 
 pub fn Split.total_response(self, campaign: Campaign) -> Int { @responses(campaign).sum() }
+
+pub fn Split.group_spends(self, campaign: Campaign) -> List<Int> {
+  var totals = List.filled(campaign.groups.size, 0)
+  for i, channel in campaign.channels {
+    for g in channel.groups { totals[g] += @spends[i] }
+  }
+
+  totals
+}
