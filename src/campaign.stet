@@ -62,3 +62,9 @@ pub proof fn Campaign.is_within_reach(self, spends: [Int], i: Int) {
     if @is_in_group(i, g) { spends[i] <= @group_spend(g, spends) }
   }
 }
+
+pub proof fn Campaign.changes_one_spend(self, group: Int, spends: [Int], i: Int, spend: Int) {
+  require 0 <= i < spends.size
+  claim @group_spend(group, spends.with_item_at(i, spend))
+    == @group_spend(group, spends) + if @is_in_group(i, group) { spend - spends[i] } else { 0 }
+}

@@ -6,7 +6,11 @@ import ./polyline { Polyline }
 import ./pricing { Prices, Range, is_possible, is_within }
 
 // Divides the splits by whether a channel's spend is at most `threshold`.
-pub data Cut { channel: Size, threshold: Cents }
+//
+// `twins` are channels that could trade places with that one. A split with a twin above the
+// threshold has a mirror image on the upper side, so the lower side holds the twins down as well.
+// Without that, the search would try every choice of which among identical channels to fund.
+pub data Cut { channel: Size, threshold: Cents, twins: List<Size> = [] }
 pub type Side = below | above
 
 // A fork's two sides are at `below` and `above` in the list of nodes.
@@ -34,11 +38,33 @@ pub fn full_ranges(campaign: Campaign) -> List<Range> {
   ranges
 }
 
+pub fn are_twins(
+  campaign: Campaign,
+  outlines: [Polyline],
+  ranges: [Range],
+  i: Size,
+  j: Size,
+) -> Bool {
+  claim result == can_trade_places(campaign, outlines, ranges, i, j)
+
+  (a, b) = (campaign.channels[i], campaign.channels[j])
+  ranges[i] == ranges[j]
+    and (a.min_buy, a.max_spend) == (b.min_buy, b.max_spend)
+    and a.groups == b.groups
+    and outlines[i] == outlines[j]
+}
+
 // Narrows `ranges` to one side of the cut, skipping the spends that the minimum buy rules out.
 pub fn Cut.narrow(self, side: Side, campaign: Campaign, edit ranges: List<Range>) {
+  claim @has_side(side, campaign, old ranges, ranges)
+
   min_buy = campaign.channels[@channel].min_buy
   match side {
-    :below => ranges[@channel].high = if @threshold < min_buy { 0 } else { @threshold }
+    :below => {
+      high = if @threshold < min_buy { 0 } else { @threshold }
+      ranges[@channel].high = high
+      for twin in @twins { ranges[twin].high = high }
+    }
     :above => ranges[@channel].low = max(@threshold + 1, min_buy)
   }
 }
@@ -61,24 +87,136 @@ fn Certificate.bound_within(
   outlines: [Polyline],
   ranges: [Range],
 ) -> Int {
-  claim every spends: List<Int> {
-    every earnings: List<Int> {
-      if is_possible(campaign, outlines, spends, earnings) and is_within(ranges, spends) {
-        earnings.sum() <= result
-      }
-    }
-  }
+  claim is_bound(result, campaign, outlines, ranges)
 
   match @nodes[node] {
     :leaf(prices) => prices.bound(campaign, outlines, ranges)
     :fork(cut, below, above) => {
+      if not cut.twins.all(twin => are_twins(campaign, outlines, ranges, cut.channel, twin)) {
+        panic("a cut's twins differ")
+      }
+
       var lower = copy ranges, upper = copy ranges
       cut.narrow(:below, campaign, edit lower)
       cut.narrow(:above, campaign, edit upper)
-      max(
+      bound = max(
         @bound_within(below, campaign, outlines, lower),
         @bound_within(above, campaign, outlines, upper),
       )
+
+      prove every spends: List<Int> {
+        every earnings: List<Int> {
+          if is_possible(campaign, outlines, spends, earnings) and is_within(ranges, spends) {
+            earnings.sum() <= bound
+          }
+        }
+      } by {
+        cut.loses_nothing(campaign, outlines, ranges, lower, upper, bound, spends, earnings)
+      }
+
+      bound
     }
+  }
+}
+
+spec fn is_bound(bound: Int, campaign: Campaign, outlines: [Polyline], ranges: [Range]) -> Bool {
+  every spends: List<Int> {
+    every earnings: List<Int> {
+      if is_possible(campaign, outlines, spends, earnings) and is_within(ranges, spends) {
+        earnings.sum() <= bound
+      }
+    }
+  }
+}
+
+spec fn can_trade_places(
+  campaign: Campaign,
+  outlines: [Polyline],
+  ranges: [Range],
+  i: Int,
+  j: Int,
+) -> Bool {
+  0 <= min(i, j)
+    and max(i, j) < min(campaign.channels.size, min(outlines.size, ranges.size))
+    and ranges[i] == ranges[j]
+    and outlines[i] == outlines[j]
+    and campaign.channels[i].min_buy == campaign.channels[j].min_buy
+    and campaign.channels[i].max_spend == campaign.channels[j].max_spend
+    and campaign.channels[i].groups == campaign.channels[j].groups
+}
+
+// Says that `narrowed` is one side of `ranges`.
+spec fn Cut.has_side(
+  self,
+  side: Side,
+  campaign: Campaign,
+  ranges: [Range],
+  narrowed: [Range],
+) -> Bool {
+  if @channel >= campaign.channels.size or narrowed.size != ranges.size { return false }
+  min_buy = campaign.channels[@channel].min_buy
+  every i in 0..ranges.size {
+    is_raised = side == :above and i == @channel
+    is_lowered = side == :below and (i == @channel or any twin in @twins { twin == i })
+    narrowed[i].low == (if is_raised { max(@threshold + 1, min_buy) } else { ranges[i].low })
+      and narrowed[i].high
+        == (if not is_lowered {
+          ranges[i].high
+        } else if @threshold < min_buy {
+          0
+        } else {
+          @threshold
+        })
+  }
+}
+
+// Every split is on one side of a cut, or has a mirror image that is.
+proof fn Cut.loses_nothing(
+  self,
+  campaign: Campaign,
+  outlines: [Polyline],
+  ranges: [Range],
+  lower: [Range],
+  upper: [Range],
+  bound: Int,
+  spends: List<Int>,
+  earnings: List<Int>,
+) {
+  require is_possible(campaign, outlines, spends, earnings) and is_within(ranges, spends)
+  require every twin in @twins { can_trade_places(campaign, outlines, ranges, @channel, twin) }
+  require @has_side(:below, campaign, ranges, lower) and is_bound(bound, campaign, outlines, lower)
+  require @has_side(:above, campaign, ranges, upper) and is_bound(bound, campaign, outlines, upper)
+  claim earnings.sum() <= bound
+
+  if spends[@channel] > @threshold {
+    prove is_within(upper, spends)
+  } else if @twins.first_where(twin => spends[twin] > @threshold) is some(twin) {
+    mirror_is_possible(campaign, outlines, ranges, spends, earnings, @channel, twin)
+    prove is_within(upper, spends.swapped(@channel, twin))
+    prove earnings.swapped(@channel, twin).sum() <= bound
+  } else {
+    prove is_within(lower, spends)
+  }
+}
+
+proof fn mirror_is_possible(
+  campaign: Campaign,
+  outlines: [Polyline],
+  ranges: [Range],
+  spends: List<Int>,
+  earnings: List<Int>,
+  i: Int,
+  j: Int,
+) {
+  require is_possible(campaign, outlines, spends, earnings) and i != j
+  require can_trade_places(campaign, outlines, ranges, i, j)
+  claim is_possible(campaign, outlines, spends.swapped(i, j), earnings.swapped(i, j))
+  claim earnings.swapped(i, j).sum() == earnings.sum()
+
+  prove every g in 0..campaign.groups.size {
+    campaign.group_spend(g, spends.swapped(i, j)) == campaign.group_spend(g, spends)
+  } by {
+    campaign.changes_one_spend(g, spends, i, spends[j])
+    campaign.changes_one_spend(g, spends.with_item_at(i, spends[j]), j, spends[i])
   }
 }

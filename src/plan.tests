@@ -36,3 +36,13 @@ test "one of two channels is funded properly, rather than both thinly" {
   campaign = Campaign { budget: 150_000, channels: [channel(curve), channel(curve)], groups: [] }
   expect best(campaign, usual).split.spends.sorted() == [0, 150_000]
 }
+
+test "forty identical channels take only a few nodes" {
+  channels = List.filled(40, channel(hill(150_000_000_000, 5_000_000, 3.0), min_buy: 500_000))
+  plan =
+    best(Campaign { budget: 35_000_000, channels, groups: [] }, Effort { ..usual, max_nodes: 100 })
+  expect plan.is_optimal
+
+  // Six channels at 58,333 return 552,236, and five at 70,000 return 549,679.
+  expect plan.split.spends.count(spend => spend > 0) == 6
+}

@@ -1,6 +1,6 @@
 // Branch and bound over ranges of spend, always working on the node that promises the most.
 import ./campaign { Campaign }
-import ./certificate { Certificate, Cut, Node, Side, full_ranges }
+import ./certificate { Certificate, Cut, Node, Side, are_twins, full_ranges }
 import ./envelope { Envelope }
 import ./polyline { Polyline }
 import ./pricing { Prices, Range }
@@ -20,7 +20,7 @@ pub data Findings { spends: List<Int>, certificate: Certificate, ran_out: Bool }
 data Lead { estimate: Int, node: Size, cut: Cut? }
 
 // How a node other than the root was reached.
-data Origin { parent: Size, cut: Cut, side: Side }
+data Origin { parent: Size, side: Side }
 
 type Search {
   campaign: read Campaign,
@@ -65,13 +65,19 @@ pub fn run(campaign: Campaign, outlines: [Polyline], effort: Effort) -> Findings
 // In a tie, the newer lead is deeper in the tree, and so nearer to a real split.
 fn is_more_promising(a: Lead, b: Lead) -> Bool { (a.estimate, a.node) > (b.estimate, b.node) }
 
-fn Search.branch(edit self, node: Size, cut: Cut, root_ranges: [Range]) {
+fn Search.branch(edit self, node: Size, take cut: Cut, root_ranges: [Range]) {
   ranges = @ranges_of(node, root_ranges)
+  for other in 0..ranges.size {
+    if other != cut.channel and are_twins(@campaign, @outlines, ranges, cut.channel, other) {
+      cut.twins.push(other)
+    }
+  }
+
   @nodes[node] = :fork(cut, @nodes.size, @nodes.size + 1)
   for side in [Side.below, :above] {
     var narrowed = copy ranges
     cut.narrow(side, @campaign, edit narrowed)
-    @add_leaf(narrowed, Origin { parent: node, cut, side })
+    @add_leaf(narrowed, Origin { parent: node, side })
   }
 }
 
@@ -84,7 +90,11 @@ fn Search.ranges_of(self, node: Size, root_ranges: [Range]) -> List<Range> {
   }
 
   var ranges = copy root_ranges
-  for step in reverse path { step.cut.narrow(step.side, @campaign, edit ranges) }
+  for step in reverse path {
+    :fork(cut, _, _) = @nodes[step.parent] else panic("a parent is a fork")
+    cut.narrow(step.side, @campaign, edit ranges)
+  }
+
   ranges
 }
 
