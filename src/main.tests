@@ -49,12 +49,13 @@ test "small returns keep six places" with scenarios {
 test "a gap is optimal only within the tolerance" with scenarios {
   with_tool(() => {
     // Before any cut, the envelopes promise half of the posters' return for 500: 4,000 in all.
+    // The split returns 3,150.
     cut_short = run_command("lumps --max-nodes 1")
     expect cut_short.exit_code == 1
     expect cut_short.stdout.contains("the tolerance of 0.01%: the search reached --max-nodes.")
-    expect cut_short.stdout.contains("more than 4,000.00, so at most 1,000.00 (33.3334%) is left")
-    expect run_command("lumps --max-nodes 1 --tolerance 33.3333").exit_code == 1
-    expect run_command("lumps --max-nodes 1 --tolerance 33.3334").exit_code == 0
+    expect cut_short.stdout.contains("more than 4,000.00, so at most 850.00 (26.9842%) is left")
+    expect run_command("lumps --max-nodes 1 --tolerance 26.9841").exit_code == 1
+    expect run_command("lumps --max-nodes 1 --tolerance 26.9842").exit_code == 0
   })
 }
 

@@ -1,9 +1,10 @@
 // The program's answer: a split, a bound on every other, and whether the two are close.
 import ./campaign { Campaign }
 import ./outline
+import ./polish { polished }
 import ./polyline { Polyline }
 import ./pricing { is_possible }
-import ./search { Effort, Findings, Tolerance, is_close_enough }
+import ./search { Effort, Tolerance, is_close_enough }
 import ./split { Split }
 
 // `earnings` has each channel's return, and `total` is their sum.
@@ -39,7 +40,7 @@ pub fn best(campaign: Campaign, effort: Effort) -> Plan {
 
   outlines = outlines_for(campaign, effort.tolerance)
   findings = search.run(campaign, outlines, effort)
-  split = Split.fit(campaign, findings.spends)
+  split = Split.fit(campaign, polished(campaign, findings.spends))
   earnings = split.responses(campaign)
   total = earnings.sum()
   bound = findings.certificate.bound(campaign, outlines)

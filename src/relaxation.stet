@@ -256,3 +256,20 @@ fn exact_prices(row_prices: [F64]) -> Prices {
   fixed = row_prices.map(price => Price((price * F64(scale)).round().to_int_clamped(0, max_price)))
   Prices { scale, budget: fixed[0], groups: copy fixed[1..] }
 }
+
+pub fn Position.whole_spend(self) -> Int { rounded_down(@spend) }
+
+pub fn Solution.whole_spends(self) -> List<Int> {
+  @positions.map(position => position.whole_spend())
+}
+
+pub fn Solution.total_height(self) -> Int {
+  var total = 0.0
+  for position in @positions { total += position.height }
+  rounded_down(total)
+}
+
+// A number that's a rounding error short of a whole one counts as that one.
+fn rounded_down(x: F64) -> Int {
+  (x + 0.001).floor().to_int() else panic("amounts are in range")
+}

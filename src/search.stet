@@ -110,16 +110,14 @@ fn Search.add_leaf(edit self, ranges: [Range], origin: Origin?) {
   solution = @relaxation.solve()
   @nodes.push(:leaf(solution.prices))
 
-  split = Split.fit(@campaign, solution.positions.map(position => rounded_down(position.spend)))
+  split = Split.fit(@campaign, solution.whole_spends())
   total = split.total_response(@campaign)
   if total > @best_total {
     @best_total = total
     @best_spends = copy split.spends
   }
 
-  var height = 0.0
-  for position in solution.positions { height += position.height }
-  estimate = rounded_down(height)
+  estimate = solution.total_height()
   if estimate > @best_total {
     cut = choose_cut(@outlines, ranges, solution.positions, split.spends)
     @leads.push(Lead { estimate, node, cut }, is_more_promising)
@@ -137,11 +135,6 @@ fn Search.update_envelopes(edit self, ranges: [Range]) {
   }
 }
 
-// A number that's a rounding error short of a whole one counts as that one.
-pub fn rounded_down(x: F64) -> Int {
-  (x + 0.001).floor().to_int() else panic("amounts are in range")
-}
-
 // Cuts the channel whose envelope promised the most that its real spend didn't deliver.
 fn choose_cut(outlines: [Polyline], ranges: [Range], positions: [Position], spends: [Int]) -> Cut? {
   var chosen: Cut? = none, largest_shortfall = 0.001
@@ -153,10 +146,7 @@ fn choose_cut(outlines: [Polyline], ranges: [Range], positions: [Position], spen
       largest_shortfall = shortfall
 
       // Each side has to keep at least one spend.
-      chosen = Cut {
-        channel,
-        threshold: rounded_down(position.spend).clamp(range.low, range.high - 1),
-      }
+      chosen = Cut { channel, threshold: position.whole_spend().clamp(range.low, range.high - 1) }
     }
   }
 

@@ -1,0 +1,64 @@
+// The search leaves spends at the corners of the outlines, and stops once it's within tolerance.
+// This module moves them to where the real curves do best nearby. The return never falls.
+import ./amounts { Cents }
+import ./campaign { Campaign, Channel }
+import ./envelope { Envelope }
+import ./polyline { Point }
+import ./relaxation { Relaxation }
+import ./split { Split }
+
+// `spends` has to keep the campaign's rules.
+pub fn polished(campaign: Campaign, spends: [Int]) -> List<Int> {
+  climbed = climb(campaign, spends)
+  List.filled_by(climbed.size, i => cheapest_equal_spend(campaign.channels[i], climbed[i]))
+}
+
+// Lets every channel move up or down by a step at once, with ever smaller steps.
+fn climb(campaign: Campaign, spends: [Int]) -> List<Int> {
+  var best = Split.fit(campaign, spends), relaxation = Relaxation.new(campaign)
+  var best_total = best.total_response(campaign), step = campaign.budget
+  while step > 0 {
+    for i, channel in campaign.channels {
+      relaxation.set_envelope(
+        i,
+        envelope_near(channel, best.spends[i], step, campaign.reach(channel)),
+      )
+    }
+
+    candidate = Split.fit(campaign, relaxation.solve().whole_spends())
+    total = candidate.total_response(campaign)
+    if total > best_total {
+      best = candidate
+      best_total = total
+    }
+
+    step /= 2
+  }
+
+  best.spends
+}
+
+// A funded channel stays at or above its minimum buy, and a dropped one stays dropped unless one
+// step covers that.
+fn envelope_near(channel: Channel, spend: Cents, step: Cents, reach: Cents) -> Envelope {
+  down = if spend == 0 { 0 } else { max(spend - step, channel.min_buy) }
+  up = if spend + step < channel.min_buy { spend } else { min(spend + step, reach) }
+  Envelope.over([down, spend, up].map(x => Point { spend: x, height: channel.curve.response(x) }))
+}
+
+// Returns the least spend that earns as much as `spend`, so that money which earns nothing is kept.
+fn cheapest_equal_spend(channel: Channel, spend: Cents) -> Cents {
+  claim channel.curve.response(result) >= channel.curve.response(spend)
+  claim result <= spend
+
+  earned = channel.curve.response(spend)
+  if earned == 0 { return 0 }
+
+  var too_little = channel.min_buy - 1, enough = spend
+  while enough - too_little > 1 {
+    middle = (too_little + enough) / 2
+    if channel.curve.response(middle) >= earned { enough = middle } else { too_little = middle }
+  }
+
+  enough
+}
