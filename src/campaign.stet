@@ -14,6 +14,22 @@ pub data Group { name: Text, limit: Cents }
 
 pub data Campaign { budget: Cents, channels: List<Channel>, groups: List<Group> }
 
+// Returns the least that can be spent to earn `target`, which `enough` is known to earn.
+pub fn Channel.least_spend_for(self, target: Int, enough: Cents) -> Cents {
+  claim result <= enough
+  claim if @curve.response(enough) >= target { @curve.response(result) >= target }
+
+  if target <= 0 { return 0 }
+
+  var low = @min_buy - 1, high = enough
+  while high - low > 1 {
+    middle = (low + high) / 2
+    if @curve.response(middle) >= target { high = middle } else { low = middle }
+  }
+
+  high
+}
+
 pub spec fn Channel.allows(self, spend: Int) -> Bool {
   spend == 0 or @min_buy <= spend <= @max_spend
 }

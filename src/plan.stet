@@ -4,7 +4,7 @@ import ./outline
 import ./polish { polished }
 import ./polyline { Polyline }
 import ./pricing { is_possible }
-import ./search { Effort, Tolerance, is_close_enough }
+import ./search { Effort, Findings, Tolerance, is_close_enough }
 import ./split { Split }
 
 // `earnings` has each channel's return, and `total` is their sum.
@@ -39,8 +39,7 @@ pub fn best(campaign: Campaign, effort: Effort) -> Plan {
   }
 
   outlines = outlines_for(campaign, effort.tolerance)
-  findings = search.run(campaign, outlines, effort)
-  split = Split.fit(campaign, polished(campaign, findings.spends))
+  (split, findings) = find_split(campaign, outlines, effort)
   earnings = split.responses(campaign)
   total = earnings.sum()
   bound = findings.certificate.bound(campaign, outlines)
@@ -55,6 +54,18 @@ pub fn best(campaign: Campaign, effort: Effort) -> Plan {
     node_count: findings.certificate.nodes.size,
     ran_out: findings.ran_out,
   }
+}
+
+// Returns the split that `best` would, without the cost of its bound, and whether the search ran
+// out.
+pub fn best_split(campaign: Campaign, effort: Effort) -> (Split, Bool) {
+  (split, findings) = find_split(campaign, outlines_for(campaign, effort.tolerance), effort)
+  (split, findings.ran_out)
+}
+
+fn find_split(campaign: Campaign, outlines: [Polyline], effort: Effort) -> (Split, Findings) {
+  findings = search.run(campaign, outlines, effort)
+  (Split.fit(campaign, polished(campaign, findings.spends)), findings)
 }
 
 // The outlines' error takes up at most half of the tolerance, so the search can close the rest.

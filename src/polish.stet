@@ -10,7 +10,27 @@ import ./split { Split }
 // `spends` has to keep the campaign's rules.
 pub fn polished(campaign: Campaign, spends: [Int]) -> List<Int> {
   climbed = climb(campaign, spends)
-  List.filled_by(climbed.size, i => cheapest_equal_spend(campaign.channels[i], climbed[i]))
+  var trimmed =
+    List.filled_by(climbed.size, i => Int(cheapest_equal_spend(campaign.channels[i], climbed[i])))
+  favor_earlier_twins(campaign.channels, edit trimmed)
+  trimmed
+}
+
+// Among identical channels, those listed first get the most. If that were left to chance, one would
+// seem to become worthwhile just by trading places with another.
+fn favor_earlier_twins(channels: [Channel], edit spends: List<Int>) {
+  for i, a in channels {
+    for j in i + 1..channels.size {
+      b = channels[j]
+      if spends[j] > spends[i]
+          and a.min_buy == b.min_buy
+          and a.max_spend == b.max_spend
+          and a.curve == b.curve
+          and a.groups == b.groups {
+        spends.swap(i, j)
+      }
+    }
+  }
 }
 
 // Lets every channel move up or down by a step at once, with ever smaller steps.
@@ -46,19 +66,7 @@ fn envelope_near(channel: Channel, spend: Cents, step: Cents, reach: Cents) -> E
   Envelope.over([down, spend, up].map(x => Point { spend: x, height: channel.curve.response(x) }))
 }
 
-// Returns the least spend that earns as much as `spend`, so that money which earns nothing is kept.
+// Money that earns nothing is kept.
 fn cheapest_equal_spend(channel: Channel, spend: Cents) -> Cents {
-  claim channel.curve.response(result) >= channel.curve.response(spend)
-  claim result <= spend
-
-  earned = channel.curve.response(spend)
-  if earned == 0 { return 0 }
-
-  var too_little = channel.min_buy - 1, enough = spend
-  while enough - too_little > 1 {
-    middle = (too_little + enough) / 2
-    if channel.curve.response(middle) >= earned { enough = middle } else { too_little = middle }
-  }
-
-  enough
+  channel.least_spend_for(channel.curve.response(spend), spend)
 }

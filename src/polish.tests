@@ -27,3 +27,8 @@ test "polishing keeps the rules and loses no return" (seed: u64, wanted: [u8; 4]
   expect keeps_the_rules(campaign, spends)
   expect Split.fit(campaign, spends).total_response(campaign) >= before.total_response(campaign)
 }
+
+test "of identical channels, the first ones are funded" {
+  channels = List.filled(3, channel(points([(100, 50)]), min_buy: 100))
+  expect polished(Campaign { budget: 200, channels, groups: [] }, [0, 100, 100]) == [100, 100, 0]
+}

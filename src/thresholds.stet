@@ -1,0 +1,156 @@
+// Finds the budget at which each dropped channel would first be funded.
+//
+// A channel can come and go as the budget grows, so plain bisection could miss its first entry. The
+// scan climbs in steps of about 2%, and looks closer wherever the set of funded channels changes.
+import parallel
+import ./amounts { Cents, max_cents }
+import ./campaign { Campaign, Channel }
+import ./plan
+import ./search { Effort }
+
+// `replaces` lists the channels that are dropped as this one is funded.
+pub data Entry { budget: Cents, spend: Cents, replaces: List<Size> }
+
+pub type Outlook =
+  | enters(Entry)
+  | not_up_to(Cents)
+  | unaffordable  // Its limits are below its minimum buy, whatever the budget.
+  | worthless     // It earns nothing within its limits.
+
+// It's rough if a search that it rests on ran out of nodes.
+pub data Threshold { channel: Size, outlook: Outlook, is_rough: Bool = false }
+
+// The best split that was found at one budget.
+data Look { budget: Cents, spends: List<Int>, ran_out: Bool }
+
+// Significant digits of the budgets that are tried: anywhere, and where a channel first enters.
+const scan_digits = 3
+const entry_digits = 4
+
+// How many steps up are tried at once, to share them among the cores.
+const steps_per_round = 16
+
+// Returns a budget with enough more in it to buy 99% of all that every channel could earn.
+pub fn default_horizon(campaign: Campaign) -> Cents {
+  unlimited = Campaign { ..campaign, budget: max_cents }
+  extra = campaign.channels.sum(channel => {
+    reach = unlimited.reach(channel)
+    most = channel.curve.response(reach)
+    i128(channel.least_spend_for(most - most / 100, reach))
+  })
+
+  rounded_up(Int(min(campaign.budget + extra, max_cents)))
+}
+
+// Returns a threshold for each channel that `current` drops, with those that enter soonest first.
+pub fn find(
+  campaign: Campaign,
+  current: plan.Plan,
+  horizon: Cents,
+  effort: Effort,
+) -> List<Threshold> {
+  unlimited = Campaign { ..campaign, budget: max_cents }
+  var sought = List<Size>(), hopeless = List<Threshold>()
+  for i, channel in campaign.channels {
+    if current.split.spends[i] > 0 { continue }
+    if obstacle(unlimited, channel) is some(outlook) {
+      hopeless.push(Threshold { channel: i, outlook })
+    } else {
+      sought.push(i)
+    }
+  }
+
+  var looks: List<Look> = [
+    Look { budget: campaign.budget, spends: current.split.spends, ran_out: current.ran_out },
+  ]
+  loop {
+    budgets = budgets_to_try(looks, sought, horizon)
+    if budgets.is_empty() { break }
+    looks.append(parallel.map(budgets, budget => look_at(campaign, budget, effort)))
+    looks.sort_by(look => look.budget)
+  }
+
+  found = sought.map(channel => threshold_of(channel, looks))
+  found.sorted_by(each => if each.outlook is :enters(entry) {
+    Int(entry.budget)
+  } else {
+    Int.max_value()
+  }) + hopeless
+}
+
+fn obstacle(unlimited: Campaign, channel: Channel) -> Outlook? {
+  reach = unlimited.reach(channel)
+  if reach == 0 { return :unaffordable }
+  if channel.curve.response(reach) == 0 { :worthless } else { none }
+}
+
+fn look_at(campaign: Campaign, budget: Cents, effort: Effort) -> Look {
+  (split, ran_out) = plan.best_split(Campaign { ..campaign, budget }, effort)
+  Look { budget, spends: split.spends, ran_out }
+}
+
+// `looks` is in order of budget.
+fn budgets_to_try(looks: [Look], sought: [Size], horizon: Cents) -> List<Cents> {
+  var budgets = List<Cents>(), missing = copy sought
+  for k in 1..looks.size {
+    if missing.is_empty() { break }
+    (before, after) = (looks[k - 1], looks[k])
+    if before.line_up() == after.line_up() { continue }
+
+    digits = if missing.any(i => after.spends[i] > 0) { entry_digits } else { scan_digits }
+    if round_budget_between(before.budget, after.budget, digits) is some(budget) {
+      budgets.push(budget)
+    }
+
+    missing.retain(i => after.spends[i] == 0)
+  }
+
+  var top = looks[looks.size - 1].budget
+  for _ in 0..steps_per_round {
+    if missing.is_empty() or top >= horizon { break }
+    top = rounded_up(min(top + top / 64 + 1, max_cents))
+    budgets.push(min(top, horizon))
+  }
+
+  budgets
+}
+
+fn Look.line_up(self) -> List<Bool> { @spends.map(spend => spend > 0) }
+
+fn threshold_of(channel: Size, looks: [Look]) -> Threshold {
+  k = looks.find_where(look => look.spends[channel] > 0) else return Threshold {
+    channel,
+    outlook: :not_up_to(looks[looks.size - 1].budget),
+    is_rough: looks.any(look => look.ran_out),
+  }
+
+  (before, after) = (looks[k - 1], looks[k])
+  var replaces = List<Size>()
+  for i, spend in before.spends {
+    if spend > 0 and after.spends[i] == 0 { replaces.push(i) }
+  }
+
+  Threshold {
+    channel,
+    outlook: :enters(Entry { budget: after.budget, spend: after.spends[channel], replaces }),
+    is_rough: looks[..k + 1].any(look => look.ran_out),
+  }
+}
+
+// Returns the value of the last of an amount's first few digits.
+fn unit_of(amount: Cents, digits: Int) -> Int {
+  var unit = 1
+  while amount / unit >= Int(10).pow(digits) { unit *= 10 }
+  unit
+}
+
+fn rounded_up(budget: Cents) -> Cents { budget.round_up(unit_of(budget, scan_digits)) }
+
+fn round_budget_between(low: Cents, high: Cents, digits: Int) -> Cents? {
+  // Each round of the scan tries only new budgets.
+  claim if result is some(budget) { low < budget < high }
+
+  unit = unit_of(low, digits)
+  (first, last) = (low / unit + 1, (high - 1) / unit)
+  if first <= last { (first + last) / 2 * unit } else { none }
+}

@@ -1,0 +1,74 @@
+import ./samples { best_by_brute_force, channel, group, hill, points, small_campaign }
+
+const exact = Effort { tolerance: 0, max_nodes: 100_000 }
+const usual = Effort { tolerance: 0.01, max_nodes: 100_000 }
+
+fn thresholds_of(campaign: Campaign, effort: Effort) -> List<Threshold> {
+  find(campaign, plan.best(campaign, effort), default_horizon(campaign), effort)
+}
+
+fn lump(cost: Int, earned: Int, groups: [Size] = []) -> Channel {
+  channel(points([(cost, earned)]), cost, groups)
+}
+
+fn entering(index: Size, budget: Int, spend: Int, take replaces: List<Size> = []) -> Threshold {
+  Threshold { channel: index, outlook: :enters(Entry { budget, spend, replaces }) }
+}
+
+test "a channel that's funded only briefly is found at its first entry" {
+  // The second channel is worth having only until the budget covers the third, 0.5% later.
+  channels: List<Channel> = [lump(50_000, 100), lump(100_200, 300), lump(100_700, 900)]
+  expect thresholds_of(Campaign { budget: 60_000, channels, groups: [] }, exact)
+    == [entering(1, 100_200, 100_200, [0]), entering(2, 100_700, 100_700, [1])]
+}
+
+test "a twin enters where two halves beat one whole" {
+  // With a steepness of 2, 2 f(B / 2) = f(B) when B is the half spend times the root of 2.
+  channels = List.filled(2, channel(hill(1_000_000_000, 1_000_000, 2.0)))
+  found = thresholds_of(Campaign { budget: 500_000, channels, groups: [] }, usual)
+  expect found.size == 1
+  expect found[0].outlook is :enters(entry) and entry.budget == 1_415_000
+}
+
+test "channels that never enter say why" {
+  channels: List<Channel> = [lump(100, 0), lump(200, 9, [0]), lump(100, 5, [0]), lump(100, 7, [0])]
+  expect thresholds_of(Campaign { budget: 100, channels, groups: [group(150)] }, exact) == [
+    Threshold { channel: 2, outlook: :not_up_to(300) },
+    Threshold { channel: 0, outlook: :worthless },
+    Threshold { channel: 1, outlook: :unaffordable },
+  ]
+}
+
+test "a threshold is rough if a search on the way to it ran out" {
+  campaign = Campaign { budget: 100, channels: [lump(100, 900), lump(100, 500)], groups: [] }
+  expect thresholds_of(campaign, Effort { ..exact, max_nodes: 1 })
+    == [Threshold { ..entering(1, 200, 100), is_rough: true }]
+}
+
+test "the scan reaches the largest budget" {
+  campaign = Campaign { budget: 0, channels: [lump(max_cents, 5), lump(max_cents, 4)], groups: [] }
+  expect thresholds_of(campaign, usual)
+    == [entering(0, max_cents, max_cents), Threshold { channel: 1, outlook: :not_up_to(max_cents) }]
+}
+
+test "a run at the threshold funds the channel, and no smaller budget needs it" (seed: u64) {
+  campaign = small_campaign(seed, has_formulas: false)
+  current = plan.best(campaign, exact)
+  found = find(campaign, current, 25, exact)
+  expect found.size == current.split.spends.count(spend => spend == 0)
+  for threshold in found {
+    var last_without = 25
+    if threshold.outlook is :enters(entry) {
+      spends = plan.best(Campaign { ..campaign, budget: entry.budget }, exact).split.spends
+      expect spends[threshold.channel] == entry.spend and entry.spend > 0
+      last_without = entry.budget - 1
+    }
+
+    var without = copy campaign
+    without.channels[threshold.channel].max_spend = 0
+    for budget in campaign.budget..=last_without {
+      expect best_by_brute_force(Campaign { ..without, budget })
+        == best_by_brute_force(Campaign { ..campaign, budget })
+    }
+  }
+}
