@@ -2,17 +2,21 @@ import cli
 import io
 import system
 import ./amounts { Money }
+import ./campaign { Campaign }
 import ./campaign_file
-import ./plan
+import ./plan { Plan }
 import ./report
 import ./search { Effort, NodeCount, Tolerance }
+import ./thresholds { Threshold }
 
 // Divides an advertising budget among channels with S-shaped returns.
 data Options {
-  file: cli.FileOrDash,            // the campaign, in JSON
-  budget: Money?,                  // split this much, and not the file's budget
-  tolerance: Tolerance = 0.01,     // the gap from the bound that counts as optimal
+  file: cli.FileOrDash,  // the campaign, in JSON
+  budget: Money?,  // split this much, and not the file's budget
+  tolerance: Tolerance = 0.01,  // the gap from the bound that counts as optimal
   max_nodes: NodeCount = 200_000,  // give up a search after this many ranges
+  up_to: Money?,  // look this far for budgets that fund more channels, or 0 not to look
+  scan_nodes: NodeCount = 2_000,  // give up each search for those after this many ranges
 }
 
 Options is cli.Cli {
@@ -35,16 +39,32 @@ fn read_input(file: cli.FileOrDash) -> List<u8> {
   reader.read_all()
 }
 
+fn Options.effort(self) -> Effort { Effort { tolerance: @tolerance, max_nodes: @max_nodes } }
+
+fn find_thresholds(campaign: Campaign, best: Plan, options: Options) -> List<Threshold> {
+  horizon = options.up_to.map(money => money.units) else thresholds.default_horizon(campaign)
+  if options.up_to is not none and horizon <= campaign.budget { return [] }
+
+  effort = Effort { ..options.effort(), max_nodes: min(options.scan_nodes, options.max_nodes) }
+  thresholds.find(campaign, best, horizon, effort)
+}
+
+// The thresholds take far longer than the split, so the split is printed first.
+fn print_report(campaign: Campaign, best: Plan, options: Options) {
+  print(report.of_plan(campaign, best, options.effort()))
+  print(report.of_thresholds(campaign, find_thresholds(campaign, best, options)))
+}
+
+fn print(text: Str) { io.with_stdout(add => add(text)) }
+
 fn main() -> u8 {
   options = cli.read<Options>("splitter") catch e { return cli.report(e) }
   source = read_input(options.file) catch e { return complain(:bad_input, "{e}") }
   var campaign = campaign_file.parse(source) catch e { return complain(:bad_input, e.message) }
   if options.budget is some(budget) { campaign.budget = budget.units }
 
-  effort = Effort { tolerance: options.tolerance, max_nodes: options.max_nodes }
-  best = plan.best(campaign, effort)
-  output = report.text(campaign, best, effort)
-  io.with_stdout(add => add(output)) catch e {
+  best = plan.best(campaign, options.effort())
+  print_report(campaign, best, options) catch e {
     return complain(:lost_output, "the output is incomplete: {e}")
   }
 

@@ -22,6 +22,9 @@ const lumps_report = """
   Optimal, within the tolerance of 0.01%.
   No split returns more than 3,150.00, so at most 0.00 (0%) is left to gain.
 
+  Dropped channel  Worthwhile at  Would get
+  Posters               2,000.00   1,000.00  in place of Flyers
+
   """
 
 test "a campaign is read from a file or from standard input" with scenarios {
@@ -36,6 +39,27 @@ test "another budget can be tried" with scenarios {
     expect run_command("lumps --budget 2500").stdout
       .contains("Street  1,200.00  1,200.00  at its limit")
     expect run_command("lumps --budget 0").stdout.contains("so at most 0.000000 is left to gain")
+  })
+}
+
+test "the look for thresholds can be limited or skipped" with scenarios {
+  with_tool(() => {
+    expect run_command("lumps --up-to 1999.99").stdout
+      .ends_with("Posters             none found             at budgets up to 1,999.99\n")
+    expect run_command("lumps --up-to 0").stdout.ends_with("is left to gain.\n")
+
+    rough = run_command("lumps --scan-nodes 1")
+    expect rough.exit_code == 0
+    expect rough.stdout.contains(" ~2,000.00 ") and rough.stdout.contains("~ is rough")
+  })
+}
+
+test "a channel that can never be funded is explained" with scenarios {
+  with_tool(() => {
+    expect run_command("-", input: lumps.replace("1200", "999")).stdout
+      .ends_with("never             its limits don't allow a minimum buy\n")
+    expect run_command("-", input: lumps.replace("2000", "0")).stdout
+      .ends_with("never             it earns nothing within its limits\n")
   })
 }
 

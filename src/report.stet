@@ -4,12 +4,13 @@ import ./amounts { Cents, Money }
 import ./campaign { Campaign, Channel }
 import ./plan { Plan }
 import ./search { Effort }
+import ./thresholds { Threshold }
 
 type Amount = Decimal(6)
 type Hundredths = Decimal(2)
 type Percent = Decimal(4)
 
-pub fn text(campaign: Campaign, plan: Plan, effort: Effort) -> Text {
+pub fn of_plan(campaign: Campaign, plan: Plan, effort: Effort) -> Text {
   var sections: List<Text> = [allocations(campaign, plan)]
   if campaign.groups.size > 0 { sections.push(groups(campaign, plan)) }
   sections.push(verdict(plan, effort))
@@ -69,6 +70,38 @@ fn gap_share(plan: Plan) -> Text {
   // A gap too large to state as a percentage is clear enough without one.
   units = (plan.bound - plan.total).mul_div(1_000_000, plan.total, :up) else return ""
   " ({Percent.units(units).text().without_trailing_zeros()}%)"
+}
+
+pub fn of_thresholds(campaign: Campaign, thresholds: [Threshold]) -> Text {
+  if thresholds.is_empty() { return "" }
+
+  var rows: List<List<Text>> = [["Dropped channel", "Worthwhile at", "Would get"]]
+  for threshold in thresholds { rows.push(threshold_row(campaign, threshold)) }
+
+  var section = "\n" + unicode.format_table(rows, [:left, :right, :right])
+  if thresholds.any(threshold => threshold.is_rough) {
+    section.add(
+      "~ is rough, as a search gave up. Raise --scan-nodes and --max-nodes to firm it up.\n"
+    )
+  }
+
+  section
+}
+
+fn threshold_row(campaign: Campaign, threshold: Threshold) -> List<Text> {
+  name = campaign.channels[threshold.channel].name
+  mark = if threshold.is_rough { "~" } else { "" }
+  match threshold.outlook {
+    :enters(entry) => {
+      var row: List<Text> = [name, "{mark}{money(entry.budget)}", money(entry.spend)]
+      replaced = entry.replaces.map(i => campaign.channels[i].name)
+      if replaced.size > 0 { row.push("in place of {replaced.join(", ")}") }
+      row
+    }
+    :not_up_to(horizon) => [name, "{mark}none found", "", "at budgets up to {money(horizon)}"]
+    :unaffordable => [name, "never", "", "its limits don't allow a minimum buy"]
+    :worthless => [name, "never", "", "it earns nothing within its limits"]
+  }
 }
 
 fn money(cents: Cents) -> Text { Money.units(cents).text().with_commas() }
