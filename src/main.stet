@@ -4,6 +4,7 @@ import system
 import ./amounts { Money }
 import ./campaign { Campaign }
 import ./campaign_file
+import ./json_report
 import ./plan { Plan }
 import ./report
 import ./search { Effort, NodeCount, Tolerance }
@@ -17,6 +18,7 @@ data Options {
   max_nodes: NodeCount = 200_000,  // give up a search after this many ranges
   up_to: Money?,  // look this far for budgets that fund more channels, or 0 not to look
   scan_nodes: NodeCount = 2_000,  // give up each search for those after this many ranges
+  json: Bool,  // print JSON instead of tables
 }
 
 Options is cli.Cli {
@@ -49,8 +51,13 @@ fn find_thresholds(campaign: Campaign, best: Plan, options: Options) -> List<Thr
   thresholds.find(campaign, best, horizon, effort)
 }
 
-// The thresholds take far longer than the split, so the split is printed first.
 fn print_report(campaign: Campaign, best: Plan, options: Options) {
+  if options.json {
+    found = find_thresholds(campaign, best, options)
+    return print(json_report.text(campaign, best, options.effort(), found))
+  }
+
+  // The thresholds take far longer than the split, so the split is printed first.
   print(report.of_plan(campaign, best, options.effort()))
   print(report.of_thresholds(campaign, find_thresholds(campaign, best, options)))
 }

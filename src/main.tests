@@ -2,6 +2,7 @@
 import server/scenarios { CommandResult, run_command, start_command }
 
 const lumps: Str = embed "../test/data/two_lumps.json"
+const lumps_json: Str = embed "../test/data/two_lumps.report.json"
 const every_field: Str = embed "../test/data/every_field.json"
 
 fn with_tool(scene: fn()) {
@@ -31,6 +32,16 @@ test "a campaign is read from a file or from standard input" with scenarios {
   with_tool(() => {
     expect run_command("lumps") == CommandResult { stdout: lumps_report }
     expect run_command("-", input: lumps) == CommandResult { stdout: lumps_report }
+  })
+}
+
+test "the JSON report has the same facts" with scenarios {
+  with_tool(() => {
+    expect run_command("lumps --json") == CommandResult { stdout: lumps_json }
+    expect run_command("lumps --json --up-to 1600").stdout.contains(`"outlook": "none_found"`)
+    expect run_command("- --json", input: lumps.replace("1200", "999")).stdout
+      .contains("unaffordable")
+    expect run_command("- --json", input: lumps.replace("2000", "0")).stdout.contains("worthless")
   })
 }
 
