@@ -1,4 +1,5 @@
-import ./samples { best_by_brute_force, channel, hill, keeps_the_rules, small_campaign }
+import ./campaign { Channel }
+import ./samples { best_by_brute_force, channel, hill, keeps_the_rules, points, small_campaign }
 
 const usual = Effort { tolerance: 0.01, max_nodes: 100_000 }
 
@@ -45,4 +46,14 @@ test "forty identical channels take only a few nodes" {
 
   // Six channels at 58,333 return 552,236, and five at 70,000 return 549,679.
   expect plan.split.spends.count(spend => spend > 0) == 6
+}
+
+test "the search doesn't chase a gap that's only rounding" {
+  // Each channel earns a millionth for a million, so no cut can close a gap of one millionth.
+  channels: List<Channel> = [
+    channel(points([(300_000_000, 3)])),
+    channel(points([(200_000_000, 2)])),
+  ]
+  plan = best(Campaign { budget: 450_000_000, channels, groups: [] }, usual)
+  expect plan.bound == 4 and plan.node_count == 1
 }

@@ -56,7 +56,7 @@ fn verdict(plan: Plan, effort: Effort) -> Text {
   } else if plan.ran_out {
     "Not shown to be within {tolerance}: the search reached --max-nodes."
   } else {
-    "Not shown to be within {tolerance}: that's finer than these curves can be bracketed."
+    "Not shown to be within {tolerance}: the rest of the gap is rounding."
   }
 
   bound = return_text(plan.bound, plan, :up)

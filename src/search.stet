@@ -1,4 +1,5 @@
 // Branch and bound over ranges of spend, always working on the node that promises the most.
+import ./amounts { Cents }
 import ./campaign { Campaign }
 import ./certificate { Certificate, Cut, Node, Side, are_twins, full_ranges }
 import ./envelope { Envelope }
@@ -25,6 +26,7 @@ data Origin { parent: Size, side: Side }
 type Search {
   campaign: read Campaign,
   outlines: [Polyline],
+  ignored_shortfall: F64,  // in millionths
   relaxation: Relaxation,
   enveloped: List<Range?>,  // the range that each of the relaxation's envelopes was made for
   nodes: List<Node> = [],
@@ -42,6 +44,10 @@ pub fn run(campaign: Campaign, outlines: [Polyline], effort: Effort) -> Findings
   var search = Search {
     campaign,
     outlines,
+
+    // Rounding to millionths can by itself leave a shortfall of up to 2. Closing that means trying
+    // spends one by one, which only a tolerance of 0 asks for.
+    ignored_shortfall: if effort.tolerance == 0 { 0.001 } else { 2.0 },
     relaxation: Relaxation.new(campaign),
     enveloped: List.filled(outlines.size, none),
     best_spends: List.filled(outlines.size, 0),
@@ -119,7 +125,7 @@ fn Search.add_leaf(edit self, ranges: [Range], origin: Origin?) {
 
   estimate = solution.total_height()
   if estimate > @best_total {
-    cut = choose_cut(@outlines, ranges, solution.positions, split.spends)
+    cut = @choose_cut(ranges, solution.positions, split.spends)
     @leads.push(Lead { estimate, node, cut }, is_more_promising)
   }
 }
@@ -136,19 +142,26 @@ fn Search.update_envelopes(edit self, ranges: [Range]) {
 }
 
 // Cuts the channel whose envelope promised the most that its real spend didn't deliver.
-fn choose_cut(outlines: [Polyline], ranges: [Range], positions: [Position], spends: [Int]) -> Cut? {
-  var chosen: Cut? = none, largest_shortfall = 0.001
+fn Search.choose_cut(self, ranges: [Range], positions: [Position], spends: [Int]) -> Cut? {
+  var chosen: Cut? = none, largest_shortfall = @ignored_shortfall
   for channel, range in ranges {
     if range.low == range.high { continue }
-    position = positions[channel]
-    shortfall = position.height - F64(outlines[channel].at(spends[channel]))
+    shortfall = positions[channel].height - F64(@outlines[channel].at(spends[channel]))
     if shortfall > largest_shortfall {
       largest_shortfall = shortfall
-
-      // Each side has to keep at least one spend.
-      chosen = Cut { channel, threshold: position.whole_spend().clamp(range.low, range.high - 1) }
+      chosen = Cut { channel, threshold: threshold_near(positions[channel].whole_spend(), range) }
     }
   }
 
   chosen
+}
+
+// Stays away from the ends of the range. Cuts that shaved off a cent at a time would make the tree
+// too deep to walk.
+fn threshold_near(spend: Int, range: Range) -> Cents {
+  require range.low < range.high
+  claim range.low <= result < range.high
+
+  margin = (range.high - range.low) / 32
+  spend.clamp(range.low + margin, range.high - 1 - margin)
 }
