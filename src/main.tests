@@ -94,6 +94,14 @@ test "a gap is optimal only within the tolerance" with scenarios {
   })
 }
 
+test "a smooth curve can't be bracketed exactly" with scenarios {
+  with_tool(() => {
+    exact = run_command("every --tolerance 0")
+    expect exact.exit_code == 1
+    expect exact.stdout.contains("the tolerance of 0%: the rest of the gap is rounding.")
+  })
+}
+
 test "bad input is refused" with scenarios {
   with_tool(() => {
     expect run_command("x")

@@ -1,12 +1,7 @@
 import random
 import ./amounts { max_cents, max_micros }
 import ./campaign { Channel }
-import ./samples { channel }
-
-// Returns a number from 1 to `most`, with each number of digits about as likely.
-fn of_any_size(edit rng: random.Rng, most: Int) -> Int {
-  F64(most).pow(rng.float()).to_int_clamped(1, most)
-}
+import ./samples { channel, of_any_size }
 
 fn one_channel(edit rng: random.Rng, scale: Int) -> Campaign {
   steepness = if rng.below(4) == 0 {

@@ -1,5 +1,7 @@
 import ./campaign { Channel }
-import ./samples { best_by_brute_force, channel, hill, keeps_the_rules, points, small_campaign }
+import ./samples {
+  best_by_brute_force, channel, hill, keeps_the_rules, lopsided_campaign, points, small_campaign,
+}
 
 const usual = Effort { tolerance: 0.01, max_nodes: 100_000 }
 
@@ -56,4 +58,11 @@ test "the search doesn't chase a gap that's only rounding" {
   ]
   plan = best(Campaign { budget: 450_000_000, channels, groups: [] }, usual)
   expect plan.bound == 4 and plan.node_count == 1
+}
+
+test "amounts of any size are solved, to within rounding" (seed: u64) {
+  campaign = lopsided_campaign(seed)
+  plan = best(campaign, usual)
+  expect keeps_the_rules(campaign, plan.split.spends) and not plan.ran_out
+  expect plan.is_optimal or plan.bound - plan.total <= 8 * campaign.channels.size
 }

@@ -1,6 +1,6 @@
 // Small campaigns for tests, and a slow model of the spec that tries every split of one.
 import random
-import ./amounts { max_cents }
+import ./amounts { max_cents, max_micros }
 import ./campaign { Campaign, Channel, Group }
 import ./curve { Curve, Formula }
 import ./polyline { Point, Polyline }
@@ -62,6 +62,35 @@ fn small_curve(edit rng: random.Rng, has_formulas: Bool) -> Curve {
       points(pairs)
     }
   }
+}
+
+// Returns a number from 1 to `most`, with each number of digits about as likely.
+pub fn of_any_size(edit rng: random.Rng, most: Int) -> Int {
+  F64(most).pow(rng.float()).to_int_clamped(1, most)
+}
+
+// Returns a campaign whose amounts range from a cent to the largest allowed, side by side.
+pub fn lopsided_campaign(seed: u64) -> Campaign {
+  var rng = random.new(seed)
+  groups = List.filled_by(rng.below(5), _ => group(of_any_size(edit rng, max_cents)))
+  channels = List.filled_by(1 + rng.below(8), _ => {
+    (spend, saturation) =
+      (of_any_size(edit rng, max_cents / 2), of_any_size(edit rng, max_micros / 8))
+    curve = match rng.below(3) {
+      0 => hill(saturation, spend, 0.5 + 5.0 * rng.float())
+      1 => :smooth(Formula { saturation, shape: :logistic(spend, of_any_size(edit rng, spend)) })
+      else => points([(spend, of_any_size(edit rng, saturation)), (2 * spend, saturation)])
+    }
+
+    var next = channel(curve, min_buy: of_any_size(edit rng, 2 * spend))
+    for g in 0..groups.size {
+      if rng.below(2) == 0 { next.groups.push(g) }
+    }
+
+    next
+  })
+
+  Campaign { budget: of_any_size(edit rng, max_cents), channels, groups }
 }
 
 pub fn keeps_the_rules(campaign: Campaign, spends: [Int]) -> Bool {

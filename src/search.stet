@@ -44,10 +44,7 @@ pub fn run(campaign: Campaign, outlines: [Polyline], effort: Effort) -> Findings
   var search = Search {
     campaign,
     outlines,
-
-    // Rounding to millionths can by itself leave a shortfall of up to 2. Closing that means trying
-    // spends one by one, which only a tolerance of 0 asks for.
-    ignored_shortfall: if effort.tolerance == 0 { 0.001 } else { 2.0 },
+    ignored_shortfall: ignored_shortfall(campaign, effort.tolerance),
     relaxation: Relaxation.new(campaign),
     enveloped: List.filled(outlines.size, none),
     best_spends: List.filled(outlines.size, 0),
@@ -66,6 +63,14 @@ pub fn run(campaign: Campaign, outlines: [Polyline], effort: Effort) -> Findings
   }
 
   Findings { spends: search.best_spends, certificate: Certificate { nodes: search.nodes }, ran_out }
+}
+
+// Rounding to millionths can by itself leave a shortfall of up to 2. Closing that means trying
+// spends one by one, which is only worth it if an exact answer is wanted and the outlines are
+// exact.
+fn ignored_shortfall(campaign: Campaign, tolerance: Tolerance) -> F64 {
+  is_exact = tolerance == 0 and campaign.channels.all(channel => channel.curve is :points(_))
+  if is_exact { 0.001 } else { 2.0 }
 }
 
 // In a tie, the newer lead is deeper in the tree, and so nearer to a real split.
