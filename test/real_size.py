@@ -1,0 +1,113 @@
+#!/usr/bin/env python3
+"""Runs the built program on campaigns of real size, and checks its JSON independently."""
+import json
+import math
+import os
+import random
+import subprocess
+from decimal import Decimal
+
+
+def make_campaign(seed, channel_count, group_count):
+    rng = random.Random(seed)
+    channels = []
+    for i in range(channel_count):
+        size = rng.randrange(10_000, 100_000)
+        top = round(size * rng.uniform(1.5, 4))
+        curve = rng.choice([
+            {"type": "hill", "saturation": top, "half_spend": size, "steepness": rng.uniform(1, 5)},
+            {"type": "logistic", "saturation": top, "midpoint": size, "width": size // 4},
+            {"type": "points", "points": [[size // 2, top // 10], [size, top // 2], [2 * size, top]]},
+        ])
+        channels.append({
+            "name": f"channel {i}",
+            "curve": curve,
+            "min_buy": rng.randrange(size),
+            "max_spend": rng.randrange(size, 4 * size),
+        })
+
+    groups = []
+    for g in range(group_count):
+        members = [channel["name"] for channel in rng.sample(channels, channel_count // 4)]
+        groups.append({"name": f"group {g}", "limit": 35_000 * len(members), "channels": members})
+
+    return {"budget": 30_000 * channel_count, "channels": channels, "groups": groups}
+
+
+def response(curve, spend):
+    if curve["type"] == "hill":
+        n = curve["steepness"]
+        return curve["saturation"] * spend**n / (curve["half_spend"] ** n + spend**n)
+
+    if curve["type"] == "logistic":
+        def share(x):
+            return 1 / (1 + math.exp((curve["midpoint"] - x) / curve["width"]))
+        return curve["saturation"] * (share(spend) - share(0)) / (1 - share(0))
+
+    points = [[0, 0]] + curve["points"]
+    for (x0, y0), (x1, y1) in zip(points, points[1:]):
+        if spend <= x1:
+            return y0 + (y1 - y0) * (spend - x0) / (x1 - x0)
+    return points[-1][1]
+
+
+def is_allowed(channel, spend):
+    return spend == 0 or channel["min_buy"] <= spend <= channel["max_spend"]
+
+
+def run(campaign, *options):
+    done = subprocess.run(
+        [os.environ["PROGRAM"], "-", "--json", *options],
+        input=json.dumps(campaign), stdout=subprocess.PIPE, text=True, check=True,
+    )
+    report = json.loads(done.stdout, parse_float=Decimal)
+    spends = {row["name"]: row["spend"] for row in report["channels"]}
+
+    assert sum(spends.values()) + report["unspent"] == report["budget"] and report["unspent"] >= 0
+    for channel, row in zip(campaign["channels"], report["channels"], strict=True):
+        assert is_allowed(channel, row["spend"]), row
+        assert abs(response(channel["curve"], float(row["spend"])) - float(row["return"])) < 2e-6, row
+    for group, row in zip(campaign["groups"], report["groups"], strict=True):
+        assert sum(spends[name] for name in group["channels"]) == row["spend"] <= group["limit"], row
+
+    assert sum(row["return"] for row in report["channels"]) == report["return"]
+    assert report["optimal"]
+    assert 0 <= report["bound"] - report["return"] == report["gap"] <= report["return"] / 10_000
+    return report, spends
+
+
+def best_on_a_grid(campaign, step):
+    """The best split in multiples of `step`, by dynamic programming. It ignores groups."""
+    best = [0.0] * (campaign["budget"] // step + 1)
+    for channel in campaign["channels"]:
+        choices = [
+            (k, response(channel["curve"], k * step))
+            for k in range(len(best)) if is_allowed(channel, k * step)
+        ]
+        best = [
+            max(best[total - k] + earned for k, earned in choices if k <= total)
+            for total in range(len(best))
+        ]
+    return best[-1]
+
+
+# No split on a grid beats the bound.
+for seed in range(5):
+    campaign = make_campaign(seed, 12, 0)
+    report, _ = run(campaign, "--up-to", "0")
+    assert best_on_a_grid(campaign, 500) <= float(report["bound"]) + 1e-4, seed
+
+# A run at each threshold funds its channel, and a run just below it doesn't.
+campaign = make_campaign(5, 50, 6)
+entries = [row for row in run(campaign)[0]["thresholds"] if row["outlook"] == "enters"]
+assert len(entries) >= 10
+for entry in entries:
+    assert not entry["rough"]
+    budget = entry["budget"]
+    last_digit = Decimal(10) ** (budget.adjusted() - 3)
+    _, at = run(campaign, "--up-to", "0", "--budget", str(budget))
+    _, below = run(campaign, "--up-to", "0", "--budget", str(budget - last_digit))
+    assert at[entry["channel"]] == entry["spend"] > 0 == below[entry["channel"]], entry
+
+run(make_campaign(6, 150, 8))
+run(make_campaign(7, 5_000, 10), "--up-to", "0")
