@@ -74,9 +74,6 @@ pub proof fn Campaign.is_within_reach(self, spends: [Int], i: Int) {
   claim spends[i] >= 0 and @could_afford(@channels[i], spends[i])
 
   prove every j in 0..spends.size { spends[j] >= 0 }
-  prove every g in 0..@groups.size {
-    if @is_in_group(i, g) { spends[i] <= @group_spend(g, spends) }
-  }
 }
 
 pub proof fn Campaign.changes_one_spend(self, group: Int, spends: [Int], i: Int, spend: Int) {

@@ -189,12 +189,18 @@ proof fn Cut.loses_nothing(
   claim earnings.sum() <= bound
 
   if spends[@channel] > @threshold {
+    // The split itself is on the upper side.
     prove is_within(upper, spends)
   } else if @twins.first_where(twin => spends[twin] > @threshold) is some(twin) {
     mirror_is_possible(campaign, outlines, ranges, spends, earnings, @channel, twin)
+
+    // Trading places with that twin puts it on the upper side.
     prove is_within(upper, spends.swapped(@channel, twin))
+
+    // So the upper side's bound covers it.
     prove earnings.swapped(@channel, twin).sum() <= bound
   } else {
+    // Neither the channel nor any twin is above the threshold.
     prove is_within(lower, spends)
   }
 }
@@ -216,6 +222,7 @@ proof fn mirror_is_possible(
   prove every g in 0..campaign.groups.size {
     campaign.group_spend(g, spends.swapped(i, j)) == campaign.group_spend(g, spends)
   } by {
+    // A swap is two changes, and in any group they cancel out.
     campaign.changes_one_spend(g, spends, i, spends[j])
     campaign.changes_one_spend(g, spends.with_item_at(i, spends[j]), j, spends[i])
   }

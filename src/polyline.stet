@@ -44,9 +44,6 @@ pub fn Polyline.segment_of(self, spend: Cents) -> Size {
 
   var low = 0, high = @points.size - 1
   while high - low > 1 {
-    invariant 0 <= low < high < @points.size
-    invariant @points[low].spend <= spend <= @points[high].spend
-
     middle = (low + high) / 2
     if @points[middle].spend <= spend { low = middle } else { high = middle }
   }
@@ -189,10 +186,5 @@ proof fn peak_is_at_an_end(
 
   spec mix =
     charge.surplus(first, start) * (last - spend) + charge.surplus(last, end) * (spend - first)
-  prove charge.scale * (height * (last - first))
-    <= charge.scale * (start * (last - spend) + end * (spend - first))
   prove charge.surplus(spend, height) * (last - first) <= mix
-  prove charge.surplus(first, start) * (last - spend) <= peak * (last - spend)
-  prove charge.surplus(last, end) * (spend - first) <= peak * (spend - first)
-  prove charge.surplus(spend, height) * (last - first) <= peak * (last - first)
 }

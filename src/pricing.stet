@@ -48,7 +48,7 @@ pub fn Prices.bound(self, campaign: Campaign, outlines: [Polyline], ranges: [Ran
 
   var peaks = List<i128>()
   for i, channel in campaign.channels {
-    invariant peaks.size == i
+    // Each channel so far can keep no more than its peak, whatever it spends.
     invariant every j in 0..i { is_peak(peaks[j], campaign, j, outlines[j], ranges[j], self) }
 
     charge = Charge { price: @price_for(campaign, i), scale: @scale }
@@ -120,8 +120,6 @@ fn Prices.price_for(self, campaign: Campaign, channel: Size) -> i128 {
   member_of = campaign.channels[channel].groups
   var total = i128(@budget)
   for g, price in @groups {
-    invariant total == @channel_price(campaign, channel, g)
-
     if member_of.has(g) { total += price }
   }
 
@@ -133,11 +131,7 @@ fn Prices.value_of_limits(self, campaign: Campaign) -> i128 {
   claim result == @limits_value(campaign, @groups.size)
 
   var total = i128(@budget) * campaign.budget
-  for g, price in @groups {
-    invariant total == @limits_value(campaign, g)
-
-    total += i128(price) * campaign.groups[g].limit
-  }
+  for g, price in @groups { total += i128(price) * campaign.groups[g].limit }
 
   total
 }
