@@ -28,7 +28,7 @@
 - The text report shows returns to two places, or to six if the total is under 1,000. Each is rounded
   by itself, and the bound and the gap are rounded up.
 - A gap of a few millionths for each channel can be left by rounding, and a Hill or logistic curve
-  leaves about 0.00005% at best. A tolerance that's finer than that is reported as not met.
+  can leave about 0.00005% more. A tolerance that's finer than that is reported as not met.
 - A worthwhile budget is the first above the given one that's found to fund the channel, rounded up to
   four significant digits. It's only as sharp as the tolerance, and the channel may be dropped again
   at a higher budget.

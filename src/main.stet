@@ -22,7 +22,10 @@ data Options {
 }
 
 Options is cli.Cli {
-  file as "FILE", budget as "--budget AMOUNT", tolerance as "--tolerance PERCENT"
+  file as "FILE",
+  budget as "--budget AMOUNT",
+  tolerance as "--tolerance PERCENT",
+  up_to as "--up-to AMOUNT"
 }
 
 table Outcome | exit_code: u8 {
