@@ -93,6 +93,62 @@ pub fn lopsided_campaign(seed: u64) -> Campaign {
   Campaign { budget: of_any_size(edit rng, max_cents), channels, groups }
 }
 
+// Returns up to five channels of every kind, with minimum buys, maximums, twins and groups that may
+// overlap. Its amounts of money are up to about `scale` cents, and its returns are of any size.
+pub fn varied_campaign(seed: u64, scale: Int) -> Campaign {
+  var rng = random.new(seed), channels = List<Channel>()
+  groups = List.filled_by(rng.below(4), _ => group(rng.below(scale + 1)))
+  highest_return = of_any_size(edit rng, max_micros / 8)
+  for _ in 0..2 + rng.below(4) {
+    if channels.last() is some(previous) and rng.below(5) == 0 {
+      channels.push(copy previous)
+      continue
+    }
+
+    typical_spend = 1 + rng.below(max(scale / 2, 1))
+    saturation = max(highest_return / of_any_size(edit rng, 100), 1)
+    var next = channel(varied_curve(edit rng, typical_spend, saturation))
+    next.min_buy = [1, typical_spend, 1 + rng.below(typical_spend)][rng.below(3)]
+    if rng.below(2) == 0 { next.max_spend = next.min_buy + rng.below(typical_spend) }
+    for g in 0..groups.size {
+      if rng.below(2) == 0 { next.groups.push(g) }
+    }
+
+    channels.push(next)
+  }
+
+  Campaign { budget: rng.below(scale + 1), channels, groups }
+}
+
+fn varied_curve(edit rng: random.Rng, spend: Int, saturation: Int) -> Curve {
+  match rng.below(7) {
+    0 | 1 => hill(saturation, spend, 0.5 + 5.0 * rng.float())
+    2 => hill(saturation, spend, 0.001 * F64(1e6).pow(rng.float()))
+    3 | 4 => :smooth(Formula { saturation, shape: :logistic(spend, of_any_size(edit rng, spend)) })
+    5 => points([(spend, saturation)])
+    else => points([(spend, rng.below(saturation)), (2 * spend, saturation)])
+  }
+}
+
+// Returns the most that a channel can get, if it's to keep the rules while the others keep their
+// `spends`. That's 0 if there's no room for its minimum buy.
+pub fn most_for(campaign: Campaign, spends: [Int], index: Size) -> Int {
+  var trial = copy spends
+  var low = campaign.channels[index].min_buy - 1, high = campaign.budget + 1, most = 0
+  while high - low > 1 {
+    middle = (low + high) / 2
+    trial[index] = middle
+    if keeps_the_rules(campaign, trial) {
+      low = middle
+      most = middle
+    } else {
+      high = middle
+    }
+  }
+
+  most
+}
+
 pub fn keeps_the_rules(campaign: Campaign, spends: [Int]) -> Bool {
   var group_totals = List.filled(campaign.groups.size, 0)
   for i, spend in spends {
