@@ -20,7 +20,8 @@
 
 ## Other rules
 - Money stays unspent if the limits leave it nowhere to go, or if it would earn less than a
-  millionth more.
+  millionth more, and only then. That counts dropped channels too, whatever the tolerance. What the
+  search leaves over is offered first to the channel that would gain the most from it.
 - Among identical channels, those listed first get the most.
 - Names are matched without regard to case or surrounding spaces, and have to be unique among the
   channels and among the groups. A field that isn't known is refused.

@@ -20,6 +20,14 @@ test "a formula rises from nothing to at most its saturation" (shape: Shape, a: 
   expect curve.response(min(a, b)) <= curve.response(max(a, b)) <= 1_000_000
 }
 
+// Rounding errors are largest here, and might have made a curve dip from one cent to the next.
+test "a formula never falls by the cent, however large its returns" (shape: Shape, from: Cents) {
+  curve: Curve = :smooth(Formula { saturation: max_micros, shape })
+  for spend in from..min(from + 100, max_cents) {
+    expect curve.response(spend) <= curve.response(spend + 1)
+  }
+}
+
 test "the steepest curves don't overflow" {
   expect curve_of(:hill(max_cents, 1000.0)).response(1) == 0
   expect curve_of(:hill(1, 1000.0)).response(max_cents) == 1_000_000

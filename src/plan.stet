@@ -65,7 +65,7 @@ pub fn best_split(campaign: Campaign, effort: Effort) -> (Split, Bool) {
 
 fn find_split(campaign: Campaign, outlines: [Polyline], effort: Effort) -> (Split, Findings) {
   findings = search.run(campaign, outlines, effort)
-  (Split.fit(campaign, polished(campaign, findings.spends)), findings)
+  (polished(campaign, findings.spends), findings)
 }
 
 // The outlines' error takes up at most half of the tolerance, so the search can close the rest.

@@ -1,6 +1,9 @@
+import random
+import ./amounts { max_cents }
 import ./campaign { Channel }
 import ./samples {
-  best_by_brute_force, channel, hill, keeps_the_rules, lopsided_campaign, points, small_campaign,
+  best_by_brute_force, channel, group, hill, keeps_the_rules, lopsided_campaign, most_for,
+  of_any_size, points, small_campaign, varied_campaign, varied_effort,
 }
 
 const usual = Effort { tolerance: 0.01, max_nodes: 100_000 }
@@ -65,4 +68,57 @@ test "amounts of any size are solved, to within rounding" (seed: u64) {
   plan = best(campaign, usual)
   expect keeps_the_rules(campaign, plan.split.spends) and not plan.ran_out
   expect plan.is_optimal or plan.bound - plan.total <= 8 * campaign.channels.size
+}
+
+test "money that the search leaves over funds a dropped channel that it's enough for" {
+  // The second channel promises more for the last 1,000 than the third, but costs 1,100. The first
+  // is so large that the difference is within the tolerance.
+  channels: List<Channel> = [
+    channel(points([(1_000_000, 9_000_000)]), min_buy: 1_000_000),
+    channel(points([(1_100, 880)]), min_buy: 1_100),
+    channel(points([(1_000, 500)]), min_buy: 1_000, groups: [0]),
+  ]
+
+  roomy = Campaign { budget: 1_001_000, channels, groups: [group(1_001_000)] }
+  expect best(roomy, usual).split == Split { spends: [1_000_000, 0, 1_000], unspent: 0 }
+  expect best(Campaign { ..roomy, groups: [group(999)] }, usual).split
+    == Split { spends: [1_000_000, 0, 0], unspent: 1_000 }
+}
+
+// A rule is seldom put to the test by one campaign, so each run draws several.
+fn for_drawn_plans(seed: u64, check: fn(Campaign, Plan)) {
+  var rng = random.new(seed)
+  for _ in 0..8 {
+    campaign = varied_campaign(u64(rng.below(1 << 60)), of_any_size(edit rng, max_cents))
+    check(campaign, best(campaign, varied_effort(edit rng)))
+  }
+}
+
+test "unspent money couldn't earn any channel more, whether it's funded or dropped" (seed: u64) {
+  for_drawn_plans(seed, (campaign, plan) => {
+    for i, each_channel in campaign.channels {
+      most = most_for(campaign, plan.split.spends, i)
+      expect each_channel.curve.response(most) <= plan.earnings[i]
+    }
+  })
+}
+
+test "no channel could earn as much for less" (seed: u64) {
+  for_drawn_plans(seed, (campaign, plan) => {
+    for i, spend in plan.split.spends {
+      if spend == 0 { continue }
+      next_lower = if spend > campaign.channels[i].min_buy { spend - 1 } else { 0 }
+      expect campaign.channels[i].curve.response(next_lower) < plan.earnings[i]
+    }
+  })
+}
+
+test "among identical channels, those listed first get the most" (seed: u64) {
+  for_drawn_plans(seed, (campaign, plan) => {
+    for i, spend in plan.split.spends {
+      for j in 0..i {
+        if campaign.channels[j] == campaign.channels[i] { expect plan.split.spends[j] >= spend }
+      }
+    }
+  })
 }

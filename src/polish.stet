@@ -3,17 +3,25 @@
 import ./amounts { Cents }
 import ./campaign { Campaign, Channel }
 import ./envelope { Envelope }
+import ./leftover { topped_up }
 import ./polyline { Point }
 import ./relaxation { Relaxation }
 import ./split { Split }
 
 // `spends` has to keep the campaign's rules.
-pub fn polished(campaign: Campaign, spends: [Int]) -> List<Int> {
+pub fn polished(campaign: Campaign, spends: [Int]) -> Split {
+  claim result.is_valid_for(campaign)
+
   climbed = climb(campaign, spends)
-  var trimmed =
+  var wishes =
     List.filled_by(climbed.size, i => Int(cheapest_equal_spend(campaign.channels[i], climbed[i])))
-  favor_earlier_twins(campaign.channels, edit trimmed)
-  trimmed
+
+  // Each round raises the return, and the second seldom finds anything to add.
+  loop {
+    favor_earlier_twins(campaign.channels, edit wishes)
+    split = Split.fit(campaign, wishes)
+    wishes = topped_up(campaign, split) else return split
+  }
 }
 
 // Among identical channels, those listed first get the most. If that were left to chance, one would

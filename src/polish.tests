@@ -4,7 +4,7 @@ test "equal concave channels end up with equal spends" {
   channels = List.filled(3, channel(hill(100_000_000_000, 1_000_000, 2.0)))
   spends = polished(Campaign { budget: 6_000_000, channels, groups: [] }, [
     1_500_000, 2_000_000, 2_400_000,
-  ])
+  ]).spends
   expect spends.sum() == 6_000_000
   expect spends.all(spend => (spend - 2_000_000).abs() <= 25)
 }
@@ -16,19 +16,20 @@ test "money that earns nothing isn't spent" {
     channel(points([(100, 0)])),
   ]
 
-  expect polished(Campaign { budget: 1_000, channels, groups: [] }, [300, 300, 300])
+  expect polished(Campaign { budget: 1_000, channels, groups: [] }, [300, 300, 300]).spends
     == [100, 150, 0]
 }
 
 test "polishing keeps the rules and loses no return" (seed: u64, wanted: [u8; 4]) {
   campaign = small_campaign(seed, has_formulas: true)
   before = Split.fit(campaign, List.filled_by(campaign.channels.size, i => Int(wanted[i] % 12)))
-  spends = polished(campaign, before.spends)
+  spends = polished(campaign, before.spends).spends
   expect keeps_the_rules(campaign, spends)
   expect Split.fit(campaign, spends).total_response(campaign) >= before.total_response(campaign)
 }
 
 test "of identical channels, the first ones are funded" {
   channels = List.filled(3, channel(points([(100, 50)]), min_buy: 100))
-  expect polished(Campaign { budget: 200, channels, groups: [] }, [0, 100, 100]) == [100, 100, 0]
+  expect polished(Campaign { budget: 200, channels, groups: [] }, [0, 100, 100]).spends
+    == [100, 100, 0]
 }

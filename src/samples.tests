@@ -4,6 +4,7 @@ import ./amounts { max_cents, max_micros }
 import ./campaign { Campaign, Channel, Group }
 import ./curve { Curve, Formula }
 import ./polyline { Point, Polyline }
+import ./search { Effort, Tolerance }
 
 pub fn hill(saturation: Int, half_spend: Int, steepness: F64) -> Curve {
   :smooth(Formula { saturation, shape: :hill(half_spend, steepness) })
@@ -127,6 +128,16 @@ fn varied_curve(edit rng: random.Rng, spend: Int, saturation: Int) -> Curve {
     3 | 4 => :smooth(Formula { saturation, shape: :logistic(spend, of_any_size(edit rng, spend)) })
     5 => points([(spend, saturation)])
     else => points([(spend, rng.below(saturation)), (2 * spend, saturation)])
+  }
+}
+
+const tolerances: List<Tolerance> = [0, 0.0001, 0.01, 0.5, 3, 20, 100]
+
+// Returns options that a user might give, including ones that cut the search short.
+pub fn varied_effort(edit rng: random.Rng) -> Effort {
+  Effort {
+    tolerance: tolerances[rng.below(tolerances.size)],
+    max_nodes: [1, 5, 25, 500][rng.below(4)],
   }
 }
 

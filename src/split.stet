@@ -35,7 +35,7 @@ pub fn Split.fit(campaign: Campaign, wishes: [Int]) -> Split {
   Split { spends, unspent }
 }
 
-fn least_room(rooms: [Int], groups: [Size]) -> Int {
+pub fn least_room(rooms: [Int], groups: [Size]) -> Int {
   claim every g in groups { result <= rooms[g] }
 
   var least = Int.max_value()
@@ -43,7 +43,7 @@ fn least_room(rooms: [Int], groups: [Size]) -> Int {
   least
 }
 
-fn use_room(edit rooms: List<Int>, groups: [Size], spend: Int) {
+pub fn use_room(edit rooms: List<Int>, groups: [Size], spend: Int) {
   claim rooms.size == (old rooms).size
   claim every g in 0..rooms.size {
     rooms[g] == (old rooms)[g] - if groups.has(g) { spend } else { 0 }
@@ -52,6 +52,13 @@ fn use_room(edit rooms: List<Int>, groups: [Size], spend: Int) {
   for g in 0..rooms.size {
     if groups.has(g) { rooms[g] -= spend }
   }
+}
+
+// Returns what's left of each group's limit.
+pub fn Split.rooms(self, campaign: Campaign) -> List<Int> {
+  var rooms = campaign.groups.map(group => Int(group.limit))
+  for i, spend in @spends { use_room(edit rooms, campaign.channels[i].groups, spend) }
+  rooms
 }
 
 // Returns what each channel earns.

@@ -1,0 +1,24 @@
+import ./samples { channel, group, points }
+
+fn lump(cost: Int, earned: Int, groups: [Size] = []) -> Channel {
+  channel(points([(cost, earned)]), cost, groups)
+}
+
+fn top_up_from_nothing(campaign: Campaign) -> List<Int>? {
+  topped_up(campaign, Split.fit(campaign, List.filled(campaign.channels.size, 0)))
+}
+
+test "the channel that gains the most goes first, and takes only what it needs" {
+  channels: List<Channel> = [lump(40, 1), lump(60, 9), lump(50, 5), lump(30, 3)]
+  expect top_up_from_nothing(Campaign { budget: 100, channels, groups: [] }) == [0, 60, 0, 30]
+}
+
+test "what one channel takes counts against its groups" {
+  channels: List<Channel> = [lump(30, 9, [0]), lump(30, 5, [0]), lump(30, 1)]
+  expect top_up_from_nothing(Campaign { budget: 100, channels, groups: [group(59)] }) == [30, 0, 30]
+}
+
+test "money is kept if it's short of a minimum buy or a millionth" {
+  channels: List<Channel> = [lump(100, 9), channel(points([(100, 1)]))]
+  expect top_up_from_nothing(Campaign { budget: 99, channels, groups: [] }) is none
+}
