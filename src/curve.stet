@@ -27,6 +27,15 @@ pub fn Curve.response(self, spend: Cents) -> Micros {
   }
 }
 
+// Claims that rely on this say so, since it's only tested.
+pub spec fn Curve.never_falls(self) -> Bool {
+  every low: Cents {
+    every high: Cents {
+      if low <= high { @response(low) <= @response(high) }
+    }
+  }
+}
+
 // Returns what `spend` earns, in millionths and before rounding.
 pub fn Formula.height(self, spend: Cents) -> F64 {
   if spend == 0 { return 0.0 }

@@ -1,4 +1,5 @@
 import ./amounts { max_cents }
+import ./samples { varied_campaign }
 
 fn curve_of(shape: Shape) -> Curve { :smooth(Formula { saturation: 1_000_000, shape }) }
 
@@ -18,6 +19,13 @@ test "a formula rises from nothing to at most its saturation" (shape: Shape, a: 
   curve = curve_of(shape)
   expect curve.response(0) == 0
   expect curve.response(min(a, b)) <= curve.response(max(a, b)) <= 1_000_000
+}
+
+test "no kind of curve ever falls" (seed: u64) {
+  for each_channel in varied_campaign(seed, 200).channels {
+    curve = each_channel.curve
+    for spend in 0..250 { expect curve.response(spend) <= curve.response(spend + 1) }
+  }
 }
 
 // Rounding errors are largest here, and might have made a curve dip from one cent to the next.

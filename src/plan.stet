@@ -1,5 +1,6 @@
 // The program's answer: a split, a bound on every other, and whether the two are close.
 import ./campaign { Campaign }
+import ./leftover { is_well_spent }
 import ./outline
 import ./polish { polished }
 import ./polyline { Polyline }
@@ -20,6 +21,7 @@ pub data Plan {
 
 pub fn best(campaign: Campaign, effort: Effort) -> Plan {
   claim result.split.is_valid_for(campaign)
+  claim is_well_spent(campaign, result.split.spends)
   claim result.total == result.earnings.sum() and result.earnings.size == campaign.channels.size
   claim every i in 0..campaign.channels.size {
     result.earnings[i] == campaign.channels[i].curve.response(result.split.spends[i])

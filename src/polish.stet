@@ -3,14 +3,14 @@
 import ./amounts { Cents }
 import ./campaign { Campaign, Channel }
 import ./envelope { Envelope }
-import ./leftover { topped_up }
+import ./leftover { is_well_spent, topped_up }
 import ./polyline { Point }
 import ./relaxation { Relaxation }
 import ./split { Split }
 
 // `spends` has to keep the campaign's rules.
 pub fn polished(campaign: Campaign, spends: [Int]) -> Split {
-  claim result.is_valid_for(campaign)
+  claim result.is_valid_for(campaign) and is_well_spent(campaign, result.spends)
 
   climbed = climb(campaign, spends)
   var wishes =

@@ -37,6 +37,7 @@ pub fn Split.fit(campaign: Campaign, wishes: [Int]) -> Split {
 
 pub fn least_room(rooms: [Int], groups: [Size]) -> Int {
   claim every g in groups { result <= rooms[g] }
+  claim result == Int.max_value() or any g in groups { result == rooms[g] }
 
   var least = Int.max_value()
   for g in groups { least = min(least, rooms[g]) }
@@ -56,8 +57,21 @@ pub fn use_room(edit rooms: List<Int>, groups: [Size], spend: Int) {
 
 // Returns what's left of each group's limit.
 pub fn Split.rooms(self, campaign: Campaign) -> List<Int> {
+  claim result.size == campaign.groups.size
+  claim every g in 0..result.size {
+    campaign.group_spend(g, @spends) + result[g] == campaign.groups[g].limit
+  }
+
   var rooms = campaign.groups.map(group => Int(group.limit))
-  for i, spend in @spends { use_room(edit rooms, campaign.channels[i].groups, spend) }
+  for i, spend in @spends {
+    invariant rooms.size == campaign.groups.size
+    invariant every g in 0..rooms.size {
+      campaign.group_spend(g, @spends[..i]) + rooms[g] == campaign.groups[g].limit
+    }
+
+    use_room(edit rooms, campaign.channels[i].groups, spend)
+  }
+
   rooms
 }
 
