@@ -1,5 +1,5 @@
 // The problem to solve, and what it means for a split to keep to its rules.
-import ./amounts { Cents }
+import ./amounts { Cents, max_cents }
 import ./curve { Curve, PositiveCents }
 
 pub data Channel {
@@ -18,6 +18,7 @@ pub data Campaign { budget: Cents, channels: List<Channel>, groups: List<Group> 
 pub fn Channel.least_spend_for(self, target: Int, enough: Cents) -> Cents {
   claim result <= enough
   claim if @curve.response(enough) >= target { @curve.response(result) >= target }
+  claim result <= @min_buy or @curve.response(result - 1) < target
 
   if target <= 0 { return 0 }
 
@@ -51,11 +52,20 @@ pub spec fn Campaign.allows(self, spends: [Int]) -> Bool {
     and every g in 0..@groups.size { @group_spend(g, spends) <= @groups[g].limit }
 }
 
+// Says that `earnings` is what the channels' own curves return for `spends`.
+pub spec fn Campaign.earns(self, spends: [Int], earnings: [Int]) -> Bool {
+  spends.size == @channels.size and earnings.size == spends.size and every i in 0..spends.size {
+    0 <= spends[i] <= max_cents and earnings[i] == @channels[i].curve.response(spends[i])
+  }
+}
+
 // Returns the most that a channel could get if it were the only one funded.
 pub fn Campaign.reach(self, channel: Channel) -> Cents {
   claim every spend: Int {
     if @could_afford(channel, spend) { spend <= result }
   }
+
+  claim @could_afford(channel, result)
 
   var most = min(@budget, channel.max_spend)
   for g in channel.groups { most = min(most, @groups[g].limit) }

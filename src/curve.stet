@@ -18,7 +18,9 @@ pub type Shape =
 
 // Returns what `spend` earns, to a millionth.
 pub fn Curve.response(self, spend: Cents) -> Micros {
-  claim if self is :points(line) { line.covers(spend, result) }
+  claim if self is :points(line) {
+    line.covers(spend, result) and not line.covers(spend, result + 1)
+  }
 
   match self {
     :points(line) => line.at(spend)

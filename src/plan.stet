@@ -40,6 +40,17 @@ pub fn best(campaign: Campaign, effort: Effort) -> Plan {
     }
   }
 
+  // With only curves of points, rule 4 of NOTES.md therefore rests on nothing that's just tested.
+  claim if campaign.channels.all(channel => channel.curve is :points(_)) {
+    every spends: List<Int> {
+      every earnings: List<Int> {
+        if campaign.allows(spends) and campaign.earns(spends, earnings) {
+          earnings.sum() <= result.bound
+        }
+      }
+    }
+  }
+
   outlines = outlines_for(campaign, effort.tolerance)
   (split, findings) = find_split(campaign, outlines, effort)
   earnings = split.responses(campaign)

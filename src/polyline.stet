@@ -31,7 +31,7 @@ pub spec fn Polyline.covers(self, spend: Int, height: Int) -> Bool {
 
 // Returns the height at `spend`, rounded down.
 pub fn Polyline.at(self, spend: Cents) -> Micros {
-  claim @covers(spend, result)
+  claim @covers(spend, result) and not @covers(spend, result + 1)
 
   k = @segment_of(spend)
   height_between(@points[k], @points[k + 1], spend)
