@@ -10,6 +10,12 @@ type Amount = Decimal(6)
 type Hundredths = Decimal(2)
 type Percent = Decimal(4)
 
+// A return as it's printed.
+type Figure = exact(Amount) | rounded(Hundredths)
+
+// The bound and the gap as they're printed. `share` is the gap as a percentage of the return.
+data Ceilings { bound: Figure, gap: Figure, share: Percent? }
+
 pub fn of_plan(campaign: Campaign, plan: Plan, effort: Effort) -> Text {
   var sections: List<Text> = [allocations(campaign, plan)]
   if campaign.groups.size > 0 { sections.push(groups(campaign, plan)) }
@@ -21,12 +27,12 @@ fn allocations(campaign: Campaign, plan: Plan) -> Text {
   var rows: List<List<Text>> = [["Channel", "Spend", "Return"]]
   for i, channel in campaign.channels {
     spend = plan.split.spends[i]
-    earned = return_text(plan.earnings[i], plan, :half_up)
+    earned = figure(plan.earnings[i], plan, :half_up).text()
     rows.push([channel.name, money(spend), earned] + note(channel, spend))
   }
 
   rows.push(["Unspent", money(plan.split.unspent)])
-  rows.push(["Total", money(campaign.budget), return_text(plan.total, plan, :half_up)])
+  rows.push(["Total", money(campaign.budget), figure(plan.total, plan, :half_up).text()])
   unicode.format_table(rows, [:left, :right, :right])
 }
 
@@ -48,7 +54,6 @@ fn groups(campaign: Campaign, plan: Plan) -> Text {
   unicode.format_table(rows, [:left, :right, :right])
 }
 
-// Bounds are rounded up, so that they're still true as printed.
 fn verdict(plan: Plan, effort: Effort) -> Text {
   tolerance = "the tolerance of {effort.tolerance.text().without_trailing_zeros()}%"
   status = if plan.is_optimal {
@@ -59,17 +64,30 @@ fn verdict(plan: Plan, effort: Effort) -> Text {
     "Not shown to be within {tolerance}: the rest of the gap is rounding."
   }
 
-  bound = return_text(plan.bound, plan, :up)
-  gain = return_text(plan.bound - plan.total, plan, :up)
-  "{status}\nNo split returns more than {bound}, so at most {gain}{gap_share(plan)} is left to gain.\n"
+  Ceilings { bound, gap, share } = ceilings(plan)
+  aside = share.map(percent => " ({percent.text().without_trailing_zeros()}%)") else ""
+  "{status}\nNo split returns more than {bound.text()}, so at most {gap.text()}{aside} is left to gain.\n"
 }
 
-fn gap_share(plan: Plan) -> Text {
-  if plan.total == 0 { return "" }
+// These are rounded up, so that they're still true as printed.
+fn ceilings(plan: Plan) -> Ceilings {
+  require 0 <= plan.total <= plan.bound
+  spec gap = plan.bound - plan.total
+  claim plan.bound <= result.bound.micros() < plan.bound + 10_000
+  claim gap <= result.gap.micros() < gap + 10_000
+
+  // A percentage's units are ten-thousandths.
+  claim if result.share is some(share) {
+    (share.units - 1) * plan.total < gap * 100 * 10_000 <= share.units * plan.total
+  }
 
   // A gap too large to state as a percentage is clear enough without one.
-  units = (plan.bound - plan.total).mul_div(1_000_000, plan.total, :up) else return ""
-  " ({Percent.units(units).text().without_trailing_zeros()}%)"
+  share_units = (plan.bound - plan.total).mul_div(1_000_000, plan.total, :up)
+  Ceilings {
+    bound: figure(plan.bound, plan, :up),
+    gap: figure(plan.bound - plan.total, plan, :up),
+    share: share_units.map(units => Percent.units(units)),
+  }
 }
 
 pub fn of_thresholds(campaign: Campaign, thresholds: [Threshold]) -> Text {
@@ -107,8 +125,22 @@ fn threshold_row(campaign: Campaign, threshold: Threshold) -> List<Text> {
 fn money(cents: Cents) -> Text { Money.units(cents).text().with_commas() }
 
 // Small returns, such as shares of an audience, keep all six places.
-fn return_text(micros: Int, plan: Plan, rounding: Round) -> Text {
-  if plan.total < 1_000_000_000 { return Amount.units(micros).text().with_commas() }
+fn figure(micros: Int, plan: Plan, rounding: Round) -> Figure {
+  if plan.total < 1_000_000_000 { return :exact(Amount.units(micros)) }
   hundredths = micros.mul_div(1, 10_000, rounding) else panic("a quotient is smaller")
-  Hundredths.units(hundredths).text().with_commas()
+  :rounded(Hundredths.units(hundredths))
+}
+
+spec fn Figure.micros(self) -> Int {
+  match self {
+    :exact(amount) => amount.units
+    :rounded(amount) => amount.units * 10_000
+  }
+}
+
+fn Figure.text(self) -> Text {
+  match self {
+    :exact(amount) => amount.text().with_commas()
+    :rounded(amount) => amount.text().with_commas()
+  }
 }

@@ -1,0 +1,64 @@
+import ./amounts { Micros }
+import ./samples { channel, points }
+import ./split { Split }
+
+// Returns the report on one channel that earns `total`. Both amounts are in millionths.
+fn report_on(total: Int, bound: Int) -> Text {
+  plan = Plan {
+    split: Split { spends: [100], unspent: 0 },
+    earnings: [total],
+    total,
+    bound,
+    is_optimal: false,
+    node_count: 1,
+    ran_out: true,
+  }
+
+  campaign = Campaign { budget: 100, channels: [channel(points([(100, total)]))], groups: [] }
+  of_plan(campaign, plan, Effort { tolerance: 0, max_nodes: 1 })
+}
+
+fn between(text: Str, start: Str, end: Str) -> Str {
+  (_, some(rest)) = text.cut_text(start) else panic("the report lacks {start}")
+  rest.cut_text(end).0
+}
+
+fn shown_limits(total: Int, bound: Int) -> Text {
+  between(report_on(total, bound), "No split returns more than ", " is left to gain.\n")
+}
+
+test shown_limits {
+  2_000_000_000, 2_000_000_000 => "2,000.00, so at most 0.00 (0%)"
+  2_000_000_000, 2_000_000_001 => "2,000.01, so at most 0.01 (0.0001%)"
+  2_000_000_000, 2_000_010_000 => "2,000.01, so at most 0.01 (0.0005%)"
+  2_000_000_000, 2_000_010_001 => "2,000.02, so at most 0.02 (0.0006%)"
+  2_000_005_000, 2_000_015_000 => "2,000.02, so at most 0.01 (0.0005%)"
+  2_000_009_999, 2_000_010_001 => "2,000.02, so at most 0.01 (0.0001%)"
+  1_000_000_000, 1_000_000_001 => "1,000.01, so at most 0.01 (0.0001%)"
+  999_999_999, 1_000_000_001   => "1,000.000001, so at most 0.000002 (0.0001%)"
+  0, 7                         => "0.000007, so at most 0.000007"
+  1, 1_000_000_000_000_000_000 => "1,000,000,000,000.000000, so at most 999,999,999,999.999999"
+}
+
+fn micros_in(text: Str) -> Int {
+  (Amount.read(text.replace(",", "")) else panic("{text} isn't a number")).units
+}
+
+test "the bound and the gap read back as no less than they are" (a: Micros, b: Micros) {
+  (total, bound) = (min(a, b), max(a, b))
+  report = report_on(total, bound)
+  expect bound <= micros_in(between(report, "more than ", ", so")) < bound + 10_000
+  expect bound - total <= micros_in(between(report, "at most ", " ")) < bound - total + 10_000
+}
+
+fn shown_returns(total: Int) -> Text {
+  lines = report_on(total, total).lines().map(line => line.words().last() else "")
+  "{lines[1]} {lines[3]}"
+}
+
+// A channel's return and the total are rounded to the nearest.
+test shown_returns {
+  2_000_004_999 => "2,000.00 2,000.00"
+  2_000_005_000 => "2,000.01 2,000.01"
+  999_999_999   => "999.999999 999.999999"
+}
