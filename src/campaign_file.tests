@@ -1,3 +1,6 @@
+import random
+import ./samples { file_for, named, of_any_size, varied_campaign }
+
 const sample: [u8] = embed "../test/data/every_field.json"
 
 test "a campaign is read with its curves, limits and groups" {
@@ -11,6 +14,13 @@ test "a campaign is read with its curves, limits and groups" {
   expect campaign.channels[0].curve.response(40_000) == 25_000_000
   expect campaign.channels[1].curve.response(500) == 4_159_054
   expect campaign.channels[2].curve.response(1_500) == 2_750_000
+}
+
+// The proofs are about the campaign that's read, so a slip here would get past all of them.
+test "any campaign is read as it was written" (seed: u64) {
+  var rng = random.new(seed)
+  campaign = named(varied_campaign(seed, of_any_size(edit rng, max_cents)))
+  expect parse(file_for(campaign)) == campaign
 }
 
 // Returns what's said of the sample once `from` has been replaced in it.

@@ -1,6 +1,7 @@
 // Small campaigns for tests, and a slow model of the spec that tries every split of one.
+import json
 import random
-import ./amounts { max_cents, max_micros }
+import ./amounts { Money, Return, max_cents, max_micros }
 import ./campaign { Campaign, Channel, Group }
 import ./curve { Curve, Formula }
 import ./polyline { Point, Polyline }
@@ -129,6 +130,68 @@ fn varied_curve(edit rng: random.Rng, spend: Int, saturation: Int) -> Curve {
     5 => points([(spend, saturation)])
     else => points([(spend, rng.below(saturation)), (2 * spend, saturation)])
   }
+}
+
+// Names the channels c0, c1 and so on, and the groups g0, g1 and so on.
+pub fn named(take campaign: Campaign) -> Campaign {
+  for i, edit each_channel in campaign.channels { each_channel.name = "c{i}" }
+  for g, edit each_group in campaign.groups { each_group.name = "g{g}" }
+  campaign
+}
+
+// Writes a campaign as a user would. Its names have to be unique.
+pub fn file_for(campaign: Campaign) -> Text {
+  channels = campaign.channels.map(channel_entry).join(", ")
+  groups = List.filled_by(campaign.groups.size, g => group_entry(campaign, g)).join(", ")
+  object([
+    ("budget", "{Money.units(campaign.budget)}"),
+    ("channels", "[{channels}]"),
+    ("groups", "[{groups}]"),
+  ])
+}
+
+fn channel_entry(entry: Channel) -> Text {
+  var fields: List<(Text, Text)> = [
+    ("name", json.quote(entry.name)),
+    ("curve", curve_entry(entry.curve)),
+  ]
+  if entry.min_buy > 1 { fields.push(("min_buy", "{Money.units(entry.min_buy)}")) }
+  if entry.max_spend < max_cents { fields.push(("max_spend", "{Money.units(entry.max_spend)}")) }
+  object(fields)
+}
+
+fn curve_entry(curve: Curve) -> Text {
+  match curve {
+    :points(line) => {
+      pairs = line.points.map(at => "[{Money.units(at.spend)}, {Return.units(at.height)}]")
+      object([("type", `"points"`), ("points", "[{pairs.join(", ")}]")])
+    }
+    :smooth(Formula { saturation, shape: :hill(half_spend, steepness) }) => object([
+      ("type", `"hill"`),
+      ("saturation", "{Return.units(saturation)}"),
+      ("half_spend", "{Money.units(half_spend)}"),
+      ("steepness", "{steepness}"),
+    ])
+    :smooth(Formula { saturation, shape: :logistic(midpoint, width) }) => object([
+      ("type", `"logistic"`),
+      ("saturation", "{Return.units(saturation)}"),
+      ("midpoint", "{Money.units(midpoint)}"),
+      ("width", "{Money.units(width)}"),
+    ])
+  }
+}
+
+fn group_entry(campaign: Campaign, g: Size) -> Text {
+  members = campaign.channels.filter(member => member.groups.has(g))
+  object([
+    ("name", json.quote(campaign.groups[g].name)),
+    ("limit", "{Money.units(campaign.groups[g].limit)}"),
+    ("channels", "[{members.map(member => json.quote(member.name)).join(", ")}]"),
+  ])
+}
+
+fn object(fields: [(Text, Text)]) -> Text {
+  "\{" + fields.map(((name, value)) => "{json.quote(name)}: {value}").join(", ") + "}"
 }
 
 const tolerances: List<Tolerance> = [0, 0.0001, 0.01, 0.5, 3, 20, 100]
