@@ -1,5 +1,8 @@
 // These tests run the real main on a simulated machine.
+import random
 import server/scenarios { CommandResult, run_command, start_command }
+import ./amounts { max_cents }
+import ./samples { file_for, named, of_any_size, varied_campaign, varied_effort }
 
 const lumps: Str = embed "../test/data/two_lumps.json"
 const lumps_json: Str = embed "../test/data/two_lumps.report.json"
@@ -130,5 +133,79 @@ test "a reader that goes away ends the tool with 141" with scenarios {
     process = start_command("lumps")
     process.close_output()
     expect process.wait_for_exit(1m) == 141
+  })
+}
+
+const rivals = """
+  \{"budget": 700, "channels": [
+    \{"name": "Radio", "min_buy": 600, "curve": \{"type": "points", "points": [[600, 660]]}},
+    \{"name": "Print", "min_buy": 1000, "curve": \{"type": "points", "points": [[1000, 1000]]}}]}
+  """
+
+test "the look for thresholds uses the tolerance that was asked for" with scenarios {
+  with_tool(() => {
+    expect run_command("-", input: rivals).stdout
+      .ends_with("Print                 1,000.00   1,000.00  in place of Radio\n")
+
+    // A loose search settles for Radio's 660, until the envelopes promise more than twice that.
+    expect run_command("- --tolerance 100 --budget 1000", input: rivals).stdout
+      .contains("Print        0.00    0.000000  dropped\n")
+    expect run_command("- --tolerance 100", input: rivals).stdout
+      .ends_with("Print                 1,261.00   1,000.00  in place of Radio\n")
+  })
+}
+
+test "the look for thresholds uses a tolerance that's finer than the default" with scenarios {
+  // Beside this channel's return, the choice between the other two is within 0.01%.
+  giant = `{"name": "TV", "min_buy": 1, "curve": {"type": "points", "points": [[1, 1e8]]}}`
+  input = rivals.replace(`"channels": [`, `"channels": [` + giant + ",")
+  with_tool(() => {
+    expect run_command("-", input: input).stdout.ends_with(" 1,601.00   1,000.00\n")
+    expect run_command("- --tolerance 0", input: input).stdout
+      .ends_with(" 1,001.00   1,000.00  in place of Radio\n")
+  })
+}
+
+test "the look for thresholds gives up as soon as a run would" with scenarios {
+  with_tool(() => {
+    for options in ["--max-nodes 1", "--scan-nodes 1"] {
+      expect run_command("- {options}", input: rivals).stdout.contains(" ~1,600.00 ")
+      expect run_command("- {options} --json", input: rivals).stdout.contains(`"rough": true`)
+    }
+  })
+}
+
+// Returns the rows of one of a text report's tables, as words and with no commas.
+fn rows_under(report: Str, heading: Str) -> List<List<Text>> {
+  section = report.split_text("\n\n").first_where(part => part.starts_with(heading)) else return []
+  lines = section.replace(",", "").lines()
+  lines[1..]
+    .filter(line => not line.starts_with("~ is rough"))
+    .map(line => line.words().map(word => Text(word)))
+}
+
+// Rule 6 of NOTES.md, as a user would try it.
+test "a run with the same options funds a channel at the budget that it's worthwhile at" (seed: u64)
+    with scenarios {
+  var rng = random.new(seed)
+  scale = 100 + of_any_size(edit rng, max_cents - 100)
+  input = file_for(named(varied_campaign(seed, scale)))
+  effort = varied_effort(edit rng)
+  options = "--tolerance {effort.tolerance} --max-nodes {effort.max_nodes}"
+  budget = Money.units(scale / 8 + rng.below(scale / 4))
+  look = "--scan-nodes {[3, 25, 2_000][rng.below(3)]}"
+    + if rng.below(2) == 0 { " --up-to {Money.units(scale)}" } else { "" }
+
+  with_tool(() => {
+    first = run_command("- {options} --budget {budget} {look}", input: input)
+    expect first.exit_code <= 1
+    for row in rows_under(first.stdout, "Dropped channel") {
+      if row[1] is "never" | "none" or row[1].starts_with("~") { continue }
+
+      again = run_command("- {options} --budget {row[1]} --up-to 0", input: input)
+      expect row[2] != "0.00"
+      expect rows_under(again.stdout, "Channel")
+        .any(funded => funded[0] == row[0] and funded[1] == row[2])
+    }
   })
 }

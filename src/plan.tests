@@ -103,6 +103,19 @@ test "unspent money couldn't earn any channel more, whether it's funded or dropp
   })
 }
 
+// Rule 6 rests on this, since the look for thresholds gives each search fewer nodes than a run has.
+test "a search that didn't run out gives the same split with more nodes" (seed: u64) {
+  var rng = random.new(seed)
+  campaign = varied_campaign(seed, of_any_size(edit rng, max_cents))
+  effort = Effort { ..varied_effort(edit rng), max_nodes: 200 }
+  full = best(campaign, effort)
+  for max_nodes in [1, max(full.node_count - 1, 1), full.node_count, 1 + rng.below(200)] {
+    (split, ran_out) = best_split(campaign, Effort { ..effort, max_nodes })
+    expect ran_out == (full.ran_out or max_nodes < full.node_count)
+    if not ran_out { expect split == full.split }
+  }
+}
+
 test "no channel could earn as much for less" (seed: u64) {
   for_drawn_plans(seed, (campaign, plan) => {
     for i, spend in plan.split.spends {

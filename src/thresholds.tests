@@ -1,4 +1,8 @@
-import ./samples { best_by_brute_force, channel, group, hill, points, small_campaign }
+import random
+import ./samples {
+  best_by_brute_force, channel, group, hill, of_any_size, points, small_campaign, varied_campaign,
+  varied_effort,
+}
 
 const exact = Effort { tolerance: 0, max_nodes: 100_000 }
 const usual = Effort { tolerance: 0.01, max_nodes: 100_000 }
@@ -45,6 +49,15 @@ test "a threshold is rough if a search on the way to it ran out" {
     == [Threshold { ..entering(1, 200, 100), is_rough: true }]
 }
 
+test "a threshold is rough if only the search at its own budget ran out" {
+  channels: List<Channel> = [lump(200_001, 900_000), lump(200_001, 500_000)]
+  found = thresholds_of(
+    Campaign { budget: 190_000, channels, groups: [] },
+    Effort { ..exact, max_nodes: 1 },
+  )
+  expect found[0] == Threshold { ..entering(0, 200_100, 200_001), is_rough: true }
+}
+
 test "the scan reaches the largest budget" {
   campaign = Campaign { budget: 0, channels: [lump(max_cents, 5), lump(max_cents, 4)], groups: [] }
   expect thresholds_of(campaign, usual)
@@ -71,4 +84,34 @@ test "a run at the threshold funds the channel, and no smaller budget needs it" 
         == best_by_brute_force(Campaign { ..campaign, budget })
     }
   }
+}
+
+test "with any curves and options, a firm threshold is what runs on either side of it show" (
+  seed: u64,
+) {
+  var rng = random.new(seed)
+  scale = 100 + of_any_size(edit rng, max_cents - 100)
+  campaign = Campaign { ..varied_campaign(seed, scale), budget: scale / 8 + rng.below(scale / 4) }
+  scan = varied_effort(edit rng)
+  full = Effort { ..scan, max_nodes: scan.max_nodes + rng.below(2) * 500 }
+  for threshold in find(campaign, plan.best(campaign, full), scale, scan) {
+    :enters(entry) = threshold.outlook else continue
+    expect campaign.budget < entry.budget <= scale
+    if threshold.is_rough { continue }
+
+    at = plan.best(Campaign { ..campaign, budget: entry.budget }, full).split.spends
+    expect at[threshold.channel] == entry.spend and entry.spend > 0
+    expect entry.replaces.all(i => at[i] == 0)
+
+    lower = max(previous_round_budget(entry.budget), campaign.budget)
+    below = plan.best(Campaign { ..campaign, budget: lower }, full).split.spends
+    expect below[threshold.channel] == 0
+    for i, spend in below { expect entry.replaces.has(i) == (spend > 0 and at[i] == 0) }
+  }
+}
+
+// Returns the highest budget below this one that has at most four significant digits.
+fn previous_round_budget(budget: Int) -> Int {
+  digits = "{budget - 1}"
+  (digits.first_bytes(4).pad_end(digits.size, '0')).to_int() else panic("they're digits")
 }
