@@ -150,7 +150,11 @@ fn round_budget_between(low: Cents, high: Cents, digits: Int) -> Cents? {
   // Each round of the scan tries only new budgets.
   claim if result is some(budget) { low < budget < high }
 
+  // Past the next power of ten, this unit would give a budget one digit too many.
   unit = unit_of(low, digits)
+  next_power = unit * Int(10).pow(digits)
+  if low < next_power < high { return next_power }
+
   (first, last) = (low / unit + 1, (high - 1) / unit)
   if first <= last { (first + last) / 2 * unit } else { none }
 }

@@ -58,6 +58,13 @@ test "a threshold is rough if only the search at its own budget ran out" {
   expect found[0] == Threshold { ..entering(0, 200_100, 200_001), is_rough: true }
 }
 
+test "a threshold just past a power of ten has four significant digits too" {
+  (cost, rounded) =
+    each((99_985, 99_990), (100_000, 100_000), (100_001, 100_100), (100_930, 101_000))
+  campaign = Campaign { budget: each(90_000, 99_900), channels: [lump(cost, 5)], groups: [] }
+  expect thresholds_of(campaign, usual) == [entering(0, rounded, cost)]
+}
+
 test "the scan reaches the largest budget" {
   campaign = Campaign { budget: 0, channels: [lump(max_cents, 5), lump(max_cents, 4)], groups: [] }
   expect thresholds_of(campaign, usual)
@@ -97,6 +104,7 @@ test "with any curves and options, a firm threshold is what runs on either side 
   for threshold in find(campaign, plan.best(campaign, full), scale, scan) {
     :enters(entry) = threshold.outlook else continue
     expect campaign.budget < entry.budget <= scale
+    expect entry.budget == scale or previous_round_budget(entry.budget + 1) == entry.budget
     if threshold.is_rough { continue }
 
     at = plan.best(Campaign { ..campaign, budget: entry.budget }, full).split.spends
