@@ -47,6 +47,11 @@ fn read_input(file: cli.FileOrDash) -> List<u8> {
 fn Options.effort(self) -> Effort { Effort { tolerance: @tolerance, max_nodes: @max_nodes } }
 
 fn find_thresholds(campaign: Campaign, best: Plan, options: Options) -> List<Threshold> {
+  spec limit = min(options.scan_nodes, options.max_nodes)
+  claim every threshold in result {
+    threshold.is_true_of(campaign, Effort { tolerance: options.tolerance, max_nodes: limit })
+  }
+
   horizon = options.up_to.map(money => money.units) else thresholds.default_horizon(campaign)
   if options.up_to is not none and horizon <= campaign.budget { return [] }
 

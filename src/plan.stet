@@ -27,6 +27,9 @@ pub fn best(campaign: Campaign, effort: Effort) -> Plan {
     result.earnings[i] == campaign.channels[i].curve.response(result.split.spends[i])
   }
 
+  // The look for worthwhile budgets calls `best_split`, and relies on getting what a run would.
+  claim best_split(campaign, effort) == (result.split, result.ran_out)
+
   // The tolerance's units are ten-thousandths of a percent.
   claim result.is_optimal
     == ((result.bound - result.total) * 100 * 10_000 <= effort.tolerance.units * result.total)

@@ -20,6 +20,25 @@ pub type Outlook =
 // It's rough if a search that it rests on ran out of nodes.
 pub data Threshold { channel: Size, outlook: Outlook, is_rough: Bool = false }
 
+// Rule 6 of NOTES.md, for a run with the same effort, and what's meant by "never".
+pub spec fn Threshold.is_true_of(self, campaign: Campaign, effort: Effort) -> Bool {
+  channel = campaign.channels.get(@channel) else return false
+  unlimited = Campaign { ..campaign, budget: max_cents }
+  match @outlook {
+    :enters(entry) => {
+      (split, ran_out) = plan.best_split(Campaign { ..campaign, budget: entry.budget }, effort)
+      entry.spend > 0 and split.spends.get(@channel) == entry.spend and (@is_rough or not ran_out)
+    }
+    :not_up_to(_) => true  // The scan may have stepped over a budget that funds it.
+    :unaffordable => every spend in 1..=max_cents { not unlimited.could_afford(channel, spend) }
+    :worthless => every spend: Cents {
+      if channel.curve.never_falls() and unlimited.could_afford(channel, spend) {
+        channel.curve.response(spend) == 0
+      }
+    }
+  }
+}
+
 // The best split that was found at one budget.
 data Look { budget: Cents, spends: List<Int>, ran_out: Bool }
 
@@ -49,9 +68,16 @@ pub fn find(
   horizon: Cents,
   effort: Effort,
 ) -> List<Threshold> {
+  claim every threshold in result { threshold.is_true_of(campaign, effort) }
+
   unlimited = Campaign { ..campaign, budget: max_cents }
   var sought = List<Size>(), hopeless = List<Threshold>()
   for i, channel in campaign.channels {
+    invariant every threshold in hopeless { threshold.is_true_of(campaign, effort) }
+    invariant every j in sought {
+      j < i and j < current.split.spends.size and current.split.spends[j] <= 0
+    }
+
     if current.split.spends[i] > 0 { continue }
     if obstacle(unlimited, channel) is some(outlook) {
       hopeless.push(Threshold { channel: i, outlook })
@@ -64,6 +90,10 @@ pub fn find(
     Look { budget: campaign.budget, spends: current.split.spends, ran_out: current.ran_out },
   ]
   loop {
+    invariant every look in looks {
+      look.spends == current.split.spends or look.is_from(campaign, effort)
+    }
+
     budgets = budgets_to_try(looks, sought, horizon)
     if budgets.is_empty() { break }
     looks.append(parallel.map(budgets, budget => look_at(campaign, budget, effort)))
@@ -113,6 +143,11 @@ fn budgets_to_try(looks: [Look], sought: [Size], horizon: Cents) -> List<Cents> 
   }
 
   budgets
+}
+
+spec fn Look.is_from(self, campaign: Campaign, effort: Effort) -> Bool {
+  (split, ran_out) = plan.best_split(Campaign { ..campaign, budget: @budget }, effort)
+  @spends == split.spends and @ran_out == ran_out
 }
 
 fn Look.line_up(self) -> List<Bool> { @spends.map(spend => spend > 0) }
