@@ -1,8 +1,12 @@
 // These tests run the real main on a simulated machine.
+import json { Json }
 import random
 import server/scenarios { CommandResult, run_command, start_command }
 import ./amounts { max_cents }
-import ./samples { file_for, named, of_any_size, varied_campaign, varied_effort }
+import ./samples {
+  best_by_brute_force, file_for, keeps_the_rules, named, of_any_size, varied_campaign,
+  varied_effort,
+}
 
 const lumps: Str = embed "../test/data/two_lumps.json"
 const lumps_json: Str = embed "../test/data/two_lumps.report.json"
@@ -208,4 +212,76 @@ test "a run with the same options funds a channel at the budget that it's worthw
         .any(funded => funded[0] == row[0] and funded[1] == row[2])
     }
   })
+}
+
+type Amount = Decimal(6)
+
+// The parts of the JSON report that rules 1 to 5 are about.
+data Printed {
+  budget: Money,
+  unspent: Money,
+  total: Amount,
+  bound: Amount,
+  gap: Amount,
+  optimal: Bool,
+  channels: List<PrintedSpend>,
+  groups: List<PrintedSpend>,
+}
+
+data PrintedSpend { name: Text, spend: Money }
+
+Printed is Json { total as "return" }
+
+// Expects both reports to keep rules 1 to 5 of NOTES.md. Some split is known to return `reachable`.
+fn expect_true_reports(campaign: Campaign, effort: Effort, reachable: Int) {
+  input = file_for(named(campaign))
+  command = "- --tolerance {effort.tolerance} --max-nodes {effort.max_nodes} --up-to 0"
+  as_json = run_command("{command} --json", input: input)
+  printed = json.decode<Printed>(as_json.stdout) catch e { panic("{e}") }
+  spends = printed.channels.map(row => Int(row.spend.units))
+  expect spends.sum() + printed.unspent.units == printed.budget.units
+  expect printed.budget.units == campaign.budget and keeps_the_rules(campaign, spends)
+
+  var total = 0, by_group = campaign.groups.map(_ => 0)
+  for i, each_channel in campaign.channels {
+    total += each_channel.curve.response(spends[i])
+    for g in each_channel.groups { by_group[g] += spends[i] }
+  }
+
+  expect printed.groups.map(row => Int(row.spend.units)) == by_group
+  expect printed.total.units == total and printed.gap == printed.bound - printed.total
+  expect printed.bound.units >= reachable
+  expect printed.optimal
+    == (i128(printed.gap.units) * 1_000_000 <= i128(total) * effort.tolerance.units)
+
+  as_text = run_command(command, input: input)
+  expect as_text.stdout.contains("Optimal") == printed.optimal
+  expect as_text.exit_code == as_json.exit_code and as_json.exit_code == u8(not printed.optimal)
+  expect rows_under(as_text.stdout, "Channel").map(row => "{row[0]} {row[1]}")
+    == printed.channels.map(row => "{row.name} {row.spend}")
+      + ["Unspent {printed.unspent}", "Total {printed.budget}"]
+  expect rows_under(as_text.stdout, "Group").map(row => "{row[0]} {row[1]}")
+    == printed.groups.map(row => "{row.name} {row.spend}")
+
+  (_, some(rest)) = as_text.stdout.cut_text("returns more than ") else panic("a bound is shown")
+  expect Amount.read(rest.cut_text(", so").0.replace(",", "")) is some(shown)
+    and shown >= printed.bound
+}
+
+test "what's printed of a small campaign keeps the rules, and no split beats its bound" (seed: u64)
+    with scenarios {
+  var rng = random.new(seed)
+  campaign = varied_campaign(seed, 16)
+  effort = varied_effort(edit rng)
+  with_tool(() => expect_true_reports(campaign, effort, best_by_brute_force(campaign)))
+}
+
+test "what's printed at any scale keeps the rules, and a finer search doesn't beat its bound" (
+  seed: u64,
+) with scenarios {
+  var rng = random.new(seed)
+  campaign = varied_campaign(seed, of_any_size(edit rng, max_cents))
+  effort = varied_effort(edit rng)
+  (finer, _) = plan.best_split(campaign, Effort { tolerance: 0.0001, max_nodes: 1_000 })
+  with_tool(() => expect_true_reports(campaign, effort, finer.total_response(campaign)))
 }
