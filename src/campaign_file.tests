@@ -30,21 +30,25 @@ fn complaint(from: Str, to: Str) -> Text {
 }
 
 test complaint {
-  "1000.50", "-1"                   => `"budget": must be 0 to 1000000000000`
-  "1000.50", "1000.505"             => `"budget": must have at most 2 digits after the point`
-  "1000.50", "1e13"                 => `"budget": must be 0 to 1000000000000`
-  "min_buy", "minimum"              => `"channels[0]": line 3: the name at column 19 isn't allowed here`
-  "2.5", "0"                        => `"channels[0].curve.steepness": must be 0.001 to 1000.0`
-  `"width": 5`, `"width": 0`        => `"channels[1].curve.width": must be more than 0`
-  `"hill"`, `"gompertz"`            => `"channels[0].curve.type": must be hill, logistic or points`
-  `"name": "TV"`, `"name": " "`     => `"channels[0].name": can't be blank`
-  `"name": "Radio"`, `"name": "tv"` => `two channels are named "tv"`
-  "Agency", "Broadcast"             => `two groups are named "Broadcast"`
-  `"tv"`, `"Cinema"`                => `group "Agency": there's no channel named "Cinema"`
-  "900", "199.99"                   => `channel "TV": its min_buy is above its max_spend`
-  "[0, 0], [10, 1], [20, 4.5]", ""  => `channel "Print": its curve has no points`
-  "[0, 0]", "[0, 1]"                => `channel "Print": a spend of 0 has to return 0`
-  "[20, 4.5]", "[10, 4.5]"          => `channel "Print": its spends have to rise, and 10.00 doesn't`
-  "4.5", "0.5"                      => `channel "Print": its return falls at a spend of 20.00`
-  "4.5", "999999999999"             => "the channels could return more than a trillion, so use a larger unit"
+  "1000.50", "-1"                     => `"budget": must be 0 to 1000000000000`
+  "1000.50", "1000.505"               => `"budget": must have at most 2 digits after the point`
+  "1000.50", "1e13"                   => `"budget": must be 0 to 1000000000000`
+  "min_buy", "minimum"                => `"channels[0]": line 3: the name at column 19 isn't allowed here`
+  "2.5", "0"                          => `"channels[0].curve.steepness": must be 0.001 to 1000.0`
+  `"width": 5`, `"width": 0`          => `"channels[1].curve.width": must be more than 0`
+  `"hill"`, `"gompertz"`              => `"channels[0].curve.type": must be hill, logistic or points`
+  `"name": "TV"`, `"name": " "`       => `"channels[0].name": can't be blank`
+  `"name": "Radio"`, `"name": "tv"`   => `two channels are named "tv"`
+  `"name": "Radio"`, `"name": " TV "` => `two channels are named " TV "`
+  `"tv"`, `" tv "`                    => "nothing"
+  "Agency", "Broadcast"               => `two groups are named "Broadcast"`
+  `"tv"`, `"Cinema"`                  => `group "Agency": there's no channel named "Cinema"`
+  "900", "199.99"                     => `channel "TV": its min_buy is above its max_spend`
+  "[0, 0], [10, 1], [20, 4.5]", ""    => `channel "Print": its curve has no points`
+  "[0, 0]", "[0, 1]"                  => `channel "Print": a spend of 0 has to return 0`
+  "[20, 4.5]", "[10, 4.5]"            => `channel "Print": its spends have to rise, and 10.00 doesn't`
+  "4.5", "0.5"                        => `channel "Print": its return falls at a spend of 20.00`
+  "4.5", "999999999941"               => "nothing"
+  "4.5", "999999999941.000001"        => "the channels could return more than a trillion, so use a larger unit"
+  "4.5", "999999999999"               => "the channels could return more than a trillion, so use a larger unit"
 }

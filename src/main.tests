@@ -65,6 +65,7 @@ test "the look for thresholds can be limited or skipped" with scenarios {
     expect run_command("lumps --up-to 1999.99").stdout
       .ends_with("Posters             none found             at budgets up to 1,999.99\n")
     expect run_command("lumps --up-to 0").stdout.ends_with("is left to gain.\n")
+    expect run_command("lumps --up-to 1500").stdout.ends_with("is left to gain.\n")
 
     rough = run_command("lumps --scan-nodes 1")
     expect rough.exit_code == 0
@@ -98,6 +99,21 @@ test "a gap is optimal only within the tolerance" with scenarios {
     expect cut_short.stdout.contains("more than 4,000.00, so at most 850.00 (26.9842%) is left")
     expect run_command("lumps --max-nodes 1 --tolerance 26.9841").exit_code == 1
     expect run_command("lumps --max-nodes 1 --tolerance 26.9842").exit_code == 0
+  })
+}
+
+test "a split that's within the tolerance is optimal, even if the search gave up" with scenarios {
+  // The search gives up with Radio's 600, far below the bound. Print is funded from what's left.
+  input = """
+    \{"budget": 1000, "channels": [
+      \{"name": "Radio", "min_buy": 600, "curve": \{"type": "points", "points": [[600, 600]]}},
+      \{"name": "TV", "min_buy": 500, "curve": \{"type": "points", "points": [[500, 450]]}},
+      \{"name": "Print", "min_buy": 400, "curve": \{"type": "points", "points": [[400, 300]]}}]}
+    """
+  with_tool(() => {
+    cut_short = run_command("- --max-nodes 1 --tolerance 10", input: input)
+    expect cut_short.exit_code == 0 and cut_short.stdout.contains("Optimal, within")
+    expect cut_short.stdout.contains("than 960.000000, so at most 60.000000 (6.6667%) is left")
   })
 }
 

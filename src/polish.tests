@@ -1,4 +1,4 @@
-import ./samples { channel, hill, keeps_the_rules, points, small_campaign }
+import ./samples { channel, group, hill, keeps_the_rules, points, small_campaign }
 
 test "equal concave channels end up with equal spends" {
   channels = List.filled(3, channel(hill(100_000_000_000, 1_000_000, 2.0)))
@@ -32,4 +32,16 @@ test "of identical channels, the first ones are funded" {
   channels = List.filled(3, channel(points([(100, 50)]), min_buy: 100))
   expect polished(Campaign { budget: 200, channels, groups: [] }, [0, 100, 100]).spends
     == [100, 100, 0]
+}
+
+test "channels that differ only in a limit don't trade places" {
+  free = channel(points([(100, 50)]), min_buy: 10)
+  limited = each(Channel { ..free, max_spend: 30 }, Channel { ..free, groups: [0] })
+  campaign = Campaign {
+    budget: 130,
+    channels: [limited, free, channel(points([(20, 5)]), min_buy: 20)],
+    groups: [group(30)],
+  }
+
+  expect polished(campaign, [30, 100, 0]).spends == [30, 100, 0]
 }

@@ -65,6 +65,17 @@ test "a threshold just past a power of ten has four significant digits too" {
   expect thresholds_of(campaign, usual) == [entering(0, rounded, cost)]
 }
 
+test "by default the look goes far enough to earn 99% of what each channel can" {
+  line = channel(points([(10_000, 10_000)]))
+  channels: List<Channel> = [
+    line,
+    Channel { ..line, max_spend: 2_000 },
+    Channel { ..line, groups: [0] },
+  ]
+  expect default_horizon(Campaign { budget: 130, channels, groups: [group(1_000)] })
+    == 130 + 9_900 + 1_980 + 990
+}
+
 test "the scan reaches the largest budget" {
   campaign = Campaign { budget: 0, channels: [lump(max_cents, 5), lump(max_cents, 4)], groups: [] }
   expect thresholds_of(campaign, usual)
