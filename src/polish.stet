@@ -16,10 +16,14 @@ pub fn polished(campaign: Campaign, spends: [Int]) -> Split {
   var wishes =
     List.filled_by(climbed.size, i => Int(cheapest_equal_spend(campaign.channels[i], climbed[i])))
 
-  // Each round raises the return, and the second seldom finds anything to add.
+  // The second round seldom finds anything to add.
+  var previous_total = -1
   loop {
     favor_earlier_twins(campaign.channels, edit wishes)
     split = Split.fit(campaign, wishes)
+    total = split.total_response(campaign)
+    if total <= previous_total { panic("topping up didn't raise the return") }
+    previous_total = total
     wishes = topped_up(campaign, split) else return split
   }
 }
