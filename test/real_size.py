@@ -55,9 +55,24 @@ def is_allowed(channel, spend):
     return spend == 0 or channel["min_buy"] <= spend <= channel["max_spend"]
 
 
-def run(campaign, *options):
+def check_unspent(campaign, spends, unspent):
+    """No channel, funded or dropped, could earn more with the money that's left."""
+    spare = {name: unspent for name in spends}
+    for group in campaign["groups"]:
+        room = group["limit"] - sum(spends[name] for name in group["channels"])
+        for name in group["channels"]:
+            spare[name] = min(spare[name], room)
+
+    for channel in campaign["channels"]:
+        curve, spend = channel["curve"], spends[channel["name"]]
+        most = min(spend + spare[channel["name"]], channel["max_spend"])
+        if is_allowed(channel, most):
+            assert response(curve, float(most)) - response(curve, float(spend)) < 2e-6, channel
+
+
+def run(campaign, *options, tolerance="0.01"):
     done = subprocess.run(
-        [os.environ["PROGRAM"], "-", "--json", *options],
+        [os.environ["PROGRAM"], "-", "--json", "--tolerance", tolerance, *options],
         input=json.dumps(campaign), stdout=subprocess.PIPE, text=True, check=True,
     )
     report = json.loads(done.stdout, parse_float=Decimal)
@@ -72,7 +87,9 @@ def run(campaign, *options):
 
     assert sum(row["return"] for row in report["channels"]) == report["return"]
     assert report["optimal"]
-    assert 0 <= report["bound"] - report["return"] == report["gap"] <= report["return"] / 10_000
+    assert 0 <= report["bound"] - report["return"] == report["gap"]
+    assert report["gap"] <= report["return"] * Decimal(tolerance) / 100
+    check_unspent(campaign, spends, report["unspent"])
     return report, spends
 
 
@@ -99,15 +116,25 @@ for seed in range(5):
 
 # A run at each threshold funds its channel, and a run just below it doesn't.
 campaign = make_campaign(5, 50, 6)
-entries = [row for row in run(campaign)[0]["thresholds"] if row["outlook"] == "enters"]
-assert len(entries) >= 10
-for entry in entries:
-    assert not entry["rough"]
-    budget = entry["budget"]
-    last_digit = Decimal(10) ** (budget.adjusted() - 3)
-    _, at = run(campaign, "--up-to", "0", "--budget", str(budget))
-    _, below = run(campaign, "--up-to", "0", "--budget", str(budget - last_digit))
-    assert at[entry["channel"]] == entry["spend"] > 0 == below[entry["channel"]], entry
+for tolerance in ["0.001", "0.01", "2"]:
+    report, _ = run(campaign, tolerance=tolerance)
+    entries = [row for row in report["thresholds"] if row["outlook"] == "enters"]
+    assert len(entries) >= 10
+    for entry in entries:
+        assert not entry["rough"]
+        budget = entry["budget"]
+        lower = budget - Decimal(10) ** (budget.adjusted() - 3)
+        _, at = run(campaign, "--up-to", "0", "--budget", str(budget), tolerance=tolerance)
+        _, below = run(campaign, "--up-to", "0", "--budget", str(lower), tolerance=tolerance)
+        assert at[entry["channel"]] == entry["spend"] > 0 == below[entry["channel"]], entry
+
+# Channels that can only be bought whole leave money over, most of all with a loose tolerance.
+for seed in range(20):
+    campaign = make_campaign(seed, 50, 3)
+    for channel in campaign["channels"]:
+        channel["max_spend"] = channel["min_buy"]
+    campaign["budget"] //= 3
+    run(campaign, "--up-to", "0", tolerance="5")
 
 run(make_campaign(6, 150, 8))
 run(make_campaign(7, 5_000, 10), "--up-to", "0")
