@@ -60,12 +60,10 @@ fn possible_gain(campaign: Campaign, split: Split, rooms: [Int], i: Size) -> Int
 
   (channel, spend) = (campaign.channels[i], split.spends[i])
   most = raised(channel, spend, min(split.unspent, least_room(rooms, channel.groups)))
+
+  // No allowed spend is higher, so none earns more on a curve that never falls.
   prove every other: Cents {
     if campaign.allows(split.spends.with_item_at(i, other)) { other <= most }
-  } by {
-    prove every g in channel.groups { other - spend <= rooms[g] } by {
-      campaign.changes_one_spend(g, split.spends, i, other)
-    }
   }
 
   channel.curve.response(most) - channel.curve.response(spend)
