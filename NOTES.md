@@ -15,8 +15,8 @@
 4. No split that keeps to these rules returns more than the bound that I'm shown.
 5. A split is called optimal only when its gap from the bound is within the tolerance that I asked
    for.
-6. If I'm told that a channel becomes worthwhile at some budget, a run with that budget funds it.
-   One that's marked as rough (`~`) is the exception.
+6. If I'm told that a channel becomes worthwhile at some budget, a run with that budget and the same
+   options funds it. One that's marked as rough (`~`) is the exception.
 
 ## Other rules
 - Money stays unspent if the limits leave it nowhere to go, or if it would earn less than a
@@ -26,13 +26,15 @@
 - Names are matched without regard to case or surrounding spaces, and have to be unique among the
   channels and among the groups. A field that isn't known is refused.
 - The highest returns of all the channels together can't be more than a trillion.
+- A channel's return is worked out to a millionth: rounded down between points, and to the nearest on
+  a Hill or logistic curve. The total and the bound are of those returns.
 - The text report shows returns to two places, or to six if the total is under 1,000. Each is rounded
   by itself, and the bound and the gap are rounded up.
 - A gap of a few millionths for each channel can be left by rounding, and a Hill or logistic curve
   can leave about 0.00005% more. A tolerance that's finer than that is reported as not met.
 - A worthwhile budget is the first above the given one that's found to fund the channel, rounded up to
   four significant digits. It's only as sharp as the tolerance, and the channel may be dropped again
-  at a higher budget.
+  at a higher budget. It's `--up-to` itself, unrounded, if that's the first to fund the channel.
 - Without `--up-to`, the look ends at the budget plus enough to earn 99% of what each channel can.
   An `--up-to` that isn't above the budget skips the look.
 - The exit code is about the split alone, and rough thresholds don't change it.
