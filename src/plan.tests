@@ -53,6 +53,32 @@ test "forty identical channels take only a few nodes" {
   expect plan.split.spends.count(spend => spend > 0) == 6
 }
 
+test "ten channels in a dozen overlapping groups get a tight bound" {
+  limits_and_members: List<(Int, List<Size>)> = [
+    (200_000, [3]),
+    (1_200_000, [0, 3, 4, 7, 9]),
+    (1_000_000, [1, 5, 7, 9]),
+    (600_000, [2, 3, 5]),
+    (600_000, [2, 5, 9]),
+    (800_000, [0, 2, 6]),
+    (800_000, [6, 8, 9]),
+    (1_200_000, [0, 1, 3, 8, 9]),
+    (800_000, [4, 8, 9]),
+    (800_000, [0, 5, 9]),
+    (600_000, [1, 4, 5]),
+    (1_000_000, [0, 2, 6, 7, 8]),
+  ]
+
+  var channels = List.filled(10, channel(hill(10_000_000_000, 500_000, 2.0)))
+  for g, (_, members) in limits_and_members {
+    for i in members { channels[i].groups.push(g) }
+  }
+
+  groups = limits_and_members.map(((limit, _)) => group(limit))
+  plan = best(Campaign { budget: 2_000_000, channels, groups }, usual)
+  expect plan.total / 10_000 == 1_836_837 and plan.is_optimal
+}
+
 test "the search doesn't chase a gap that's only rounding" {
   // Each channel earns a millionth for a million, so no cut can close a gap of one millionth.
   channels: List<Channel> = [
