@@ -67,3 +67,24 @@ test "each solve is optimal, wherever the last one ended" (seed: u64) {
     _ = solve_within(edit relaxation, campaign, ranges)
   }
 }
+
+// A search makes thousands of solves in a row, and overlapping groups give them inexact fractions.
+test "solves stay optimal through a long search, however the groups overlap" (seed: u64) {
+  var rng = random.new(seed)
+  groups = List.filled_by(16 + rng.below(16), _ => group(500_000 + 100_000 * rng.below(10)))
+  channels = List.filled_by(12 + rng.below(12), _ => {
+    var next = channel(points([(1_000_000, 1_000_000 * (1 + rng.below(9)))]))
+    for g in 0..groups.size {
+      if rng.below(3) == 0 { next.groups.push(g) }
+    }
+
+    next
+  })
+
+  campaign = Campaign { budget: 3_000_000, channels, groups }
+  var relaxation = Relaxation.new(campaign)
+  for _ in 0..60 {
+    ranges = channels.map(_ => Range { low: 0, high: 250_000 * rng.below(5) })
+    _ = solve_within(edit relaxation, campaign, ranges)
+  }
+}
