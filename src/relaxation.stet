@@ -20,7 +20,12 @@ data Variable { rows: List<Size>, envelope: Envelope, corner: Size = 0, is_basic
 data Basic { variable: Size, slope: F64, inverse: List<F64> }
 
 // Row 0 is the budget, and the groups follow. The channels' variables come before the rows'.
-pub type Relaxation { limits: List<F64>, variables: List<Variable>, basis: List<Basic> }
+pub type Relaxation {
+  limits: List<F64>,
+  variables: List<Variable>,
+  basis: List<Basic>,
+  pivots_since_inversion: Size = 0,
+}
 
 pub data Position { spend: F64, height: F64 }
 pub data Solution { positions: List<Position>, prices: Prices }
@@ -34,6 +39,9 @@ data Crossing { distance: F64, variable: Size, price: F64, rate: F64 }
 
 // Anything smaller in the inverse of a matrix of zeros and ones is rounding error.
 const negligible = 1e-9
+
+// Every pivot magnifies the error in the inverse, which has to stay well below `negligible`.
+const pivots_per_inversion = 16
 
 // Each channel is held at 0 until it's given an envelope.
 pub fn Relaxation.new(campaign: Campaign) -> Relaxation {
@@ -67,12 +75,30 @@ fn Relaxation.channel_count(self) -> Size { @variables.size - @limits.size }
 
 fn Relaxation.reset_basis(edit self) {
   channel_count = @channel_count()
+  @pivots_since_inversion = 0
   for j, edit variable in @variables { variable.is_basic = j >= channel_count }
   @basis = List.filled_by(@limits.size, row => Basic {
     variable: channel_count + row,
     slope: 0.0,
     inverse: List.filled_by(@limits.size, column => if column == row { 1.0 } else { 0.0 }),
   })
+}
+
+// Works the inverse out from scratch, by bringing the same channels into a basis that's been reset.
+fn Relaxation.invert_afresh(edit self) {
+  was_basic = @variables.map(variable => variable.is_basic)
+  channels = @basis.filter(basic => basic.variable < @channel_count())
+  @reset_basis()
+  for channel in channels {
+    // Of the rows' variables that have to leave, the one with the largest weight divides best.
+    row = List
+        .filled_by(@basis.size, row => row)
+        .filter(row => not was_basic[@basis[row].variable])
+        .max_by(row => @variables[channel.variable].total_of(@basis[row].inverse).abs())
+      else panic("each basic channel has displaced a row's variable")
+    @variables[@basis[row].variable].is_basic = false
+    @pivot(row, channel.variable, channel.slope)
+  }
 }
 
 // The envelopes' first corners have to fit within the limits.
@@ -104,7 +130,9 @@ fn Relaxation.optimize(edit self) -> Bool {
   for _ in 0..100 + 50 * @limits.size {
     violation = @worst_violation() else return true
     entering = @move_prices(violation) else return false
-    @pivot(violation.row, entering)
+    @pivot(violation.row, entering, @variables[entering].slope())
+    @pivots_since_inversion += 1
+    if @pivots_since_inversion == pivots_per_inversion { @invert_afresh() }
   }
 
   false
@@ -175,6 +203,8 @@ fn Relaxation.worst_violation(self) -> Violation? {
   if worst.excess.abs() > @slack() { worst } else { none }
 }
 
+fn Variable.slope(self) -> F64 { @envelope.slopes[@corner] }
+
 fn Variable.width(self, segment: Size) -> F64 {
   F64(@envelope.corners[segment + 1].spend - @envelope.corners[segment].spend)
 }
@@ -224,7 +254,7 @@ fn is_sooner(a: Crossing, b: Crossing) -> Bool {
   a.rate.sign() * F64(a.variable) < b.rate.sign() * F64(b.variable)
 }
 
-fn Relaxation.pivot(edit self, row: Size, entering: Size) {
+fn Relaxation.pivot(edit self, row: Size, entering: Size, slope: F64) {
   edit variable = @variables[entering]
   variable.is_basic = true
   divisor = variable.total_of(@basis[row].inverse)
@@ -238,11 +268,7 @@ fn Relaxation.pivot(edit self, row: Size, entering: Size) {
     }
   }
 
-  @basis[row] = Basic {
-    variable: entering,
-    slope: variable.envelope.slopes[variable.corner],
-    inverse,
-  }
+  @basis[row] = Basic { variable: entering, slope, inverse }
 }
 
 // Converts prices to fixed point, as finely as the highest allows. Any prices give a true bound, so
