@@ -79,6 +79,18 @@ test "ten channels in a dozen overlapping groups get a tight bound" {
   expect plan.total / 10_000 == 1_836_837 and plan.is_optimal
 }
 
+test "equally good channels, limited by region, medium and product, are split without a search" {
+  channels = List.filled_by(10 * 5 * 4, i => {
+    (region, medium, product) = (i % 10, i / 10 % 5, i / 50)
+    channel(points([(100_000, 2_000_000_000)]), groups: [region, 10 + medium, 15 + product])
+  })
+
+  // The limits allow 500.00 for each channel, which earns twice that.
+  groups = [10, 5, 4].flat_map(count => List.filled(count, group(200 / count * 50_000)))
+  plan = best(Campaign { budget: 200_000_000, channels, groups }, Effort { ..usual, max_nodes: 1 })
+  expect plan.is_optimal and plan.bound == 200 * 1_000_000_000
+}
+
 test "the search doesn't chase a gap that's only rounding" {
   // Each channel earns a millionth for a million, so no cut can close a gap of one millionth.
   channels: List<Channel> = [
