@@ -1,6 +1,6 @@
 import random
 import ./amounts { max_cents }
-import ./campaign { Channel }
+import ./campaign { Channel, Group }
 import ./samples {
   best_by_brute_force, channel, group, hill, keeps_the_rules, lopsided_campaign, most_for,
   of_any_size, points, small_campaign, varied_campaign, varied_effort,
@@ -89,6 +89,25 @@ test "equally good channels, limited by region, medium and product, are split wi
   groups = [10, 5, 4].flat_map(count => List.filled(count, group(200 / count * 50_000)))
   plan = best(Campaign { budget: 200_000_000, channels, groups }, Effort { ..usual, max_nodes: 1 })
   expect plan.is_optimal and plan.bound == 200 * 1_000_000_000
+}
+
+// Concave curves are their own envelopes, so there's nothing to cut.
+test "concave curves need no search, however many tie and however their groups cross" (seed: u64) {
+  var rng = random.new(seed), groups = List<Group>()
+  var channels = List.filled_by(120 + rng.below(120), _ => {
+    size = 10_000_000 * (2 + rng.below(3))
+    channel(points([(size, 20_000 * size), (2 * size, 30_000 * size)]))
+  })
+
+  // Each pass shares the channels out among new groups, as regions or media would.
+  for _ in 0..3 + rng.below(4) {
+    (first, count) = (groups.size, 3 + rng.below(8))
+    for edit each_channel in channels { each_channel.groups.push(first + rng.below(count)) }
+    groups.grow_by(count, group(channels.size * 10_000_000 / count))
+  }
+
+  campaign = Campaign { budget: channels.size * 2_000_000 * (4 + rng.below(5)), channels, groups }
+  expect best(campaign, Effort { ..usual, max_nodes: 1 }).is_optimal
 }
 
 test "the search doesn't chase a gap that's only rounding" {
