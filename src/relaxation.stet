@@ -6,6 +6,7 @@
 //
 // This is floating point, and nothing trusts it: its spends go through `Split.fit`, and its prices
 // through `Prices.bound`.
+import random
 import ./amounts { Cents }
 import ./campaign { Campaign }
 import ./envelope { Envelope }
@@ -13,8 +14,15 @@ import ./polyline { Point }
 import ./pricing { Price, Prices, max_price, max_scale }
 
 // A channel's spend, or what's left unused of one row's limit. A basic variable lies on the segment
-// that begins at `corner`, and any other is at that corner.
-data Variable { rows: List<Size>, envelope: Envelope, corner: Size = 0, is_basic: Bool = false }
+// that begins at `corner`, and any other is at that corner. While a basis is sought, the variable's
+// slopes count as `tilt` times what they are.
+data Variable {
+  rows: List<Size>,
+  envelope: Envelope,
+  corner: Size = 0,
+  is_basic: Bool = false,
+  tilt: F64 = 1.0,
+}
 
 // A basic variable, the slope that it lies on, and its row of the inverse of the basis.
 data Basic { variable: Size, slope: F64, inverse: List<F64> }
@@ -42,6 +50,9 @@ const negligible = 1e-9
 
 // Every pivot magnifies the error in the inverse, which has to stay well below `negligible`.
 const pivots_per_inversion = 16
+
+// This is far above the rounding error in a price, and far below the finest tolerance other than 0.
+const largest_tilt = 1e-8
 
 // Each channel is held at 0 until it's given an envelope.
 pub fn Relaxation.new(campaign: Campaign) -> Relaxation {
@@ -103,10 +114,13 @@ fn Relaxation.invert_afresh(edit self) {
 
 // The envelopes' first corners have to fit within the limits.
 pub fn Relaxation.solve(edit self) -> Solution {
-  // If even a fresh start stalls, its prices still give a true bound, only a looser one.
-  if not @optimize() {
+  rows = @limits.size
+  if not @optimize(20 + 5 * rows) {
+    @break_ties()
     @reset_basis()
-    _ = @optimize()
+
+    // If even this stalls, its prices still give a true bound, only a looser one.
+    _ = @optimize(100 + 50 * rows)
   }
 
   var positions = @variables.map(variable => variable.position_at(0.0, 0.0))
@@ -116,7 +130,16 @@ pub fn Relaxation.solve(edit self) -> Solution {
   }
 
   positions.truncate(@channel_count())
-  Solution { positions, prices: exact_prices(@row_prices()) }
+
+  // The prices leave out the tilts, which would loosen the bound.
+  Solution { positions, prices: exact_prices(@prices_at(basic => basic.slope)) }
+}
+
+// Among channels with equal slopes, pivots can go on forever without moving the prices. Tilting
+// each by a different amount makes every pivot count, in this solve and the later ones.
+fn Relaxation.break_ties(edit self) {
+  var rng = random.new(0)
+  for edit variable in @variables { variable.tilt = 1.0 + largest_tilt * rng.float() }
 }
 
 fn Variable.position_at(self, offset: F64, slope: F64) -> Position {
@@ -125,9 +148,9 @@ fn Variable.position_at(self, offset: F64, slope: F64) -> Position {
 }
 
 // Returns false if ties or rounding errors kept it from finishing.
-fn Relaxation.optimize(edit self) -> Bool {
+fn Relaxation.optimize(edit self, max_pivots: Int) -> Bool {
   @settle_on_envelopes()
-  for _ in 0..100 + 50 * @limits.size {
+  for _ in 0..max_pivots {
     violation = @worst_violation() else return true
     entering = @move_prices(violation) else return false
     @pivot(violation.row, entering, @variables[entering].slope())
@@ -152,7 +175,7 @@ fn Relaxation.settle_on_envelopes(edit self) {
   prices = @row_prices()
   for edit variable in @variables {
     if not variable.is_basic {
-      variable.corner = variable.envelope.best_corner(variable.total_of(prices))
+      variable.corner = variable.envelope.best_corner(variable.total_of(prices) / variable.tilt)
     }
   }
 }
@@ -165,9 +188,14 @@ fn Variable.total_of(self, by_row: [F64]) -> F64 {
 
 // Returns the prices at which every basic variable just pays its way.
 fn Relaxation.row_prices(self) -> List<F64> {
+  @prices_at(basic => basic.slope * @variables[basic.variable].tilt)
+}
+
+fn Relaxation.prices_at(self, slope_of: fn(Basic) -> F64) -> List<F64> {
   var prices = List.filled(@limits.size, 0.0)
   for basic in @basis {
-    for row, weight in basic.inverse { prices[row] += basic.slope * weight }
+    slope = slope_of(basic)
+    for row, weight in basic.inverse { prices[row] += slope * weight }
   }
 
   prices
@@ -245,7 +273,7 @@ fn Relaxation.move_prices(edit self, violation: Violation) -> Size? {
 
 fn Variable.next_crossing(self, index: Size, price: F64, rate: F64) -> Crossing? {
   slope = try @envelope.slopes.get(if rate > 0.0 { @corner } else { @corner - 1 })
-  Crossing { distance: (price - slope) / rate, variable: index, price, rate }
+  Crossing { distance: (price - slope * @tilt) / rate, variable: index, price, rate }
 }
 
 // In a tie, the channel that's listed first gains money first and loses it last.

@@ -138,3 +138,18 @@ for seed in range(20):
 
 run(make_campaign(6, 150, 8))
 run(make_campaign(7, 5_000, 10), "--up-to", "0")
+
+# Equally good channels tie at every step. Here each is in a region, a medium and a product.
+channels = [
+    {"name": f"channel {i}", "curve": {"type": "points", "points": [[1000, 2000]]},
+     "min_buy": 0, "max_spend": 1000}
+    for i in range(50 * 5 * 4)
+]
+groups = [
+    {"name": f"{kind} {k}", "limit": 500 * len(channels) // count,
+     "channels": [channel["name"] for i, channel in enumerate(channels) if i // step % count == k]}
+    for kind, step, count in [("region", 1, 50), ("medium", 50, 5), ("product", 250, 4)]
+    for k in range(count)
+]
+report, _ = run({"budget": 2_000_000, "channels": channels, "groups": groups}, "--max-nodes", "1")
+assert report["bound"] == 1_000_000
