@@ -3,7 +3,7 @@ import ./samples { channel, points }
 import ./split { Split }
 
 // Returns the report on one channel that earns `total`. Both amounts are in millionths.
-fn report_on(total: Int, bound: Int) -> Text {
+fn report_on(total: Int, bound: Int, ran_out: Bool = true) -> Text {
   plan = Plan {
     split: Split { spends: [100], unspent: 0 },
     earnings: [total],
@@ -11,7 +11,7 @@ fn report_on(total: Int, bound: Int) -> Text {
     bound,
     is_optimal: false,
     node_count: 1,
-    ran_out: true,
+    ran_out,
   }
 
   campaign = Campaign { budget: 100, channels: [channel(points([(100, total)]))], groups: [] }
@@ -61,4 +61,17 @@ test shown_returns {
   2_000_004_999 => "2,000.00 2,000.00"
   2_000_005_000 => "2,000.01 2,000.01"
   999_999_999   => "999.999999 999.999999"
+}
+
+fn reason_for_gap(total: Int, bound: Int) -> Text {
+  between(report_on(total, bound, ran_out: false), "the tolerance of 0%: ", ".\n")
+}
+
+// Rounding can leave a few millionths for each channel, and a millionth of the return.
+test reason_for_gap {
+  0, 8                             => "the rest of the gap is rounding"
+  0, 9                             => "the search got stuck"
+  2_000_000_000, 2_000_002_008     => "the rest of the gap is rounding"
+  2_000_000_000, 2_000_002_009     => "the search got stuck"
+  280_000_000_000, 366_866_144_592 => "the search got stuck"
 }
