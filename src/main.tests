@@ -272,6 +272,7 @@ fn expect_true_reports(campaign: Campaign, effort: Effort, reachable: Int) {
 
   as_text = run_command(command, input: input)
   expect as_text.stdout.contains("Optimal") == printed.optimal
+  expect not as_text.stdout.contains("got stuck")
   expect as_text.exit_code == as_json.exit_code and as_json.exit_code == u8(not printed.optimal)
   expect rows_under(as_text.stdout, "Channel").map(row => "{row[0]} {row[1]}")
     == printed.channels.map(row => "{row.name} {row.spend}")

@@ -3,7 +3,7 @@ import unicode
 import ./amounts { Cents, Money }
 import ./campaign { Campaign, Channel }
 import ./plan { Plan }
-import ./search { Effort }
+import ./search { Effort, is_close_enough }
 import ./thresholds { Threshold }
 
 type Amount = Decimal(6)
@@ -60,14 +60,19 @@ fn verdict(plan: Plan, effort: Effort) -> Text {
     "Optimal, within {tolerance}."
   } else if plan.ran_out {
     "Not shown to be within {tolerance}: the search reached --max-nodes."
-  } else {
+  } else if is_close_enough(plan.total, plan.bound - rounding_error(plan), effort.tolerance) {
     "Not shown to be within {tolerance}: the rest of the gap is rounding."
+  } else {
+    "Not shown to be within {tolerance}: the search got stuck."
   }
 
   Ceilings { bound, gap, share } = ceilings(plan)
   aside = share.map(percent => " ({percent.text().without_trailing_zeros()}%)") else ""
   "{status}\nNo split returns more than {bound.text()}, so at most {gap.text()}{aside} is left to gain.\n"
 }
+
+// Returns the most that whole millionths, the outlines and floating point can add to a gap.
+fn rounding_error(plan: Plan) -> Int { 8 * plan.earnings.size + plan.total / 1_000_000 }
 
 // These are rounded up, so that they're still true as printed.
 fn ceilings(plan: Plan) -> Ceilings {
