@@ -7,6 +7,17 @@
 - **Can a group limit be a floor?** Limits are taken to be ceilings on a group's total spend.
 - **When is a channel "worthwhile"?** It's taken to be when the best split funds it. The program
   looks for that budget for each channel that the given budget drops.
+- **Does a channel count as worthwhile if it's funded only briefly?** The look can step over that.
+  A channel that's funded from 100,400 to about 101,000, and again from 300,300, may be reported at
+  either, depending on the starting budget. If it's never funded again, it may be "none found".
+  Smaller steps would miss less, and take longer in proportion.
+- **Should the look use a finer tolerance than the split?** It uses the same one, so that rule 6
+  holds. A channel that earns less than the tolerance of the total can then be reported well past the
+  budget at which the very best split funds it, such as 1,601 for 1,001.
+- **Do campaigns have dozens of groups that all reach their limits?** The search treats the groups
+  as one problem, so its time multiplies with each. With 50 regions of 4 channels, it can give up
+  after a minute, 0.05% short of what the regions earn if each is run alone, which takes 0.1 seconds
+  in all. Searching them separately would need a new kind of bound, and a new proof of rule 4.
 
 ## Rules that must always hold
 1. My allocations and my unspent money add up to my budget, to the cent.
@@ -31,7 +42,8 @@
 - The text report shows returns to two places, or to six if the total is under 1,000. Each is rounded
   by itself, and the bound and the gap are rounded up.
 - A gap of a few millionths for each channel can be left by rounding, and a Hill or logistic curve
-  can leave about 0.00005% more. A tolerance that's finer than that is reported as not met.
+  can leave about 0.00005% more. A tolerance that's finer than that is reported as not met. If a
+  search ends with a wider gap before it reaches `--max-nodes`, the text report says that it got stuck.
 - A worthwhile budget is the first above the given one that's found to fund the channel, rounded up to
   four significant digits. It's only as sharp as the tolerance, and the channel may be dropped again
   at a higher budget. It's `--up-to` itself, unrounded, if that's the first to fund the channel.
