@@ -13,3 +13,9 @@ pub type Micros = Int where 0 <= it <= 2 * max_micros
 // The same two amounts, as users write and read them.
 pub type Money = Decimal(2) where 0 <= it <= 1_000_000_000_000
 pub type Return = Decimal(6) where 0 <= it <= 1_000_000_000_000
+
+// The least that each 1.00 has to return, as users write it.
+pub type Hurdle = Decimal(4) where 0 <= it <= 1_000_000
+
+// A hurdle in millionths of return for each cent, which are also a Hurdle's own units.
+pub type Rate = Int where 0 <= it <= 10_000_000_000

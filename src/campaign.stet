@@ -1,5 +1,5 @@
 // The problem to solve, and what it means for a split to keep to its rules.
-import ./amounts { Cents, max_cents }
+import ./amounts { Cents, Rate, max_cents }
 import ./curve { Curve, PositiveCents }
 
 pub data Channel {
@@ -14,18 +14,40 @@ pub data Group { name: Text, limit: Cents }
 
 pub data Campaign { budget: Cents, channels: List<Channel>, groups: List<Group> }
 
-// Returns the least that can be spent to earn `target`, which `enough` is known to earn.
-pub fn Channel.least_spend_for(self, target: Int, enough: Cents) -> Cents {
+// Returns a spend up to `most` with the greatest surplus. That's 0 if none has a positive one.
+pub fn Channel.peak(self, most: Cents, rate: Rate) -> Cents {
+  claim result == 0 or (@min_buy <= result <= most and @curve.surplus(result, rate) > 0)
+  claim every spend: Cents {
+    if @curve.has_exact_peak(rate) and (spend == 0 or @min_buy <= spend <= most) {
+      @curve.surplus(spend, rate) <= @curve.surplus(result, rate)
+    }
+  }
+
+  if most < @min_buy { return 0 }
+  peak = @curve.peak(@min_buy, most, rate)
+  if @curve.surplus(peak, rate) > 0 { peak } else { 0 }
+}
+
+// Returns the least spend up to `most` with the greatest surplus, so that money which only breaks
+// even is kept.
+pub fn Channel.best_spend(self, most: Cents, rate: Rate) -> Cents {
+  peak = @peak(most, rate)
+  @least_spend_for(Int(@curve.surplus(peak, rate)), peak, rate)
+}
+
+// Returns the least that can be spent for a surplus of `target`. `enough` is known to give that,
+// and not to be past the peak.
+pub fn Channel.least_spend_for(self, target: Int, enough: Cents, rate: Rate) -> Cents {
   claim result <= enough
-  claim if @curve.response(enough) >= target { @curve.response(result) >= target }
-  claim result <= @min_buy or @curve.response(result - 1) < target
+  claim if @curve.surplus(enough, rate) >= target { @curve.surplus(result, rate) >= target }
+  claim result <= @min_buy or @curve.surplus(result - 1, rate) < target
 
   if target <= 0 { return 0 }
 
   var low = @min_buy - 1, high = enough
   while high - low > 1 {
     middle = (low + high) / 2
-    if @curve.response(middle) >= target { high = middle } else { low = middle }
+    if @curve.surplus(middle, rate) >= target { high = middle } else { low = middle }
   }
 
   high

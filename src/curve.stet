@@ -1,5 +1,5 @@
 // Response curves: what a channel returns for each spend.
-import ./amounts { Cents, Micros, max_micros }
+import ./amounts { Cents, Micros, Rate, max_micros }
 import ./polyline { Polyline }
 
 pub type Saturation = Int where 0 <= it <= max_micros
@@ -29,6 +29,39 @@ pub fn Curve.response(self, spend: Cents) -> Micros {
   }
 }
 
+// Returns what `spend` earns, less `rate` for each cent of it.
+pub fn Curve.surplus(self, spend: Cents, rate: Rate) -> i128 {
+  claim result == @response(spend) - rate * spend
+
+  @response(spend) - i128(rate) * spend
+}
+
+// Returns a spend from `low` to `high` with the greatest surplus, if any there has a positive one.
+pub fn Curve.peak(self, low: PositiveCents, high: Cents, rate: Rate) -> Cents {
+  require low <= high
+  claim low <= result <= high
+  claim every spend: Cents {
+    if @has_exact_peak(rate) and low <= spend <= high {
+      @surplus(spend, rate) <= @surplus(result, rate)
+    }
+  }
+
+  if rate == 0 { return high }
+  match self {
+    :points(line) => line.peak(low, high, rate)
+    :smooth(formula) => {
+      before = formula.last_steeper_than(rate, low, high)
+      after = min(before + 1, high)
+      if @surplus(after, rate) > @surplus(before, rate) { after } else { before }
+    }
+  }
+}
+
+// Under a hurdle, a formula's peak is found in floating point, and is only tested.
+pub spec fn Curve.has_exact_peak(self, rate: Rate) -> Bool {
+  if rate == 0 { @never_falls() } else { self is :points(_) }
+}
+
 // Claims that rely on this say so, since it's only tested.
 pub spec fn Curve.never_falls(self) -> Bool {
   every low: Cents {
@@ -53,6 +86,38 @@ pub fn Formula.height(self, spend: Cents) -> F64 {
   }
 
   F64(@saturation) * share
+}
+
+// Returns the slope at `spend`, in millionths for each cent.
+pub fn Formula.slope(self, spend: PositiveCents) -> F64 {
+  x = F64(spend)
+  match @shape {
+    :hill(half_spend, steepness) =>
+      F64(@saturation) * steepness * bell((F64(half_spend) / x).pow(steepness)) / x
+    :logistic(midpoint, width) => {
+      stretch = 1.0 + (-F64(midpoint) / F64(width)).exp()
+      F64(@saturation) * stretch * bell(((F64(midpoint) - x) / F64(width)).exp()) / F64(width)
+    }
+  }
+}
+
+// This is odds / (1 + odds)², in a form that's also right for odds of 0 and infinity.
+fn bell(odds: F64) -> F64 { 1.0 / (odds + 2.0 + 1.0 / odds) }
+
+// Returns the last spend from `low` to `high` at which the concave part is steeper than `rate`, or
+// else the nearest to the inflection. The convex part needs no search: it starts with no surplus,
+// so wherever it has one, that's still rising.
+fn Formula.last_steeper_than(self, rate: Rate, low: PositiveCents, high: Cents) -> Cents {
+  require low <= high
+  claim low <= result <= high
+
+  var steep = @inflection().to_int_clamped(low, high), shallow = high + 1
+  while shallow - steep > 1 {
+    middle = (steep + shallow) / 2
+    if @slope(middle) > F64(rate) { steep = middle } else { shallow = middle }
+  }
+
+  steep
 }
 
 // Returns the spend, in cents, at which the curve is steepest.

@@ -1,3 +1,4 @@
+import random
 import ./amounts { max_cents }
 import ./samples { varied_campaign }
 
@@ -41,4 +42,23 @@ test "the steepest curves don't overflow" {
   expect curve_of(:hill(1, 1000.0)).response(max_cents) == 1_000_000
   expect curve_of(:logistic(max_cents, 1)).response(1) == 0
   expect curve_of(:logistic(0, 1)).response(max_cents) == 1_000_000
+}
+
+test "a formula's slope is its rise over a short run" (seed: u64) {
+  var rng = random.new(seed)
+  typical = 10_000_000 + rng.below(10_000_000)
+  hill = Shape.hill(typical, 0.1 + 8.0 * rng.float())
+  formula = Formula {
+    saturation: 1_000_000_000_000,
+    shape: each(hill, :logistic(rng.below(typical), typical / 4)),
+  }
+
+  spend = typical / 10 + rng.below(3 * typical)
+  rise = formula.height(spend + 100) - formula.height(spend - 100)
+  expect (formula.slope(spend) - rise / 200.0).abs() < 0.001
+}
+
+test "the steepest curves have a slope everywhere" {
+  shape = each(Shape.hill(max_cents / 2, 1000.0), :logistic(max_cents / 2, 1))
+  expect Formula { saturation: max_micros, shape }.slope(each(1, max_cents)) < 1e-200
 }

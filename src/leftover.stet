@@ -40,7 +40,7 @@ pub fn topped_up(campaign: Campaign, split: Split) -> List<Int>? {
     target = channel.curve.response(most)
     if target <= channel.curve.response(spends[i]) { continue }
 
-    extra = channel.least_spend_for(target, most) - spends[i]
+    extra = channel.least_spend_for(target, most, rate: 0) - spends[i]
     spends[i] += extra
     unspent -= extra
     use_room(edit rooms, channel.groups, extra)

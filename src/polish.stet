@@ -80,5 +80,5 @@ fn envelope_near(channel: Channel, spend: Cents, step: Cents, reach: Cents) -> E
 
 // Money that earns nothing is kept.
 fn cheapest_equal_spend(channel: Channel, spend: Cents) -> Cents {
-  channel.least_spend_for(channel.curve.response(spend), spend)
+  channel.least_spend_for(channel.curve.response(spend), spend, rate: 0)
 }

@@ -1,7 +1,10 @@
 // A piecewise linear function of spend, in exact arithmetic.
-import ./amounts { Cents, Micros, max_cents }
+import ./amounts { Cents, Micros, Rate, max_cents }
 
 pub data Point { spend: Cents, height: Micros }
+
+// Returns what's left of the height once each cent has paid `rate`.
+pub fn Point.surplus(self, rate: Rate) -> i128 { @height - i128(rate) * @spend }
 
 // The points begin at the origin, and cover every possible spend from left to right.
 pub data Polyline { points: List<Point> }
@@ -70,6 +73,27 @@ pub fn ceiling_between(left: Point, right: Point, spend: Cents) -> Int {
   if spend == right.spend { return right.height }
   width = right.spend - left.spend
   Int((scaled_height(left, right, spend) + (width - 1)) / width)
+}
+
+// Returns a spend from `low` to `high` with the greatest surplus. No earlier segment has as much.
+pub fn Polyline.peak(self, low: Cents, high: Cents, rate: Rate) -> Cents {
+  require low <= high
+  claim low <= result <= high
+  claim every spend: Cents {
+    if low <= spend <= high { @at(spend) - rate * spend <= @at(result) - rate * result }
+  }
+
+  var best = Point { spend: low, height: @at(low) }
+  for k in 0..@points.size - 1 {
+    (left, right) = (@points[k], @points[k + 1])
+    if right.spend <= low or left.spend >= high { continue }
+
+    spend = min(right.spend, high)
+    end = Point { spend, height: height_between(left, right, spend) }
+    if end.surplus(rate) > best.surplus(rate) { best = end }
+  }
+
+  best.spend
 }
 
 // A charge for spending. Each cent costs `price / scale` millionths of return.

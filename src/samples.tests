@@ -1,7 +1,7 @@
 // Small campaigns for tests, and a slow model of the spec that tries every split of one.
 import json
 import random
-import ./amounts { Money, Return, max_cents, max_micros }
+import ./amounts { Money, Rate, Return, max_cents, max_micros }
 import ./campaign { Campaign, Channel, Group }
 import ./curve { Curve, Formula }
 import ./polyline { Point, Polyline }
@@ -130,6 +130,15 @@ fn varied_curve(edit rng: random.Rng, spend: Int, saturation: Int) -> Curve {
     5 => points([(spend, saturation)])
     else => points([(spend, rng.below(saturation)), (2 * spend, saturation)])
   }
+}
+
+// Returns a hurdle's rate that matters to `curve`: near its average return at some spend, and often
+// as near as it can be.
+pub fn rate_near(edit rng: random.Rng, curve: Curve, most: Int) -> Rate {
+  spend = 1 + rng.below(max(most, 1))
+  average = curve.response(spend) / spend
+  rate = [average, average + 1, rng.below(average + 2), average - average / 50][rng.below(4)]
+  min(rate, 10_000_000_000)
 }
 
 // Names the channels c0, c1 and so on, and the groups g0, g1 and so on.

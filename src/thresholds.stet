@@ -55,7 +55,7 @@ pub fn default_horizon(campaign: Campaign) -> Cents {
   extra = campaign.channels.sum(channel => {
     reach = unlimited.reach(channel)
     most = channel.curve.response(reach)
-    i128(channel.least_spend_for(most - most / 100, reach))
+    i128(channel.least_spend_for(most - most / 100, reach, rate: 0))
   })
 
   rounded_up(Int(min(campaign.budget + extra, max_cents)))
