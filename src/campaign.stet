@@ -1,5 +1,5 @@
 // The problem to solve, and what it means for a split to keep to its rules.
-import ./amounts { Cents, Rate, max_cents }
+import ./amounts { Cents, Hurdle, Rate, max_cents }
 import ./curve { Curve, PositiveCents }
 
 pub data Channel {
@@ -12,7 +12,17 @@ pub data Channel {
 
 pub data Group { name: Text, limit: Cents }
 
-pub data Campaign { budget: Cents, channels: List<Channel>, groups: List<Group> }
+pub data Campaign {
+  budget: Cents,
+  channels: List<Channel>,
+  groups: List<Group>,
+  hurdle: Hurdle? = none,
+}
+
+// Only the reports tell a hurdle of 0 from none.
+pub fn Campaign.rate(self) -> Rate {
+  if @hurdle is some(hurdle) { hurdle.units } else { 0 }
+}
 
 // Returns a spend up to `most` with the greatest surplus. That's 0 if none has a positive one.
 pub fn Channel.peak(self, most: Cents, rate: Rate) -> Cents {
@@ -79,6 +89,10 @@ pub spec fn Campaign.earns(self, spends: [Int], earnings: [Int]) -> Bool {
   spends.size == @channels.size and earnings.size == spends.size and every i in 0..spends.size {
     0 <= spends[i] <= max_cents and earnings[i] == @channels[i].curve.response(spends[i])
   }
+}
+
+pub spec fn Campaign.surplus(self, spends: [Int], earnings: [Int]) -> Int {
+  earnings.sum() - @rate() * spends.sum()
 }
 
 // Returns the most that a channel could get if it were the only one funded.

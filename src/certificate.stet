@@ -69,11 +69,13 @@ pub fn Cut.narrow(self, side: Side, campaign: Campaign, edit ranges: List<Range>
   }
 }
 
-// Returns a limit on the return of every split that keeps the rules.
+// Returns a limit on the surplus of every split that keeps the rules.
 pub fn Certificate.bound(self, campaign: Campaign, outlines: [Polyline]) -> Int {
   claim every spends: List<Int> {
     every earnings: List<Int> {
-      if is_possible(campaign, outlines, spends, earnings) { earnings.sum() <= result }
+      if is_possible(campaign, outlines, spends, earnings) {
+        campaign.surplus(spends, earnings) <= result
+      }
     }
   }
 
@@ -107,7 +109,7 @@ fn Certificate.bound_within(
       prove every spends: List<Int> {
         every earnings: List<Int> {
           if is_possible(campaign, outlines, spends, earnings) and is_within(ranges, spends) {
-            earnings.sum() <= bound
+            campaign.surplus(spends, earnings) <= bound
           }
         }
       } by {
@@ -123,7 +125,7 @@ spec fn is_bound(bound: Int, campaign: Campaign, outlines: [Polyline], ranges: [
   every spends: List<Int> {
     every earnings: List<Int> {
       if is_possible(campaign, outlines, spends, earnings) and is_within(ranges, spends) {
-        earnings.sum() <= bound
+        campaign.surplus(spends, earnings) <= bound
       }
     }
   }
@@ -186,7 +188,7 @@ proof fn Cut.loses_nothing(
   require every twin in @twins { can_trade_places(campaign, outlines, ranges, @channel, twin) }
   require @has_side(:below, campaign, ranges, lower) and is_bound(bound, campaign, outlines, lower)
   require @has_side(:above, campaign, ranges, upper) and is_bound(bound, campaign, outlines, upper)
-  claim earnings.sum() <= bound
+  claim campaign.surplus(spends, earnings) <= bound
 
   if spends[@channel] > @threshold {
     // The split itself is on the upper side.
@@ -198,7 +200,8 @@ proof fn Cut.loses_nothing(
     prove is_within(upper, spends.swapped(@channel, twin))
 
     // So the upper side's bound covers it.
-    prove earnings.swapped(@channel, twin).sum() <= bound
+    prove campaign.surplus(spends.swapped(@channel, twin), earnings.swapped(@channel, twin))
+      <= bound
   } else {
     // Neither the channel nor any twin is above the threshold.
     prove is_within(lower, spends)
@@ -218,6 +221,7 @@ proof fn mirror_is_possible(
   require can_trade_places(campaign, outlines, ranges, i, j)
   claim is_possible(campaign, outlines, spends.swapped(i, j), earnings.swapped(i, j))
   claim earnings.swapped(i, j).sum() == earnings.sum()
+    and spends.swapped(i, j).sum() == spends.sum()
 
   prove every g in 0..campaign.groups.size {
     campaign.group_spend(g, spends.swapped(i, j)) == campaign.group_spend(g, spends)

@@ -1,6 +1,7 @@
 // Bounds from prices. Put any price on the budget and on each group's limit, and let each channel
-// buy what pays best at those prices. No split can return more than what the channels then keep,
-// plus the value of the limits. Poor prices give a loose bound, but never a wrong one.
+// buy what pays best at those prices, on top of the hurdle. No split has a surplus above what the
+// channels then keep, plus the value of the limits. Poor prices give a loose bound, but never a
+// wrong one.
 import ./amounts { Cents }
 import ./campaign { Campaign, Channel }
 import ./polyline { Charge, Polyline }
@@ -34,14 +35,14 @@ pub spec fn is_within(ranges: [Range], spends: [Int]) -> Bool {
     and every i in 0..spends.size { ranges[i].low <= spends[i] <= ranges[i].high }
 }
 
-// Returns a limit on the return of every split within `ranges`.
+// Returns a limit on the surplus of every split within `ranges`.
 pub fn Prices.bound(self, campaign: Campaign, outlines: [Polyline], ranges: [Range]) -> Int {
   require outlines.size == campaign.channels.size and ranges.size == campaign.channels.size
   require @groups.size == campaign.groups.size
   claim every spends: List<Int> {
     every earnings: List<Int> {
       if is_possible(campaign, outlines, spends, earnings) and is_within(ranges, spends) {
-        earnings.sum() <= result
+        campaign.surplus(spends, earnings) <= result
       }
     }
   }
@@ -59,7 +60,7 @@ pub fn Prices.bound(self, campaign: Campaign, outlines: [Polyline], ranges: [Ran
   prove every spends: List<Int> {
     every earnings: List<Int> {
       if is_possible(campaign, outlines, spends, earnings) and is_within(ranges, spends) {
-        @scale * earnings.sum() <= total
+        @scale * campaign.surplus(spends, earnings) <= total
       }
     }
   } by {
@@ -100,9 +101,10 @@ spec fn Prices.group_price(self, campaign: Campaign, channel: Int, group: Int) -
   }
 }
 
-// A channel pays the price of the budget, and of each of the first `count` groups that it's in.
+// A channel pays the hurdle, the price of the budget, and that of each of the first `count` groups
+// that it's in.
 spec fn Prices.channel_price(self, campaign: Campaign, channel: Int, count: Int) -> Int {
-  if count <= 0 { return @budget }
+  if count <= 0 { return @scale * campaign.rate() + @budget }
   @channel_price(campaign, channel, count - 1) + @group_price(campaign, channel, count - 1)
 }
 
@@ -118,7 +120,7 @@ fn Prices.price_for(self, campaign: Campaign, channel: Size) -> i128 {
   claim result == @channel_price(campaign, channel, @groups.size)
 
   member_of = campaign.channels[channel].groups
-  var total = i128(@budget)
+  var total = i128(@scale) * campaign.rate() + @budget
   for g, price in @groups {
     if member_of.has(g) { total += price }
   }
@@ -195,7 +197,7 @@ proof fn weak_duality(
     is_peak(peaks[i], campaign, i, outlines[i], ranges[i], prices)
   }
 
-  claim prices.scale * earnings.sum()
+  claim prices.scale * campaign.surplus(spends, earnings)
     <= peaks.sum() + prices.limits_value(campaign, prices.groups.size)
 
   surpluses_add_up(campaign, prices, peaks, spends, earnings, spends.size)
@@ -224,12 +226,13 @@ proof fn surpluses_add_up(
   }
 }
 
-// A split that keeps to the limits is charged no more than they're worth.
+// A split that keeps to the limits is charged no more than they're worth, plus the hurdle.
 proof fn charges_are_covered(campaign: Campaign, prices: Prices, spends: [Int], count: Int) {
   require campaign.allows(spends)
     and 0 <= count <= prices.groups.size
     and prices.groups.size == campaign.groups.size
-  claim prices.charged(campaign, spends, spends.size, count) <= prices.limits_value(campaign, count)
+  claim prices.charged(campaign, spends, spends.size, count)
+    <= prices.limits_value(campaign, count) + prices.scale * campaign.rate() * spends.sum()
 
   if count == 0 {
     budget_charge(campaign, prices, spends, spends.size)
@@ -241,7 +244,8 @@ proof fn charges_are_covered(campaign: Campaign, prices: Prices, spends: [Int], 
 
 proof fn budget_charge(campaign: Campaign, prices: Prices, spends: [Int], size: Int) {
   require 0 <= size <= spends.size
-  claim prices.charged(campaign, spends, size, 0) == prices.budget * spends[..size].sum()
+  claim prices.charged(campaign, spends, size, 0)
+    == (prices.scale * campaign.rate() + prices.budget) * spends[..size].sum()
 
   if size > 0 { budget_charge(campaign, prices, spends, size - 1) }
 }

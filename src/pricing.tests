@@ -1,4 +1,4 @@
-import ./samples { best_by_brute_force, channel, group, points, small_campaign }
+import ./samples { best_by_brute_force, channel, group, points, small_campaign, with_hurdle }
 import ./outline
 
 test "the right prices give a tight bound, and others a looser one" {
@@ -13,10 +13,15 @@ test "the right prices give a tight bound, and others a looser one" {
   expect Prices { scale: 10, budget: 20, groups: [30] }.bound(campaign, outlines, ranges) == 45
   expect Prices { scale: 1, budget: 2, groups: [0] }.bound(campaign, outlines, ranges) == 60
   expect Prices { scale: 1, budget: 0, groups: [0] }.bound(campaign, outlines, ranges) == 80
+
+  // At 3 millionths a cent, only the first channel pays, and its group allows it 5 cents.
+  hurdled = Campaign { ..campaign, hurdle: 0.0003 }
+  expect Prices { scale: 10, budget: 0, groups: [20] }.bound(hurdled, outlines, ranges) == 10
 }
 
 test "any prices give a true bound" (seed: u64, scale: Scale, budget: u32, for_groups: [u32; 3]) {
-  campaign = small_campaign(seed, has_formulas: true)
+  plain = small_campaign(seed, has_formulas: true)
+  campaign = each(plain, with_hurdle(plain, seed))
   prices = Prices {
     scale,
     budget,

@@ -1,7 +1,7 @@
 // Small campaigns for tests, and a slow model of the spec that tries every split of one.
 import json
 import random
-import ./amounts { Money, Rate, Return, max_cents, max_micros }
+import ./amounts { Hurdle, Money, Rate, Return, max_cents, max_micros }
 import ./campaign { Campaign, Channel, Group }
 import ./curve { Curve, Formula }
 import ./polyline { Point, Polyline }
@@ -141,6 +141,16 @@ pub fn rate_near(edit rng: random.Rng, curve: Curve, most: Int) -> Rate {
   min(rate, 10_000_000_000)
 }
 
+// Gives a campaign a hurdle that matters to one of its channels.
+pub fn with_hurdle(take campaign: Campaign, seed: u64) -> Campaign {
+  var rng = random.new(~seed)
+  if rng.choice(campaign.channels) is some(chosen) {
+    campaign.hurdle = Hurdle.units(rate_near(edit rng, chosen.curve, campaign.reach(chosen)))
+  }
+
+  campaign
+}
+
 // Names the channels c0, c1 and so on, and the groups g0, g1 and so on.
 pub fn named(take campaign: Campaign) -> Campaign {
   for i, edit each_channel in campaign.channels { each_channel.name = "c{i}" }
@@ -247,16 +257,24 @@ pub fn keeps_the_rules(campaign: Campaign, spends: [Int]) -> Bool {
   spends.sum() <= campaign.budget
 }
 
-// Returns the highest total return of any split, by trying them all.
+// Return minus hurdle times spend, worked out from the amounts as users write them.
+pub fn surplus_of(campaign: Campaign, index: Size, spend: Int) -> i128 {
+  hurdle = campaign.hurdle else 0
+  cost = i128(hurdle.units) * spend * 1_000_000 / (10_000 * 100)
+  campaign.channels[index].curve.response(spend) - cost
+}
+
+// Returns the highest total surplus of any split, by trying them all.
 pub fn best_by_brute_force(campaign: Campaign) -> Int { best_after(campaign, []) }
 
 fn best_after(campaign: Campaign, spends: [Int]) -> Int {
-  next = campaign.channels.get(spends.size) else return 0
+  if spends.size == campaign.channels.size { return 0 }
+
   var best = 0
   for spend in 0..=campaign.budget - spends.sum() {
     longer = copy spends + [spend]
     if keeps_the_rules(campaign, longer) {
-      best = max(best, next.curve.response(spend) + best_after(campaign, longer))
+      best = max(best, Int(surplus_of(campaign, spends.size, spend)) + best_after(campaign, longer))
     }
   }
 
