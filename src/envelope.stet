@@ -1,13 +1,19 @@
 // The concave envelope of a channel's outline, over the spends that it may have in a range.
-import ./amounts { Cents }
+import ./amounts { Cents, Rate }
 import ./polyline { Point, Polyline, ceiling_between }
 import ./pricing { Range }
 
-// Segment k runs from corner k to corner k + 1, and is steeper than those after it.
+// Segment k runs from corner k to corner k + 1, and is steeper than those after it. The
+// corners have the outline's own heights, and the slopes are those of the surplus.
 pub data Envelope { corners: List<Point>, slopes: List<F64> } where corners.size == slopes.size + 1
 
 // The range has to hold a spend that the channel allows.
-pub fn Envelope.of_outline(outline: Polyline, min_buy: Cents, range: Range) -> Envelope {
+pub fn Envelope.of_outline(
+  outline: Polyline,
+  min_buy: Cents,
+  range: Range,
+  rate: Rate,
+) -> Envelope {
   var points = List<Point>()
   if range.low == 0 { points.push(Point { spend: 0, height: 0 }) }
 
@@ -21,7 +27,7 @@ pub fn Envelope.of_outline(outline: Polyline, min_buy: Cents, range: Range) -> E
     points.push(point_above(outline, to, range.high))
   }
 
-  Envelope.over(points)
+  Envelope.over(points, rate)
 }
 
 fn point_above(outline: Polyline, segment: Size, spend: Cents) -> Point {
@@ -29,20 +35,20 @@ fn point_above(outline: Polyline, segment: Size, spend: Cents) -> Point {
   Point { spend, height }
 }
 
-// Returns the upper hull of points that are in order of spend. It ends at the first highest one,
-// because spending more than that never helps.
-pub fn Envelope.over(points: [Point]) -> Envelope {
+// Returns the upper hull of points that are in order of spend. It ends at the first one with the
+// greatest surplus, because spending more than that never helps.
+pub fn Envelope.over(points: [Point], rate: Rate) -> Envelope {
   require points.size > 0
 
   var corners: List<Point> = [points[0]], slopes = List<F64>()
   for point in points[1..] {
-    if point.height <= corners[slopes.size].height { continue }
+    if point.surplus(rate) <= corners[slopes.size].surplus(rate) { continue }
 
-    var slope = slope_between(corners[slopes.size], point)
+    var slope = slope_between(corners[slopes.size], point, rate)
     while slopes.last() is some(previous) and previous <= slope {
       corners.truncate(slopes.size)
       slopes.truncate(slopes.size - 1)
-      slope = slope_between(corners[slopes.size], point)
+      slope = slope_between(corners[slopes.size], point, rate)
     }
 
     corners.push(point)
@@ -52,8 +58,9 @@ pub fn Envelope.over(points: [Point]) -> Envelope {
   Envelope { corners, slopes }
 }
 
-fn slope_between(left: Point, right: Point) -> F64 {
-  F64(right.height - left.height) / F64(right.spend - left.spend)
+fn slope_between(left: Point, right: Point, rate: Rate) -> F64 {
+  width = right.spend - left.spend
+  F64(right.height - left.height - rate * width) / F64(width)
 }
 
 // Returns the corner that pays best when each cent costs `price`.

@@ -75,7 +75,10 @@ fn climb(campaign: Campaign, spends: [Int]) -> List<Int> {
 fn envelope_near(channel: Channel, spend: Cents, step: Cents, reach: Cents) -> Envelope {
   down = if spend == 0 { 0 } else { max(spend - step, channel.min_buy) }
   up = if spend + step < channel.min_buy { spend } else { min(spend + step, reach) }
-  Envelope.over([down, spend, up].map(x => Point { spend: x, height: channel.curve.response(x) }))
+  Envelope.over(
+    [down, spend, up].map(x => Point { spend: x, height: channel.curve.response(x) }),
+    0,
+  )
 }
 
 // Money that earns nothing is kept.

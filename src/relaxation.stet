@@ -7,7 +7,7 @@
 // This is floating point, and nothing trusts it: its spends go through `Split.fit`, and its prices
 // through `Prices.bound`.
 import random
-import ./amounts { Cents }
+import ./amounts { Cents, Rate }
 import ./campaign { Campaign }
 import ./envelope { Envelope }
 import ./polyline { Point }
@@ -29,13 +29,14 @@ data Basic { variable: Size, slope: F64, inverse: List<F64> }
 
 // Row 0 is the budget, and the groups follow. The channels' variables come before the rows'.
 pub type Relaxation {
+  rate: Rate,
   limits: List<F64>,
   variables: List<Variable>,
   basis: List<Basic>,
   pivots_since_inversion: Size = 0,
 }
 
-pub data Position { spend: F64, height: F64 }
+pub data Position { spend: F64, surplus: F64 }
 pub data Solution { positions: List<Position>, prices: Prices }
 
 // A basic variable that's off its segment, by `excess` cents. That's negative if it's too low.
@@ -66,7 +67,13 @@ pub fn Relaxation.new(campaign: Campaign) -> Relaxation {
     variables.push(Variable { rows: [row], envelope: level_envelope(limit) })
   }
 
-  var relaxation = Relaxation { limits: limits.map(limit => F64(limit)), variables, basis: [] }
+  var relaxation = Relaxation {
+    rate: campaign.rate(),
+    limits: limits.map(limit => F64(limit)),
+    variables,
+    basis: [],
+  }
+
   relaxation.reset_basis()
   relaxation
 }
@@ -123,16 +130,16 @@ pub fn Relaxation.solve(edit self) -> Solution {
     _ = @optimize(100 + 50 * rows)
   }
 
-  var positions = @variables.map(variable => variable.position_at(0.0, 0.0))
+  var positions = @variables.map(variable => variable.position_at(0.0, 0.0, @rate))
   for row, offset in @basic_offsets() {
     basic = @basis[row]
-    positions[basic.variable] = @variables[basic.variable].position_at(offset, basic.slope)
+    positions[basic.variable] = @variables[basic.variable].position_at(offset, basic.slope, @rate)
   }
 
   positions.truncate(@channel_count())
 
   // The prices leave out the tilts, which would loosen the bound.
-  Solution { positions, prices: exact_prices(@prices_at(basic => basic.slope)) }
+  Solution { positions, prices: exact_prices(@prices_at(basic => basic.slope), @rate) }
 }
 
 // Among channels with equal slopes, pivots can go on forever without moving the prices. Tilting
@@ -142,9 +149,12 @@ fn Relaxation.break_ties(edit self) {
   for edit variable in @variables { variable.tilt = 1.0 + largest_tilt * rng.float() }
 }
 
-fn Variable.position_at(self, offset: F64, slope: F64) -> Position {
+fn Variable.position_at(self, offset: F64, slope: F64, rate: Rate) -> Position {
   corner = @envelope.corners[@corner]
-  Position { spend: F64(corner.spend) + offset, height: F64(corner.height) + slope * offset }
+  Position {
+    spend: F64(corner.spend) + offset,
+    surplus: F64(corner.surplus(rate)) + slope * offset,
+  }
 }
 
 // Returns false if ties or rounding errors kept it from finishing.
@@ -299,10 +309,11 @@ fn Relaxation.pivot(edit self, row: Size, entering: Size, slope: F64) {
   @basis[row] = Basic { variable: entering, slope, inverse }
 }
 
-// Converts prices to fixed point, as finely as the highest allows. Any prices give a true bound, so
-// it's safe to clamp them. Raising a negative one to 0 never loosens it.
-fn exact_prices(row_prices: [F64]) -> Prices {
+// Converts prices to fixed point, as finely as the highest of them and the hurdle allow. Any prices
+// give a true bound, so it's safe to clamp them. Raising a negative one to 0 never loosens it.
+fn exact_prices(row_prices: [F64], rate: Rate) -> Prices {
   var scale = max_scale
+  while rate > max_price / scale { scale /= 2 }
   for price in row_prices {
     while scale > 1 and price * F64(scale) > F64(max_price) { scale /= 2 }
   }
@@ -317,10 +328,11 @@ pub fn Solution.whole_spends(self) -> List<Int> {
   @positions.map(position => position.whole_spend())
 }
 
-pub fn Solution.total_height(self) -> Int {
+// Returns none if it's negative, which can be by more than an Int holds.
+pub fn Solution.total_surplus(self) -> Int? {
   var total = 0.0
-  for position in @positions { total += position.height }
-  rounded_down(total)
+  for position in @positions { total += position.surplus }
+  if total < 0.0 { none } else { rounded_down(total) }
 }
 
 // A number that's a rounding error short of a whole one counts as that one.

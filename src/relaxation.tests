@@ -1,4 +1,5 @@
 import random
+import ./amounts { Hurdle }
 import ./outline
 import ./pricing { Range }
 import ./samples { channel, group, points }
@@ -9,7 +10,7 @@ fn solve_within(edit relaxation: Relaxation, campaign: Campaign, ranges: [Range]
   for i, range in ranges {
     relaxation.set_envelope(
       i,
-      Envelope.of_outline(outlines[i], campaign.channels[i].min_buy, range),
+      Envelope.of_outline(outlines[i], campaign.channels[i].min_buy, range, campaign.rate()),
     )
   }
 
@@ -18,13 +19,13 @@ fn solve_within(edit relaxation: Relaxation, campaign: Campaign, ranges: [Range]
   for i, position in solution.positions {
     expect F64(ranges[i].low) - 1e-5 <= position.spend <= F64(ranges[i].high) + 1e-5
     spent += position.spend
-    total += position.height
+    total += position.surplus
     for g in campaign.channels[i].groups { by_group[g] += position.spend }
   }
 
   expect spent <= F64(campaign.budget) + 1e-5
   for g, spend in by_group { expect spend <= F64(campaign.groups[g].limit) + 1e-5 }
-  expect (F64(solution.prices.bound(campaign, outlines, ranges)) - total).abs() <= 1.001
+  expect (F64(solution.prices.bound(campaign, outlines, ranges)) - max(total, 0.0)).abs() <= 1.001
   solution.positions.map(position => position.spend)
 }
 
@@ -56,7 +57,8 @@ test "each solve is optimal, wherever the last one ended" (seed: u64) {
     next
   })
 
-  campaign = Campaign { budget: 30 + 10 * rng.below(40), channels, groups }
+  hurdle: Hurdle? = each(none, 0.0001, 0.0002)
+  campaign = Campaign { budget: 30 + 10 * rng.below(40), channels, groups, hurdle }
   var relaxation = Relaxation.new(campaign)
   for _ in 0..6 {
     ranges = channels.map(_ => {

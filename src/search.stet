@@ -128,7 +128,7 @@ fn Search.add_leaf(edit self, ranges: [Range], origin: Origin?) {
     @best_spends = copy split.spends
   }
 
-  estimate = solution.total_height()
+  estimate = solution.total_surplus() else return
   if estimate > @best_total {
     cut = @choose_cut(ranges, solution.positions, split.spends)
     @leads.push(Lead { estimate, node, cut }, is_more_promising)
@@ -141,7 +141,7 @@ fn Search.update_envelopes(edit self, ranges: [Range]) {
     @enveloped[i] = range
     @relaxation.set_envelope(
       i,
-      Envelope.of_outline(@outlines[i], @campaign.channels[i].min_buy, range),
+      Envelope.of_outline(@outlines[i], @campaign.channels[i].min_buy, range, @campaign.rate()),
     )
   }
 }
@@ -151,7 +151,7 @@ fn Search.choose_cut(self, ranges: [Range], positions: [Position], spends: [Int]
   var chosen: Cut? = none, largest_shortfall = @ignored_shortfall
   for channel, range in ranges {
     if range.low == range.high { continue }
-    shortfall = positions[channel].height - F64(@outlines[channel].at(spends[channel]))
+    shortfall = positions[channel].surplus - F64(@outlines[channel].at(spends[channel]))
     if shortfall > largest_shortfall {
       largest_shortfall = shortfall
       chosen = Cut { channel, threshold: threshold_near(positions[channel].whole_spend(), range) }
