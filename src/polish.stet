@@ -1,6 +1,6 @@
 // The search leaves spends at the corners of the outlines, and stops once it's within tolerance.
-// This module moves them to where the real curves do best nearby. The return never falls.
-import ./amounts { Cents }
+// This module moves them to where the real curves do best nearby. The surplus never falls.
+import ./amounts { Cents, Rate }
 import ./campaign { Campaign, Channel }
 import ./envelope { Envelope }
 import ./leftover { is_well_spent, topped_up }
@@ -13,16 +13,20 @@ pub fn polished(campaign: Campaign, spends: [Int]) -> Split {
   claim result.is_valid_for(campaign) and is_well_spent(campaign, result.spends)
 
   climbed = climb(campaign, spends)
-  var wishes =
-    List.filled_by(climbed.size, i => Int(cheapest_equal_spend(campaign.channels[i], climbed[i])))
+
+  // Money that adds nothing to the surplus is given back.
+  var wishes = List.filled_by(
+    climbed.size,
+    i => Int(campaign.channels[i].best_spend(climbed[i], campaign.rate())),
+  )
 
   // The second round seldom finds anything to add.
-  var previous_total = -1
+  var previous_total: i128 = -1
   loop {
     favor_earlier_twins(campaign.channels, edit wishes)
     split = Split.fit(campaign, wishes)
-    total = split.total_response(campaign)
-    if total <= previous_total { panic("topping up didn't raise the return") }
+    total = split.surpluses(campaign).sum()
+    if total <= previous_total { panic("topping up didn't raise the surplus") }
     previous_total = total
     wishes = topped_up(campaign, split) else return split
   }
@@ -48,17 +52,17 @@ fn favor_earlier_twins(channels: [Channel], edit spends: List<Int>) {
 // Lets every channel move up or down by a step at once, with ever smaller steps.
 fn climb(campaign: Campaign, spends: [Int]) -> List<Int> {
   var best = Split.fit(campaign, spends), relaxation = Relaxation.new(campaign)
-  var best_total = best.total_response(campaign), step = campaign.budget
+  var best_total = best.surpluses(campaign).sum(), step = campaign.budget
   while step > 0 {
     for i, channel in campaign.channels {
       relaxation.set_envelope(
         i,
-        envelope_near(channel, best.spends[i], step, campaign.reach(channel)),
+        envelope_near(channel, best.spends[i], step, campaign.reach(channel), campaign.rate()),
       )
     }
 
     candidate = Split.fit(campaign, relaxation.solve().whole_spends())
-    total = candidate.total_response(campaign)
+    total = candidate.surpluses(campaign).sum()
     if total > best_total {
       best = candidate
       best_total = total
@@ -72,16 +76,17 @@ fn climb(campaign: Campaign, spends: [Int]) -> List<Int> {
 
 // A funded channel stays at or above its minimum buy, and a dropped one stays dropped unless one
 // step covers that.
-fn envelope_near(channel: Channel, spend: Cents, step: Cents, reach: Cents) -> Envelope {
+fn envelope_near(
+  channel: Channel,
+  spend: Cents,
+  step: Cents,
+  reach: Cents,
+  rate: Rate,
+) -> Envelope {
   down = if spend == 0 { 0 } else { max(spend - step, channel.min_buy) }
   up = if spend + step < channel.min_buy { spend } else { min(spend + step, reach) }
   Envelope.over(
     [down, spend, up].map(x => Point { spend: x, height: channel.curve.response(x) }),
-    0,
+    rate,
   )
-}
-
-// Money that earns nothing is kept.
-fn cheapest_equal_spend(channel: Channel, spend: Cents) -> Cents {
-  channel.least_spend_for(channel.curve.response(spend), spend, rate: 0)
 }

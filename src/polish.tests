@@ -1,4 +1,4 @@
-import ./samples { channel, group, hill, keeps_the_rules, points, small_campaign }
+import ./samples { channel, group, hill, keeps_the_rules, points, small_campaign, with_hurdle }
 
 test "equal concave channels end up with equal spends" {
   channels = List.filled(3, channel(hill(100_000_000_000, 1_000_000, 2.0)))
@@ -20,12 +20,19 @@ test "money that earns nothing isn't spent" {
     == [100, 150, 0]
 }
 
-test "polishing keeps the rules and loses no return" (seed: u64, wanted: [u8; 4]) {
-  campaign = small_campaign(seed, has_formulas: true)
+test "money that only breaks even is given back" {
+  channels: List<Channel> = [channel(points([(10, 40), (30, 80)])), channel(points([(20, 40)]), 20)]
+  campaign = Campaign { budget: 50, channels, groups: [], hurdle: 0.0002 }
+  expect polished(campaign, [30, 20]) == Split { spends: [10, 0], unspent: 40 }
+}
+
+test "polishing keeps the rules and loses no surplus" (seed: u64, wanted: [u8; 4]) {
+  plain = small_campaign(seed, has_formulas: true)
+  campaign = each(plain, with_hurdle(plain, seed))
   before = Split.fit(campaign, List.filled_by(campaign.channels.size, i => Int(wanted[i] % 12)))
   spends = polished(campaign, before.spends).spends
   expect keeps_the_rules(campaign, spends)
-  expect Split.fit(campaign, spends).total_response(campaign) >= before.total_response(campaign)
+  expect Split.fit(campaign, spends).surpluses(campaign).sum() >= before.surpluses(campaign).sum()
 }
 
 test "of identical channels, the first ones are funded" {

@@ -82,6 +82,11 @@ pub fn Split.responses(self, campaign: Campaign) -> List<Int> {
 
 pub fn Split.total_response(self, campaign: Campaign) -> Int { @responses(campaign).sum() }
 
+// Returns what each channel earns beyond the hurdle.
+pub fn Split.surpluses(self, campaign: Campaign) -> List<i128> {
+  List.filled_by(@spends.size, i => campaign.channels[i].curve.surplus(@spends[i], campaign.rate()))
+}
+
 pub fn Split.group_spends(self, campaign: Campaign) -> List<Int> {
   var totals = List.filled(campaign.groups.size, 0)
   for i, channel in campaign.channels {
