@@ -46,7 +46,7 @@ pub fn text(campaign: Campaign, plan: Plan, effort: Effort, thresholds: [Thresho
     unspent: Money.units(plan.split.unspent),
     total: Amount.units(plan.total),
     bound: Amount.units(plan.bound),
-    gap: Amount.units(plan.bound - plan.total),
+    gap: Amount.units(plan.gap()),
     tolerance_percent: effort.tolerance,
     optimal: plan.is_optimal,
     nodes: plan.node_count,

@@ -300,5 +300,5 @@ test "what's printed at any scale keeps the rules, and a finer search doesn't be
   campaign = varied_campaign(seed, of_any_size(edit rng, max_cents))
   effort = varied_effort(edit rng)
   (finer, _) = plan.best_split(campaign, Effort { tolerance: 0.0001, max_nodes: 1_000 })
-  with_tool(() => expect_true_reports(campaign, effort, finer.total_response(campaign)))
+  with_tool(() => expect_true_reports(campaign, effort, finer.responses(campaign).sum()))
 }

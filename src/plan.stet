@@ -2,17 +2,18 @@
 import ./campaign { Campaign }
 import ./leftover { is_well_spent }
 import ./outline
-import ./polish { polished }
 import ./polyline { Polyline }
 import ./pricing { is_possible }
-import ./search { Effort, Findings, Tolerance, is_close_enough }
+import ./search { Effort, Tolerance, is_close_enough }
 import ./split { Split }
 
-// `earnings` has each channel's return, and `total` is their sum.
+// `earnings` has each channel's return, and `total` is their sum. The bound is on `surplus`, which
+// is the total less the hurdle times all that's spent.
 pub data Plan {
   split: Split,
   earnings: List<Int>,
   total: Int,
+  surplus: Int,
   bound: Int,
   is_optimal: Bool,
   node_count: Size,
@@ -27,18 +28,27 @@ pub fn best(campaign: Campaign, effort: Effort) -> Plan {
     result.earnings[i] == campaign.channels[i].curve.response(result.split.spends[i])
   }
 
+  claim result.surplus == campaign.surplus(result.split.spends, result.earnings)
+
+  // Rule 7 of NOTES.md. A hurdle's units are ten-thousandths, and a spend's are hundredths.
+  claim every i in 0..campaign.channels.size {
+    if result.split.spends[i] > 0 and campaign.hurdle is some(hurdle) {
+      result.earnings[i] * 10_000 * 100 > hurdle.units * result.split.spends[i] * 1_000_000
+    }
+  }
+
   // The look for worthwhile budgets calls `best_split`, and relies on getting what a run would.
   claim best_split(campaign, effort) == (result.split, result.ran_out)
 
   // The tolerance's units are ten-thousandths of a percent.
   claim result.is_optimal
-    == ((result.bound - result.total) * 100 * 10_000 <= effort.tolerance.units * result.total)
+    == ((result.bound - result.surplus) * 100 * 10_000 <= effort.tolerance.units * result.total)
 
   // A curve that's given as points is its own outline. That the others' are above them is tested.
   claim every spends: List<Int> {
     every earnings: List<Int> {
       if is_possible(campaign, outlines_for(campaign, effort.tolerance), spends, earnings) {
-        earnings.sum() <= result.bound
+        campaign.surplus(spends, earnings) <= result.bound
       }
     }
   }
@@ -48,25 +58,28 @@ pub fn best(campaign: Campaign, effort: Effort) -> Plan {
     every spends: List<Int> {
       every earnings: List<Int> {
         if campaign.allows(spends) and campaign.earns(spends, earnings) {
-          earnings.sum() <= result.bound
+          campaign.surplus(spends, earnings) <= result.bound
         }
       }
     }
   }
 
   outlines = outlines_for(campaign, effort.tolerance)
-  (split, findings) = find_split(campaign, outlines, effort)
+  findings = search.run(campaign, outlines, effort)
+  split = findings.split
   earnings = split.responses(campaign)
   total = earnings.sum()
+  surplus = total - campaign.rate() * split.spends.sum()
   bound = findings.certificate.bound(campaign, outlines)
-  if bound < total { panic("an outline is below its curve") }
+  if bound < surplus { panic("an outline is below its curve") }
 
   Plan {
     split,
     earnings,
     total,
+    surplus,
     bound,
-    is_optimal: is_close_enough(total, bound, effort.tolerance),
+    is_optimal: is_close_enough(bound - surplus, total, effort.tolerance),
     node_count: findings.certificate.nodes.size,
     ran_out: findings.ran_out,
   }
@@ -75,14 +88,11 @@ pub fn best(campaign: Campaign, effort: Effort) -> Plan {
 // Returns the split that `best` would, without the cost of its bound, and whether the search ran
 // out.
 pub fn best_split(campaign: Campaign, effort: Effort) -> (Split, Bool) {
-  (split, findings) = find_split(campaign, outlines_for(campaign, effort.tolerance), effort)
-  (split, findings.ran_out)
+  findings = search.run(campaign, outlines_for(campaign, effort.tolerance), effort)
+  (findings.split, findings.ran_out)
 }
 
-fn find_split(campaign: Campaign, outlines: [Polyline], effort: Effort) -> (Split, Findings) {
-  findings = search.run(campaign, outlines, effort)
-  (polished(campaign, findings.spends), findings)
-}
+pub fn Plan.gap(self) -> Int { @bound - @surplus }
 
 // The outlines' error takes up at most half of the tolerance, so the search can close the rest.
 // Finer ones than the lower limit would be too long, and coarser ones than the upper save no time.

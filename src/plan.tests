@@ -3,17 +3,18 @@ import ./amounts { max_cents }
 import ./campaign { Channel, Group }
 import ./samples {
   best_by_brute_force, channel, group, hill, keeps_the_rules, lopsided_campaign, most_for,
-  of_any_size, points, small_campaign, varied_campaign, varied_effort,
+  of_any_size, points, small_campaign, varied_campaign, varied_effort, surplus_of,
+  with_and_without_hurdle, with_hurdle,
 }
 
 const usual = Effort { tolerance: 0.01, max_nodes: 100_000 }
 
 test "with no tolerance, curves of points get the very best split" (seed: u64) {
-  campaign = small_campaign(seed, has_formulas: false)
+  campaign = with_and_without_hurdle(small_campaign(seed, has_formulas: false), seed)
   plan = best(campaign, Effort { ..usual, tolerance: 0 })
   expect keeps_the_rules(campaign, plan.split.spends)
-  expect plan.total == best_by_brute_force(campaign)
-  expect plan.bound == plan.total and plan.is_optimal
+  expect plan.surplus == best_by_brute_force(campaign)
+  expect plan.bound == plan.surplus and plan.is_optimal
 }
 
 test "any curves get a split within the tolerance of the best" (seed: u64) {
@@ -30,11 +31,11 @@ test "a search that's cut short still has a true bound" (
   nodes: u8,
   tolerance: Tolerance,
 ) {
-  campaign = small_campaign(seed, has_formulas: true)
+  campaign = with_and_without_hurdle(small_campaign(seed, has_formulas: true), seed)
   max_nodes = 1 + Int(nodes % 6)
   plan = best(campaign, Effort { tolerance, max_nodes })
   expect plan.node_count <= max_nodes
-  expect plan.total <= best_by_brute_force(campaign) <= plan.bound
+  expect plan.surplus <= best_by_brute_force(campaign) <= plan.bound
 }
 
 test "one of two channels is funded properly, rather than both thinly" {
@@ -163,7 +164,7 @@ test "unspent money couldn't earn any channel more, whether it's funded or dropp
 // Rule 6 rests on this, since the look for thresholds gives each search fewer nodes than a run has.
 test "a search that didn't run out gives the same split with more nodes" (seed: u64) {
   var rng = random.new(seed)
-  campaign = varied_campaign(seed, of_any_size(edit rng, max_cents))
+  campaign = with_and_without_hurdle(varied_campaign(seed, of_any_size(edit rng, max_cents)), seed)
   effort = Effort { ..varied_effort(edit rng), max_nodes: 200 }
   full = best(campaign, effort)
   for max_nodes in [1, max(full.node_count - 1, 1), full.node_count, 1 + rng.below(200)] {
@@ -191,4 +192,43 @@ test "among identical channels, those listed first get the most" (seed: u64) {
       }
     }
   })
+}
+
+test "under a hurdle, funded channels beat it, and no other spend is better, down to the cent" (
+  seed: u64,
+) {
+  var rng = random.new(seed)
+  campaign = with_hurdle(varied_campaign(seed, of_any_size(edit rng, 500)), seed)
+  spends = best(campaign, varied_effort(edit rng)).split.spends
+  for i, spend in spends {
+    surplus = surplus_of(campaign, i, spend)
+    expect spend == 0 or surplus > 0
+
+    var trial = copy spends
+    for other in 0..=campaign.budget {
+      trial[i] = other
+      if other == spend or not keeps_the_rules(campaign, trial) { continue }
+      expect surplus_of(campaign, i, other) <= surplus - if other < spend { 1 } else { 0 }
+    }
+  }
+}
+
+test "a hurdle of 0 gives the same plan as none" (seed: u64) {
+  var rng = random.new(seed)
+  campaign = varied_campaign(seed, of_any_size(edit rng, max_cents))
+  effort = varied_effort(edit rng)
+  expect best(Campaign { ..campaign, hurdle: 0 }, effort) == best(campaign, effort)
+}
+
+test "the search goes on if polishing gives back the return that made its gap small enough" {
+  // The first split has 60 in the second channel, and 40 in the third, where it only breaks even.
+  channels: List<Channel> = [
+    channel(points([(60, 60_700)]), min_buy: 60),
+    channel(points([(60, 60_800)]), min_buy: 60),
+    channel(points([(40, 40_000), (70, 70_840)])),
+  ]
+
+  campaign = Campaign { budget: 100, channels, groups: [], hurdle: 0.1 }
+  plan = best(campaign, Effort { ..usual, tolerance: 0.5 })
+  expect plan.is_optimal and plan.split.spends == [0, 0, 70]
 }

@@ -1,4 +1,6 @@
-import ./samples { channel, group, hill, keeps_the_rules, points, small_campaign, with_hurdle }
+import ./samples {
+  channel, group, hill, keeps_the_rules, points, small_campaign, with_and_without_hurdle,
+}
 
 test "equal concave channels end up with equal spends" {
   channels = List.filled(3, channel(hill(100_000_000_000, 1_000_000, 2.0)))
@@ -27,8 +29,7 @@ test "money that only breaks even is given back" {
 }
 
 test "polishing keeps the rules and loses no surplus" (seed: u64, wanted: [u8; 4]) {
-  plain = small_campaign(seed, has_formulas: true)
-  campaign = each(plain, with_hurdle(plain, seed))
+  campaign = with_and_without_hurdle(small_campaign(seed, has_formulas: true), seed)
   before = Split.fit(campaign, List.filled_by(campaign.channels.size, i => Int(wanted[i] % 12)))
   spends = polished(campaign, before.spends).spends
   expect keeps_the_rules(campaign, spends)

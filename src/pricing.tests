@@ -1,4 +1,6 @@
-import ./samples { best_by_brute_force, channel, group, points, small_campaign, with_hurdle }
+import ./samples {
+  best_by_brute_force, channel, group, points, small_campaign, with_and_without_hurdle,
+}
 import ./outline
 
 test "the right prices give a tight bound, and others a looser one" {
@@ -20,8 +22,7 @@ test "the right prices give a tight bound, and others a looser one" {
 }
 
 test "any prices give a true bound" (seed: u64, scale: Scale, budget: u32, for_groups: [u32; 3]) {
-  plain = small_campaign(seed, has_formulas: true)
-  campaign = each(plain, with_hurdle(plain, seed))
+  campaign = with_and_without_hurdle(small_campaign(seed, has_formulas: true), seed)
   prices = Prices {
     scale,
     budget,

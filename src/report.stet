@@ -60,7 +60,7 @@ fn verdict(plan: Plan, effort: Effort) -> Text {
     "Optimal, within {tolerance}."
   } else if plan.ran_out {
     "Not shown to be within {tolerance}: the search reached --max-nodes."
-  } else if is_close_enough(plan.total, plan.bound - rounding_error(plan), effort.tolerance) {
+  } else if is_close_enough(plan.gap() - rounding_error(plan), plan.total, effort.tolerance) {
     "Not shown to be within {tolerance}: the rest of the gap is rounding."
   } else {
     "Not shown to be within {tolerance}: the search got stuck."
@@ -76,8 +76,8 @@ fn rounding_error(plan: Plan) -> Int { 8 * plan.earnings.size + plan.total / 1_0
 
 // These are rounded up, so that they're still true as printed.
 fn ceilings(plan: Plan) -> Ceilings {
-  require 0 <= plan.total <= plan.bound
-  spec gap = plan.bound - plan.total
+  require 0 <= plan.surplus <= min(plan.total, plan.bound)
+  spec gap = plan.bound - plan.surplus
   claim plan.bound <= result.bound.micros() < plan.bound + 10_000
   claim gap <= result.gap.micros() < gap + 10_000
 
@@ -87,10 +87,10 @@ fn ceilings(plan: Plan) -> Ceilings {
   }
 
   // A gap too large to state as a percentage is clear enough without one.
-  share_units = (plan.bound - plan.total).mul_div(1_000_000, plan.total, :up)
+  share_units = plan.gap().mul_div(1_000_000, plan.total, :up)
   Ceilings {
     bound: figure(plan.bound, plan, :up),
-    gap: figure(plan.bound - plan.total, plan, :up),
+    gap: figure(plan.gap(), plan, :up),
     share: share_units.map(units => Percent.units(units)),
   }
 }

@@ -8,6 +8,7 @@ fn report_on(total: Int, bound: Int, ran_out: Bool = true) -> Text {
     split: Split { spends: [100], unspent: 0 },
     earnings: [total],
     total,
+    surplus: total,
     bound,
     is_optimal: false,
     node_count: 1,

@@ -151,6 +151,11 @@ pub fn with_hurdle(take campaign: Campaign, seed: u64) -> Campaign {
   campaign
 }
 
+// A test that calls this runs once each way.
+pub fn with_and_without_hurdle(campaign: Campaign, seed: u64) -> Campaign {
+  if each(false, true) { with_hurdle(campaign, seed) } else { campaign }
+}
+
 // Names the channels c0, c1 and so on, and the groups g0, g1 and so on.
 pub fn named(take campaign: Campaign) -> Campaign {
   for i, edit each_channel in campaign.channels { each_channel.name = "c{i}" }

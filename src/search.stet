@@ -3,7 +3,9 @@ import ./amounts { Cents }
 import ./campaign { Campaign }
 import ./certificate { Certificate, Cut, Node, Side, are_twins, full_ranges }
 import ./envelope { Envelope }
-import ./polyline { Polyline }
+import ./leftover { is_well_spent }
+import ./polish { polished }
+import ./polyline { Point, Polyline }
 import ./pricing { Prices, Range }
 import ./relaxation { Position, Relaxation }
 import ./split { Split }
@@ -14,10 +16,10 @@ pub type NodeCount = Int where it >= 1
 pub data Effort { tolerance: Tolerance, max_nodes: NodeCount }
 
 // `ran_out` says that the search stopped at `max_nodes`, with work left to do.
-pub data Findings { spends: List<Int>, certificate: Certificate, ran_out: Bool }
+pub data Findings { split: Split, certificate: Certificate, ran_out: Bool }
 
-// A leaf that may hold a better split, the relaxation's estimate for it, and where to cut it. It
-// has no cut if the envelopes already meet the outlines at the relaxation's split.
+// A leaf that may hold a better split, the relaxation's estimate of its surplus, and where to cut
+// it. It has no cut if the envelopes already meet the outlines at the relaxation's split.
 data Lead { estimate: Int, node: Size, cut: Cut? }
 
 // How a node other than the root was reached.
@@ -33,14 +35,17 @@ type Search {
   origins: List<Origin?> = [],
   leads: Heap<Lead> = Heap(),
   best_spends: List<Int>,
-  best_total: Int = 0,
+  best_total: Int = 0,  // their return
+  best_surplus: Int = 0,
 }
 
-pub fn is_close_enough(total: Int, bound: Int, tolerance: Tolerance) -> Bool {
-  (i128(bound) - total) * 1_000_000 <= i128(total) * tolerance.units
+pub fn is_close_enough(gap: Int, total: Int, tolerance: Tolerance) -> Bool {
+  i128(gap) * 1_000_000 <= i128(total) * tolerance.units
 }
 
 pub fn run(campaign: Campaign, outlines: [Polyline], effort: Effort) -> Findings {
+  claim result.split.is_valid_for(campaign) and is_well_spent(campaign, result.split.spends)
+
   var search = Search {
     campaign,
     outlines,
@@ -54,7 +59,16 @@ pub fn run(campaign: Campaign, outlines: [Polyline], effort: Effort) -> Findings
   search.add_leaf(root_ranges, none)
   var ran_out = false
   while search.leads.pop(is_more_promising) is some(lead) {
-    if is_close_enough(search.best_total, lead.estimate, effort.tolerance) { break }
+    if search.is_close_to(lead, effort.tolerance) {
+      // Polishing can give back money, and with it some of the return that the tolerance is a share
+      // of. The search then has to go on.
+      split = polished(campaign, search.best_spends)
+      search.adopt(split)
+      if search.is_close_to(lead, effort.tolerance) {
+        return Findings { split, certificate: Certificate { nodes: search.nodes }, ran_out }
+      }
+    }
+
     cut = lead.cut else break  // The outlines allow no lower bound than this one.
     ran_out = search.nodes.size + 2 > effort.max_nodes
     if ran_out { break }
@@ -62,7 +76,21 @@ pub fn run(campaign: Campaign, outlines: [Polyline], effort: Effort) -> Findings
     search.branch(lead.node, cut, root_ranges)
   }
 
-  Findings { spends: search.best_spends, certificate: Certificate { nodes: search.nodes }, ran_out }
+  split = polished(campaign, search.best_spends)
+  Findings { split, certificate: Certificate { nodes: search.nodes }, ran_out }
+}
+
+fn Search.is_close_to(self, lead: Lead, tolerance: Tolerance) -> Bool {
+  is_close_enough(lead.estimate - @best_surplus, @best_total, tolerance)
+}
+
+// Makes a split the best so far, without any channels that fall short of the hurdle in it.
+fn Search.adopt(edit self, split: Split) {
+  surpluses = split.surpluses(@campaign)
+  @best_spends =
+    List.filled_by(surpluses.size, i => if surpluses[i] < 0 { 0 } else { split.spends[i] })
+  @best_surplus = Int(surpluses.sum(surplus => max(surplus, 0)))
+  @best_total = @best_surplus + @campaign.rate() * @best_spends.sum()
 }
 
 // Rounding to millionths can by itself leave a shortfall of up to 2. Closing that means trying
@@ -122,14 +150,10 @@ fn Search.add_leaf(edit self, ranges: [Range], origin: Origin?) {
   @nodes.push(:leaf(solution.prices))
 
   split = Split.fit(@campaign, solution.whole_spends())
-  total = split.total_response(@campaign)
-  if total > @best_total {
-    @best_total = total
-    @best_spends = copy split.spends
-  }
+  if split.surpluses(@campaign).sum(surplus => max(surplus, 0)) > @best_surplus { @adopt(split) }
 
   estimate = solution.total_surplus() else return
-  if estimate > @best_total {
+  if estimate > @best_surplus {
     cut = @choose_cut(ranges, solution.positions, split.spends)
     @leads.push(Lead { estimate, node, cut }, is_more_promising)
   }
@@ -151,7 +175,8 @@ fn Search.choose_cut(self, ranges: [Range], positions: [Position], spends: [Int]
   var chosen: Cut? = none, largest_shortfall = @ignored_shortfall
   for channel, range in ranges {
     if range.low == range.high { continue }
-    shortfall = positions[channel].surplus - F64(@outlines[channel].at(spends[channel]))
+    delivered = Point { spend: spends[channel], height: @outlines[channel].at(spends[channel]) }
+    shortfall = positions[channel].surplus - F64(delivered.surplus(@campaign.rate()))
     if shortfall > largest_shortfall {
       largest_shortfall = shortfall
       chosen = Cut { channel, threshold: threshold_near(positions[channel].whole_spend(), range) }

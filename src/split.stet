@@ -80,8 +80,6 @@ pub fn Split.responses(self, campaign: Campaign) -> List<Int> {
   List.filled_by(@spends.size, i => campaign.channels[i].curve.response(@spends[i]))
 }
 
-pub fn Split.total_response(self, campaign: Campaign) -> Int { @responses(campaign).sum() }
-
 // Returns what each channel earns beyond the hurdle.
 pub fn Split.surpluses(self, campaign: Campaign) -> List<i128> {
   List.filled_by(@spends.size, i => campaign.channels[i].curve.surplus(@spends[i], campaign.rate()))
