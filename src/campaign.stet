@@ -38,6 +38,11 @@ pub fn Channel.peak(self, most: Cents, rate: Rate) -> Cents {
   if @curve.surplus(peak, rate) > 0 { peak } else { 0 }
 }
 
+// Says that there's a hurdle, and that it can be funded with `most` but can't beat the hurdle.
+pub fn Channel.falls_short(self, most: Cents, rate: Rate) -> Bool {
+  most >= @min_buy and @curve.falls_short(@min_buy, most, rate)
+}
+
 // Returns the least spend up to `most` with the greatest surplus, so that money which only breaks
 // even is kept.
 pub fn Channel.best_spend(self, most: Cents, rate: Rate) -> Cents {

@@ -43,5 +43,7 @@ test "the best spend is the cheapest with the greatest surplus, of every cent" (
     }
 
     expect each_channel.best_spend(most, rate) == cheapest
+    expect each_channel.falls_short(most, rate)
+      == (rate > 0 and most >= each_channel.min_buy and greatest == 0)
   }
 }

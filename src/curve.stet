@@ -6,6 +6,9 @@ pub type Saturation = Int where 0 <= it <= max_micros
 pub type PositiveCents = Cents where it > 0
 pub type Steepness = F64 where 0.001 <= it <= 1000.0
 
+// Relative to a formula's height, this is well above the rounding error in working it out.
+pub const float_margin = 1e-12
+
 // Every curve returns nothing for no spend, and never falls as the spend rises.
 pub type Curve = points(Polyline) | smooth(Formula)
 
@@ -55,6 +58,30 @@ pub fn Curve.peak(self, low: PositiveCents, high: Cents, rate: Rate) -> Cents {
       if @surplus(after, rate) > @surplus(before, rate) { after } else { before }
     }
   }
+}
+
+// Says that there's a hurdle, and that no spend from `low` to `high` beats it.
+pub fn Curve.falls_short(self, low: PositiveCents, high: Cents, rate: Rate) -> Bool {
+  require low <= high
+  claim if self is :points(_) and rate > 0 {
+    result == every spend in low..=high { @surplus(spend, rate) <= 0 }
+  }
+
+  if rate == 0 { return false }
+  peak = @peak(low, high, rate)
+  :smooth(formula) = self else return @surplus(peak, rate) <= 0
+
+  // If the peak all but breaks even, a rounding error could lift a spend near it over the hurdle.
+  for step in [-1, 1] {
+    var spend = Int(peak)
+    while low <= spend <= high
+        and formula.height(spend) * (1.0 + float_margin) >= F64(rate) * F64(spend) + 0.5 {
+      if @surplus(spend, rate) > 0 { return false }
+      spend += step
+    }
+  }
+
+  true
 }
 
 // Under a hurdle, a formula's peak is found in floating point, and is only tested.

@@ -1,35 +1,72 @@
 // An outline is a polyline that's never below a channel's curve at any spend that the channel can
 // get. Bounds are worked out on outlines, so that they need no floating point.
-import ./amounts { Cents, Micros }
-import ./campaign { Campaign }
-import ./curve { Curve, Formula }
+import ./amounts { Cents, Micros, Rate, max_cents, max_micros }
+import ./campaign { Campaign, Channel }
+import ./curve { Curve, Formula, float_margin }
 import ./polyline { Point, Polyline }
 
-// Relative to a formula's height, this is well above the rounding error in working it out.
-const float_margin = 1e-12
+// An outline may be this far above its curve: a share of the surplus at `rate`, plus some
+// millionths. A share of the return could be too much, since the best split may return far less.
+data Allowance { share: F64, micros: F64, rate: Rate }
 
-// An outline may be this far above its curve: a share of the height, plus some millionths.
-data Allowance { share: F64, micros: F64 }
-
-// Returns an outline for each channel. On any split, together they overstate the return by about
-// `error` times the best possible return, at most.
+// Returns an outline for each channel. On any split whose channels beat the hurdle, together they
+// overstate the return by about `error` times the best possible surplus, at most.
 pub fn of_channels(campaign: Campaign, error: F64) -> List<Polyline> {
   claim result.size == campaign.channels.size
-  claim every i in 0..result.size {
-    if campaign.channels[i].curve is :points(line) { result[i] == line }
-  }
+  claim every i in 0..result.size { covers_points(result[i], campaign, campaign.channels[i]) }
 
-  // The best split returns at least as much as any one channel can by itself.
-  alone = campaign.channels.map(channel => channel.curve.response(campaign.reach(channel)))
+  // The best split has at least the surplus that any one channel can have by itself.
+  rate = campaign.rate()
+  alone = campaign.channels.map(
+    channel => channel.curve.surplus(channel.peak(campaign.reach(channel), rate), rate)
+  )
   allowance = Allowance {
     share: error / 2.0,
     micros: error / 2.0 * F64(alone.max() else 0) / F64(max(alone.size, 1)),
+    rate,
   }
 
-  campaign.channels.map(channel => match channel.curve {
+  campaign.channels.map(channel => of_channel(campaign, channel, allowance))
+}
+
+// That a formula's outline covers it is only tested.
+pub spec fn covers_points(outline: Polyline, campaign: Campaign, channel: Channel) -> Bool {
+  every spend: Cents {
+    if channel.curve is :points(_) and campaign.could_afford(channel, spend) {
+      outline.covers(spend, channel.curve.response(spend))
+    }
+  }
+}
+
+fn of_channel(campaign: Campaign, channel: Channel, allowance: Allowance) -> Polyline {
+  claim covers_points(result, campaign, channel)
+
+  reach = campaign.reach(channel)
+  if channel.falls_short(reach, allowance.rate) { return breaking_even(allowance.rate) }
+  match channel.curve {
     :points(line) => line
-    :smooth(formula) => of_formula(formula, channel.min_buy, campaign.reach(channel), allowance)
-  })
+    :smooth(formula) => of_formula(formula, channel.min_buy, reach, allowance)
+  }
+}
+
+// Covers any curve that never beats the hurdle, and adds nothing to the bound. Even a millionth
+// would be too much when nothing is funded, as the tolerance is then a share of nothing.
+fn breaking_even(rate: Rate) -> Polyline {
+  require rate > 0
+  claim every spend: Cents {
+    every height: Micros {
+      if height <= rate * spend { result.covers(spend, height) }
+    }
+  }
+
+  highest = 2 * max_micros
+  end = min(highest / rate, max_cents)
+  var points: List<Point> = [
+    Point { spend: 0, height: 0 },
+    Point { spend: end, height: rate * end },
+  ]
+  if end < max_cents { points.push(Point { spend: end + 1, height: highest }) }
+  Polyline.through(points)
 }
 
 fn of_formula(formula: Formula, first: Cents, last: Cents, allowance: Allowance) -> Polyline {
@@ -63,7 +100,7 @@ fn extend_to(edit points: List<Point>, end: Cents, formula: Formula, allowance: 
   middle = (start + end) / 2
   position = F64(middle - start) / F64(end - start)
   bulge = (formula.height(middle) - (left + (right - left) * position)) / position
-  if bulge.abs() > allowance.share * left + allowance.micros + 1.0 {
+  if bulge.abs() > allowance.between(start, left, end, right) {
     extend_to(edit points, middle, formula, allowance)
     extend_to(edit points, end, formula, allowance)
     return
@@ -74,6 +111,14 @@ fn extend_to(edit points: List<Point>, end: Cents, formula: Formula, allowance: 
   edit previous = points[points.size - 1]
   previous.height = max(previous.height, rounded_up(left + lift))
   points.push(Point { spend: end, height: rounded_up(right + lift) })
+}
+
+fn Allowance.between(self, start: Cents, left: F64, end: Cents, right: F64) -> F64 {
+  (start_cost, end_cost) = (F64(@rate) * F64(start), F64(@rate) * F64(end))
+  distance_from_hurdle = min((left - start_cost).abs(), (right - end_cost).abs())
+
+  // Where a large return only breaks even, a finer outline would just trace its rounding errors.
+  @share * distance_from_hurdle + @micros + 1.0 + float_margin * start_cost
 }
 
 fn rounded_up(height: F64) -> Micros {

@@ -2,7 +2,9 @@ import random
 import ./amounts { max_cents, max_micros }
 import ./campaign { Channel }
 import ./curve { Shape }
-import ./samples { channel, group, hill, most_for, of_any_size, varied_campaign }
+import ./samples {
+  channel, group, hill, most_for, of_any_size, varied_campaign, with_and_without_hurdle,
+}
 
 fn one_channel(edit rng: random.Rng, scale: Int) -> Campaign {
   steepness = if rng.below(4) == 0 {
@@ -68,7 +70,7 @@ test "under maximums and group limits, an outline covers every cent that its cha
   seed: u64,
 ) {
   var rng = random.new(seed)
-  campaign = varied_campaign(seed, of_any_size(edit rng, 3_000))
+  campaign = with_and_without_hurdle(varied_campaign(seed, of_any_size(edit rng, 3_000)), seed)
   outlines = of_channels(campaign, any_error(edit rng))
   for i, highest in highest_spends(campaign) {
     expect outlines[i].at(0) == 0
@@ -82,7 +84,7 @@ test "under maximums and group limits, an outline covers each of its segments, a
   seed: u64,
 ) {
   var rng = random.new(seed)
-  campaign = varied_campaign(seed, of_any_size(edit rng, max_cents))
+  campaign = with_and_without_hurdle(varied_campaign(seed, of_any_size(edit rng, max_cents)), seed)
   outlines = of_channels(campaign, any_error(edit rng))
   for i, highest in highest_spends(campaign) {
     (line, curve) = (outlines[i], campaign.channels[i].curve)
@@ -142,4 +144,16 @@ test "an outline covers the rounding errors in the largest returns" {
   channels: List<Channel> = [Channel { ..channel(curve, min_buy), max_spend }]
   line = of_channels(Campaign { budget: max_cents, channels, groups: [] }, 5e-7)[0]
   expect every spend in min_buy..=max_spend { line.at(spend) >= curve.response(spend) }
+}
+
+// At its half spend, this curve just breaks even. Around there, rounding errors decide.
+test "an outline covers the rounding errors in a large return that breaks even" {
+  half_spend = each(2_000_000_000, 200_000_000_000, 20_000_000_000_000)
+  curve = hill(50_000 * half_spend, half_spend, 2.0)
+  campaign = Campaign { budget: max_cents, channels: [channel(curve)], groups: [], hurdle: 2.5 }
+  line = of_channels(campaign, 5e-7)[0]
+  expect line.points.size < 100_000
+  expect every spend in half_spend - 5_000..half_spend + 5_000 {
+    line.at(spend) >= curve.response(spend)
+  }
 }

@@ -44,7 +44,8 @@ pub fn best(campaign: Campaign, effort: Effort) -> Plan {
   claim result.is_optimal
     == ((result.bound - result.surplus) * 100 * 10_000 <= effort.tolerance.units * result.total)
 
-  // A curve that's given as points is its own outline. That the others' are above them is tested.
+  // A curve that's given as points is proved to be under its outline. For the others, that's
+  // tested.
   claim every spends: List<Int> {
     every earnings: List<Int> {
       if is_possible(campaign, outlines_for(campaign, effort.tolerance), spends, earnings) {
@@ -99,7 +100,7 @@ pub fn Plan.gap(self) -> Int { @bound - @surplus }
 fn outlines_for(campaign: Campaign, tolerance: Tolerance) -> List<Polyline> {
   claim result.size == campaign.channels.size
   claim every i in 0..result.size {
-    if campaign.channels[i].curve is :points(line) { result[i] == line }
+    outline.covers_points(result[i], campaign, campaign.channels[i])
   }
 
   outline.of_channels(campaign, (F64(tolerance) / 100.0 / 2.0).clamp(5e-7, 1e-3))

@@ -1,6 +1,7 @@
 import random
 import ./amounts { max_cents }
 import ./campaign { Channel, Group }
+import ./curve { Formula }
 import ./samples {
   best_by_brute_force, channel, group, hill, keeps_the_rules, lopsided_campaign, most_for,
   of_any_size, points, small_campaign, varied_campaign, varied_effort, surplus_of,
@@ -18,12 +19,12 @@ test "with no tolerance, curves of points get the very best split" (seed: u64) {
 }
 
 test "any curves get a split within the tolerance of the best" (seed: u64) {
-  campaign = small_campaign(seed, has_formulas: true)
+  campaign = with_and_without_hurdle(small_campaign(seed, has_formulas: true), seed)
   plan = best(campaign, usual)
   highest = best_by_brute_force(campaign)
   expect keeps_the_rules(campaign, plan.split.spends)
-  expect plan.total <= highest <= plan.bound
-  expect plan.is_optimal and (highest - plan.total) * 10_000 <= plan.total
+  expect plan.surplus <= highest <= plan.bound
+  expect plan.is_optimal and (highest - plan.surplus) * 10_000 <= plan.total
 }
 
 test "a search that's cut short still has a true bound" (
@@ -122,10 +123,10 @@ test "the search doesn't chase a gap that's only rounding" {
 }
 
 test "amounts of any size are solved, to within rounding" (seed: u64) {
-  campaign = lopsided_campaign(seed)
+  campaign = with_and_without_hurdle(lopsided_campaign(seed), seed)
   plan = best(campaign, usual)
   expect keeps_the_rules(campaign, plan.split.spends) and not plan.ran_out
-  expect plan.is_optimal or plan.bound - plan.total <= 8 * campaign.channels.size
+  expect plan.is_optimal or plan.gap() <= 8 * campaign.channels.size
 }
 
 test "money that the search leaves over funds a dropped channel that it's enough for" {
@@ -231,4 +232,48 @@ test "the search goes on if polishing gives back the return that made its gap sm
   campaign = Campaign { budget: 100, channels, groups: [], hurdle: 0.1 }
   plan = best(campaign, Effort { ..usual, tolerance: 0.5 })
   expect plan.is_optimal and plan.split.spends == [0, 0, 70]
+}
+
+// None of these returns more than 2.5 for each 1.00, and each returns just that somewhere.
+fn breaking_even_at_best(size: Int) -> List<Channel> {
+  saturation = 50_000 * size
+  [
+    channel(hill(saturation, size, 2.0)),
+    channel(hill(saturation, size, 1.0), min_buy: size),
+    channel(:smooth(Formula { saturation, shape: :logistic(0, size) })),
+    channel(points([(size, 0), (2 * size, saturation)])),
+    // This is a third of a millionth above the hurdle at its maximum, before it's rounded down.
+    Channel { ..channel(points([(3, 75_001)])), max_spend: 1 },
+  ]
+}
+
+test "if no channel beats the hurdle, spending nothing is optimal" {
+  channels = breaking_even_at_best(each(100, 2_000_000, 2_000_000_000))
+  campaign = Campaign {
+    budget: max_cents,
+    channels,
+    groups: [],
+    hurdle: each(2.5, 2.5001, 1_000_000),
+  }
+
+  plan = best(campaign, Effort { tolerance: each(0, 0.01, 100), max_nodes: 1 })
+  expect plan.split.unspent == max_cents and plan.bound == 0 and plan.is_optimal
+}
+
+test "a tiny channel is optimal beside huge ones that only break even" {
+  channels = breaking_even_at_best(2_000_000_000) + [channel(hill(1_000_000, 10, 2.0))]
+  plan = best(Campaign { budget: max_cents, channels, groups: [], hurdle: 2.5 }, usual)
+  expect plan.split.spends.sum() == plan.split.spends[5] and plan.surplus > 0
+  expect plan.is_optimal and plan.node_count == 1
+}
+
+test "a small channel is optimal beside a large rival with a little less surplus" {
+  // The rival keeps about 1.00 of a return of 50,000, and the other 1.01 of 2,501.01.
+  channels: List<Channel> = [
+    channel(hill(100_002_000_000, 2_000_000, 2.0)),
+    channel(points([(100_000, 2_501_010_000)]), min_buy: 100_000),
+  ]
+
+  plan = best(Campaign { budget: 2_050_000, channels, groups: [], hurdle: 2.5 }, usual)
+  expect plan.is_optimal and plan.split.spends == [0, 100_000]
 }
