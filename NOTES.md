@@ -40,6 +40,7 @@ None.
 - A worthwhile budget is the first above the given one that's found to fund the channel, rounded up to
   four significant digits. It's only as sharp as the tolerance, and the channel may be dropped again
   at a higher budget. It's `--up-to` itself, unrounded, if that's the first to fund the channel.
-- Without `--up-to`, the look ends at the budget plus enough to earn 99% of what each channel can.
+- Without `--up-to`, the look ends at the budget plus enough to earn 99% of what each channel can,
+  or to reach its greatest surplus if it only beats the hurdle beyond that.
   An `--up-to` that isn't above the budget skips the look.
 - The exit code is about the split alone, and rough thresholds don't change it.

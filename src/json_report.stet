@@ -30,6 +30,7 @@ type ThresholdRow =
   | none_found(NoneFoundRow)
   | unaffordable(NeverRow)
   | worthless(NeverRow)
+  | below_hurdle(NeverRow)
 
 data EntersRow { channel: Text, budget: Money, spend: Money, replaces: List<Text>, rough: Bool }
 data NoneFoundRow { channel: Text, up_to: Money, rough: Bool }
@@ -79,5 +80,6 @@ fn threshold_row(campaign: Campaign, threshold: Threshold) -> ThresholdRow {
     :not_up_to(horizon) => :none_found(NoneFoundRow { channel, up_to: Money.units(horizon), rough })
     :unaffordable => :unaffordable(NeverRow { channel })
     :worthless => :worthless(NeverRow { channel })
+    :below_hurdle => :below_hurdle(NeverRow { channel })
   }
 }

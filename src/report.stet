@@ -124,6 +124,7 @@ fn threshold_row(campaign: Campaign, threshold: Threshold) -> List<Text> {
     :not_up_to(horizon) => [name, "{mark}none found", "", "at budgets up to {money(horizon)}"]
     :unaffordable => [name, "never", "", "its limits don't allow a minimum buy"]
     :worthless => [name, "never", "", "it earns nothing within its limits"]
+    :below_hurdle => [name, "never", "", "it doesn't beat the hurdle"]
   }
 }
 

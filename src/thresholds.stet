@@ -16,6 +16,7 @@ pub type Outlook =
   | not_up_to(Cents)
   | unaffordable  // Its limits are below its minimum buy, whatever the budget.
   | worthless     // It earns nothing within its limits.
+  | below_hurdle  // It has no positive surplus within its limits.
 
 // It's rough if a search that it rests on ran out of nodes.
 pub data Threshold { channel: Size, outlook: Outlook, is_rough: Bool = false }
@@ -36,6 +37,11 @@ pub spec fn Threshold.is_true_of(self, campaign: Campaign, effort: Effort) -> Bo
         channel.curve.response(spend) == 0
       }
     }
+    :below_hurdle => every spend: Cents {
+      if channel.curve is :points(_) and unlimited.could_afford(channel, spend) {
+        channel.curve.response(spend) <= campaign.rate() * spend
+      }
+    }
   }
 }
 
@@ -49,13 +55,16 @@ const entry_digits = 4
 // How many steps up are tried at once, to share them among the cores.
 const steps_per_round = 16
 
-// Returns a budget with enough more in it to buy 99% of all that every channel could earn.
+// Returns a budget with enough more in it to buy 99% of all that every channel could earn. A
+// channel that only beats the hurdle beyond that counts as far as its peak.
 pub fn default_horizon(campaign: Campaign) -> Cents {
   unlimited = Campaign { ..campaign, budget: max_cents }
   extra = campaign.channels.sum(channel => {
     reach = unlimited.reach(channel)
     most = channel.curve.response(reach)
-    i128(channel.least_spend_for(most - most / 100, reach, rate: 0))
+    enough = channel.least_spend_for(most - most / 100, reach, rate: 0)
+    pays = channel.curve.surplus(enough, campaign.rate()) > 0
+    i128(if pays { enough } else { max(enough, channel.peak(reach, campaign.rate())) })
   })
 
   rounded_up(Int(min(campaign.budget + extra, max_cents)))
@@ -111,7 +120,8 @@ pub fn find(
 fn obstacle(unlimited: Campaign, channel: Channel) -> Outlook? {
   reach = unlimited.reach(channel)
   if reach == 0 { return :unaffordable }
-  if channel.curve.response(reach) == 0 { :worthless } else { none }
+  if channel.curve.response(reach) == 0 { return :worthless }
+  if channel.falls_short(reach, unlimited.rate()) { :below_hurdle } else { none }
 }
 
 fn look_at(campaign: Campaign, budget: Cents, effort: Effort) -> Look {

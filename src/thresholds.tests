@@ -1,7 +1,7 @@
 import random
 import ./samples {
   best_by_brute_force, channel, group, hill, of_any_size, points, small_campaign, varied_campaign,
-  varied_effort,
+  varied_effort, with_and_without_hurdle, with_hurdle, most_for, surplus_of,
 }
 
 const exact = Effort { tolerance: 0, max_nodes: 100_000 }
@@ -41,6 +41,59 @@ test "channels that never enter say why" {
     Threshold { channel: 0, outlook: :worthless },
     Threshold { channel: 1, outlook: :unaffordable },
   ]
+}
+
+test "a channel is below the hurdle only if no budget and no older reason explains it" {
+  s_curve = channel(points([(100, 100), (200, 500)]))  // It beats the hurdle from 151 on.
+  channels: List<Channel> = [
+    lump(100, 0),
+    lump(200, 9, [0]),
+    lump(100, 200),
+    Channel { ..s_curve, max_spend: 150 },
+    Channel { ..s_curve, groups: [0] },
+    Channel { ..s_curve, min_buy: 250 },
+    s_curve,
+  ]
+
+  campaign = Campaign { budget: 100, channels, groups: [group(150)], hurdle: 0.0002 }
+  expect thresholds_of(campaign, exact) == [
+    entering(6, 151, 151),
+    Threshold { channel: 0, outlook: :worthless },
+    Threshold { channel: 1, outlook: :unaffordable },
+    Threshold { channel: 2, outlook: :below_hurdle },
+    Threshold { channel: 3, outlook: :below_hurdle },
+    Threshold { channel: 4, outlook: :below_hurdle },
+    Threshold { channel: 5, outlook: :below_hurdle },
+  ]
+}
+
+test "a channel is never worthwhile just when no cent within its limits beats the hurdle" (
+  seed: u64,
+) {
+  var rng = random.new(seed)
+  var campaign = with_hurdle(varied_campaign(seed, of_any_size(edit rng, 500)), seed)
+  for edit each_channel in campaign.channels {
+    each_channel.max_spend = min(each_channel.max_spend, 1_000)
+  }
+
+  campaign.budget = 0
+
+  unlimited = Campaign { ..campaign, budget: max_cents }
+  for threshold in find(campaign, plan.best(campaign, usual), 0, usual) {
+    i = threshold.channel
+    most = most_for(unlimited, campaign.channels.map(_ => 0), i)
+    can_pay = any spend in campaign.channels[i].min_buy..=most {
+      surplus_of(campaign, i, spend) > 0
+    }
+
+    expect can_pay == (threshold.outlook is :not_up_to(_))
+  }
+}
+
+test "by default the look reaches a channel that only beats the hurdle in its last 1%" {
+  channels: List<Channel> = [channel(points([(50_000, 0), (100_000, 200_100)]))]
+  expect thresholds_of(Campaign { budget: 0, channels, groups: [], hurdle: 0.0002 }, usual)
+    == [entering(0, 99_960, 99_960)]
 }
 
 test "a threshold is rough if a search on the way to it ran out" {
@@ -83,7 +136,7 @@ test "the scan reaches the largest budget" {
 }
 
 test "a run at the threshold funds the channel, and no smaller budget needs it" (seed: u64) {
-  campaign = small_campaign(seed, has_formulas: false)
+  campaign = with_and_without_hurdle(small_campaign(seed, has_formulas: false), seed)
   current = plan.best(campaign, exact)
   found = find(campaign, current, 25, exact)
   expect found.size == current.split.spends.count(spend => spend == 0)
@@ -109,7 +162,8 @@ test "with any curves and options, a firm threshold is what runs on either side 
 ) {
   var rng = random.new(seed)
   scale = 100 + of_any_size(edit rng, max_cents - 100)
-  campaign = Campaign { ..varied_campaign(seed, scale), budget: scale / 8 + rng.below(scale / 4) }
+  drawn = with_and_without_hurdle(varied_campaign(seed, scale), seed)
+  campaign = Campaign { ..drawn, budget: scale / 8 + rng.below(scale / 4) }
   scan = varied_effort(edit rng)
   full = Effort { ..scan, max_nodes: scan.max_nodes + rng.below(2) * 500 }
   for threshold in find(campaign, plan.best(campaign, full), scale, scan) {
