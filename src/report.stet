@@ -1,8 +1,9 @@
 // The report for people to read.
-import unicode
+import unicode { Align }
 import ./amounts { Cents, Money }
 import ./campaign { Campaign, Channel }
 import ./plan { Plan }
+import ./ratios
 import ./search { Effort, is_close_enough }
 import ./thresholds { Threshold }
 
@@ -19,21 +20,41 @@ data Ceilings { bound: Figure, gap: Figure, share: Percent? }
 pub fn of_plan(campaign: Campaign, plan: Plan, effort: Effort) -> Text {
   var sections: List<Text> = [allocations(campaign, plan)]
   if campaign.groups.size > 0 { sections.push(groups(campaign, plan)) }
-  sections.push(verdict(plan, effort))
+  sections.push(verdict(campaign, plan, effort))
   sections.join("\n")
 }
 
 fn allocations(campaign: Campaign, plan: Plan) -> Text {
-  var rows: List<List<Text>> = [["Channel", "Spend", "Return"]]
+  has_hurdle = campaign.hurdle is not none
+  var headings: List<Text> = ["Channel", "Spend", "Return"]
+  var totals: List<Text> = ["Total", money(campaign.budget), nearest(plan.total, plan)]
+  if has_hurdle {
+    headings += ["Surplus", "Average", "Marginal"]
+    totals.push(nearest(plan.surplus, plan))
+  }
+
+  var rows: List<List<Text>> = [headings]
   for i, channel in campaign.channels {
     spend = plan.split.spends[i]
-    earned = figure(plan.earnings[i], plan, :half_up).text()
-    rows.push([channel.name, money(spend), earned] + note(channel, spend))
+    var row: List<Text> = [channel.name, money(spend), nearest(plan.earnings[i], plan)]
+    if has_hurdle {
+      row.push(nearest(Int(channel.curve.surplus(spend, campaign.rate())), plan))
+      row += ratio_cells(channel, spend)
+    }
+
+    rows.push(row + note(channel, spend))
   }
 
   rows.push(["Unspent", money(plan.split.unspent)])
-  rows.push(["Total", money(campaign.budget), figure(plan.total, plan, :half_up).text()])
-  unicode.format_table(rows, [:left, :right, :right])
+  rows.push(totals)
+  unicode.format_table(rows, [Align.left] + List.filled(headings.size - 1, Align.right))
+}
+
+fn ratio_cells(channel: Channel, spend: Cents) -> List<Text> {
+  if spend == 0 { return ["", ""] }
+  [ratios.average(channel.curve, spend), ratios.marginal(channel.curve, spend)].map(
+    ratio => ratio.with_commas()
+  )
 }
 
 fn note(channel: Channel, spend: Cents) -> List<Text> {
@@ -54,7 +75,7 @@ fn groups(campaign: Campaign, plan: Plan) -> Text {
   unicode.format_table(rows, [:left, :right, :right])
 }
 
-fn verdict(plan: Plan, effort: Effort) -> Text {
+fn verdict(campaign: Campaign, plan: Plan, effort: Effort) -> Text {
   tolerance = "the tolerance of {effort.tolerance.text().without_trailing_zeros()}%"
   status = if plan.is_optimal {
     "Optimal, within {tolerance}."
@@ -68,7 +89,13 @@ fn verdict(plan: Plan, effort: Effort) -> Text {
 
   Ceilings { bound, gap, share } = ceilings(plan)
   aside = share.map(percent => " ({percent.text().without_trailing_zeros()}%)") else ""
-  "{status}\nNo split returns more than {bound.text()}, so at most {gap.text()}{aside} is left to gain.\n"
+  ceiling = if campaign.hurdle is some(hurdle) {
+    "At a hurdle of {hurdle.text().without_trailing_zeros().with_commas()}, no split has a surplus above"
+  } else {
+    "No split returns more than"
+  }
+
+  "{status}\n{ceiling} {bound.text()}, so at most {gap.text()}{aside} is left to gain.\n"
 }
 
 // Returns the most that whole millionths, the outlines and floating point can add to a gap.
@@ -129,6 +156,8 @@ fn threshold_row(campaign: Campaign, threshold: Threshold) -> List<Text> {
 }
 
 fn money(cents: Cents) -> Text { Money.units(cents).text().with_commas() }
+
+fn nearest(micros: Int, plan: Plan) -> Text { figure(micros, plan, :half_up).text() }
 
 // Small returns, such as shares of an audience, keep all six places.
 fn figure(micros: Int, plan: Plan, rounding: Round) -> Figure {

@@ -76,3 +76,29 @@ test reason_for_gap {
   2_000_000_000, 2_000_002_009     => "the search got stuck"
   280_000_000_000, 366_866_144_592 => "the search got stuck"
 }
+
+test "under a hurdle, the bound is of the surplus, and the gap's percentage is of the return" {
+  plan = Plan {
+    split: Split { spends: [100], unspent: 0 },
+    earnings: [2_000_005_000],
+    total: 2_000_005_000,
+    surplus: 5_000,
+    bound: 20_005_001,
+    is_optimal: false,
+    node_count: 1,
+    ran_out: true,
+  }
+
+  channels: List<Channel> = [channel(points([(100, plan.total)]))]
+  campaign = Campaign { budget: 100, channels, groups: [], hurdle: 2_000 }
+  expect of_plan(campaign, plan, Effort { tolerance: 0, max_nodes: 1 }) == """
+    Channel  Spend    Return  Surplus     Average    Marginal
+    channel   1.00  2,000.01     0.01  2,000.0050  2,000.0050
+    Unspent   0.00
+    Total     1.00  2,000.01     0.01
+
+    Not shown to be within the tolerance of 0%: the search reached --max-nodes.
+    At a hurdle of 2,000, no split has a surplus above 20.01, so at most 20.01 (1%) is left to gain.
+
+    """
+}
