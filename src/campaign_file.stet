@@ -1,7 +1,7 @@
 // Reads a campaign from JSON, and says what's wrong with one that makes no sense.
 import json { Json }
 import unicode
-import ./amounts { Money, Return, max_cents, max_micros }
+import ./amounts { Hurdle, Money, Return, max_cents, max_micros }
 import ./campaign { Campaign, Channel, Group }
 import ./curve { Curve, Formula, Steepness }
 import ./polyline { Point, Polyline }
@@ -11,7 +11,13 @@ pub data Invalid { message: Text }
 type Name = Text where not it.is_blank(), "can't be blank"
 type PositiveMoney = Money where it > 0, "must be more than 0"
 
-data CampaignEntry { budget: Money, channels: List<ChannelEntry>, groups: List<GroupEntry> = [] }
+data CampaignEntry {
+  budget: Money,
+  channels: List<ChannelEntry>,
+  groups: List<GroupEntry> = [],
+  hurdle: Hurdle?,
+}
+
 data ChannelEntry { name: Name, curve: CurveEntry, min_buy: Money = 0, max_spend: Money? }
 data GroupEntry { name: Name, limit: Money, channels: List<Text> }
 
@@ -20,7 +26,7 @@ data HillEntry { saturation: Return, half_spend: PositiveMoney, steepness: Steep
 data LogisticEntry { saturation: Return, midpoint: Money, width: PositiveMoney }
 data PointsEntry { points: List<(Money, Return)> }
 
-CampaignEntry is Json
+CampaignEntry is Json { null_is_none = false }
 CurveEntry is Json { tag = :member("type") }
 
 pub fn parse(source: [u8]) -> Campaign {
@@ -45,6 +51,7 @@ pub fn parse(source: [u8]) -> Campaign {
     budget: entry.budget.units,
     channels,
     groups: entry.groups.map(group => Group { name: group.name, limit: group.limit.units }),
+    hurdle: entry.hurdle,
   }
 }
 

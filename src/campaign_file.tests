@@ -1,5 +1,5 @@
 import random
-import ./samples { file_for, named, of_any_size, varied_campaign }
+import ./samples { file_for, named, of_any_size, varied_campaign, with_and_without_hurdle }
 
 const sample: [u8] = embed "../test/data/every_field.json"
 
@@ -19,7 +19,8 @@ test "a campaign is read with its curves, limits and groups" {
 // The proofs are about the campaign that's read, so a slip here would get past all of them.
 test "any campaign is read as it was written" (seed: u64) {
   var rng = random.new(seed)
-  campaign = named(varied_campaign(seed, of_any_size(edit rng, max_cents)))
+  campaign =
+    named(with_and_without_hurdle(varied_campaign(seed, of_any_size(edit rng, max_cents)), seed))
   expect parse(file_for(campaign)) == campaign
 }
 
@@ -51,4 +52,23 @@ test complaint {
   "4.5", "999999999941"               => "nothing"
   "4.5", "999999999941.000001"        => "the channels could return more than a trillion, so use a larger unit"
   "4.5", "999999999999"               => "the channels could return more than a trillion, so use a larger unit"
+}
+
+fn complaint_of_hurdle(hurdle: Str) -> Text {
+  complaint(`"budget"`, `"hurdle": ` + hurdle + `, "budget"`)
+}
+
+test complaint_of_hurdle {
+  "0"            => "nothing"
+  "1000000"      => "nothing"
+  "1.2345"       => "nothing"
+  "1.23456"      => `"hurdle": must have at most 4 digits after the point`
+  "-0.0001"      => `"hurdle": must be 0 to 1000000`
+  "1000000.0001" => `"hurdle": must be 0 to 1000000`
+  `"1.5"`        => "nothing"  // Any amount may be in quotes.
+  "null"         => `"hurdle": is null`
+}
+
+test "a null maximum is no maximum" {
+  expect parse(sample.replace("900", "null")).channels[0].max_spend == max_cents
 }

@@ -167,11 +167,13 @@ pub fn named(take campaign: Campaign) -> Campaign {
 pub fn file_for(campaign: Campaign) -> Text {
   channels = campaign.channels.map(channel_entry).join(", ")
   groups = List.filled_by(campaign.groups.size, g => group_entry(campaign, g)).join(", ")
-  object([
+  var fields: List<(Text, Text)> = [
     ("budget", "{Money.units(campaign.budget)}"),
     ("channels", "[{channels}]"),
     ("groups", "[{groups}]"),
-  ])
+  ]
+  if campaign.hurdle is some(hurdle) { fields.push(("hurdle", "{hurdle}")) }
+  object(fields)
 }
 
 fn channel_entry(entry: Channel) -> Text {
