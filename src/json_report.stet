@@ -1,17 +1,21 @@
-// The report for other programs to read. Nothing in it is rounded.
-import json { Json }
-import ./amounts { Money }
+// The report for other programs to read. Only its averages and marginals are rounded.
+import json { Json, RawJson }
+import ./amounts { Hurdle, Money }
 import ./campaign { Campaign }
 import ./plan { Plan }
+import ./ratios
 import ./search { Effort, Tolerance }
 import ./thresholds { Threshold }
 
 type Amount = Decimal(6)
 
+// Without a hurdle, the optional fields here and in a ChannelRow are left out.
 data Report {
   budget: Money,
+  hurdle: Hurdle?,
   unspent: Money,
   total: Amount,
+  surplus: Amount?,
   bound: Amount,
   gap: Amount,
   tolerance_percent: Tolerance,
@@ -22,7 +26,15 @@ data Report {
   thresholds: List<ThresholdRow>,
 }
 
-data ChannelRow { name: Text, spend: Money, earned: Amount }
+data ChannelRow {
+  name: Text,
+  spend: Money,
+  earned: Amount,
+  surplus: Amount? = none,
+  average: RawJson? = none,
+  marginal: RawJson? = none,
+}
+
 data GroupRow { name: Text, spend: Money, limit: Money }
 
 type ThresholdRow =
@@ -44,18 +56,16 @@ pub fn text(campaign: Campaign, plan: Plan, effort: Effort, thresholds: [Thresho
   group_spends = plan.split.group_spends(campaign)
   report = Report {
     budget: Money.units(campaign.budget),
+    hurdle: campaign.hurdle,
     unspent: Money.units(plan.split.unspent),
     total: Amount.units(plan.total),
+    surplus: campaign.hurdle.map(_ => Amount.units(plan.surplus)),
     bound: Amount.units(plan.bound),
     gap: Amount.units(plan.gap()),
     tolerance_percent: effort.tolerance,
     optimal: plan.is_optimal,
     nodes: plan.node_count,
-    channels: List.filled_by(campaign.channels.size, i => ChannelRow {
-      name: campaign.channels[i].name,
-      spend: Money.units(plan.split.spends[i]),
-      earned: Amount.units(plan.earnings[i]),
-    }),
+    channels: List.filled_by(campaign.channels.size, i => channel_row(campaign, plan, i)),
     groups: List.filled_by(campaign.groups.size, g => GroupRow {
       name: campaign.groups[g].name,
       spend: Money.units(group_spends[g]),
@@ -65,6 +75,27 @@ pub fn text(campaign: Campaign, plan: Plan, effort: Effort, thresholds: [Thresho
   }
 
   json.pretty(json.encode(report)) + "\n"
+}
+
+fn channel_row(campaign: Campaign, plan: Plan, i: Size) -> ChannelRow {
+  (channel, spend) = (campaign.channels[i], plan.split.spends[i])
+  var row = ChannelRow {
+    name: channel.name,
+    spend: Money.units(spend),
+    earned: Amount.units(plan.earnings[i]),
+  }
+
+  if campaign.hurdle is not none {
+    row.surplus = Amount.units(Int(channel.curve.surplus(spend, campaign.rate())))
+    row.average = raw(if spend > 0 { ratios.average(channel.curve, spend) } else { "null" })
+    row.marginal = raw(if spend > 0 { ratios.marginal(channel.curve, spend) } else { "null" })
+  }
+
+  row
+}
+
+fn raw(value: Str) -> RawJson {
+  RawJson.read_json(value) else panic("a ratio is a JSON number")
 }
 
 fn threshold_row(campaign: Campaign, threshold: Threshold) -> ThresholdRow {

@@ -5,7 +5,7 @@ import server/scenarios { CommandResult, run_command, start_command }
 import ./amounts { max_cents }
 import ./samples {
   best_by_brute_force, file_for, keeps_the_rules, named, of_any_size, varied_campaign,
-  varied_effort,
+  varied_effort, surplus_of, with_and_without_hurdle,
 }
 
 const lumps: Str = embed "../test/data/two_lumps.json"
@@ -209,7 +209,7 @@ test "a run with the same options funds a channel at the budget that it's worthw
     with scenarios {
   var rng = random.new(seed)
   scale = 100 + of_any_size(edit rng, max_cents - 100)
-  input = file_for(named(varied_campaign(seed, scale)))
+  input = file_for(named(with_and_without_hurdle(varied_campaign(seed, scale), seed)))
   effort = varied_effort(edit rng)
   options = "--tolerance {effort.tolerance} --max-nodes {effort.max_nodes}"
   budget = Money.units(scale / 8 + rng.below(scale / 4))
@@ -232,11 +232,12 @@ test "a run with the same options funds a channel at the budget that it's worthw
 
 type Amount = Decimal(6)
 
-// The parts of the JSON report that rules 1 to 5 are about.
+// The parts of the JSON report that rules 1 to 5 and 7 are about.
 data Printed {
   budget: Money,
   unspent: Money,
   total: Amount,
+  surplus: Amount?,
   bound: Amount,
   gap: Amount,
   optimal: Bool,
@@ -244,11 +245,12 @@ data Printed {
   groups: List<PrintedSpend>,
 }
 
-data PrintedSpend { name: Text, spend: Money }
+data PrintedSpend { name: Text, spend: Money, surplus: Amount? }
 
 Printed is Json { total as "return" }
 
-// Expects both reports to keep rules 1 to 5 of NOTES.md. Some split is known to return `reachable`.
+// Expects both reports to keep rules 1 to 5 and 7 of NOTES.md. Some split is known to have a
+// surplus of `reachable`.
 fn expect_true_reports(campaign: Campaign, effort: Effort, reachable: Int) {
   input = file_for(named(campaign))
   command = "- --tolerance {effort.tolerance} --max-nodes {effort.max_nodes} --up-to 0"
@@ -258,14 +260,20 @@ fn expect_true_reports(campaign: Campaign, effort: Effort, reachable: Int) {
   expect spends.sum() + printed.unspent.units == printed.budget.units
   expect printed.budget.units == campaign.budget and keeps_the_rules(campaign, spends)
 
-  var total = 0, by_group = campaign.groups.map(_ => 0)
+  has_hurdle = campaign.hurdle is not none
+  var total = 0, surplus = 0, by_group = campaign.groups.map(_ => 0)
   for i, each_channel in campaign.channels {
     total += each_channel.curve.response(spends[i])
+    kept = Int(surplus_of(campaign, i, spends[i]))
+    expect kept > 0 or spends[i] == 0
+    expect printed.channels[i].surplus == if has_hurdle { Amount.units(kept) } else { none }
+    surplus += kept
     for g in each_channel.groups { by_group[g] += spends[i] }
   }
 
   expect printed.groups.map(row => Int(row.spend.units)) == by_group
-  expect printed.total.units == total and printed.gap == printed.bound - printed.total
+  expect printed.total.units == total and printed.gap.units == printed.bound.units - surplus
+  expect printed.surplus == if has_hurdle { Amount.units(surplus) } else { none }
   expect printed.bound.units >= reachable
   expect printed.optimal
     == (i128(printed.gap.units) * 1_000_000 <= i128(total) * effort.tolerance.units)
@@ -280,7 +288,8 @@ fn expect_true_reports(campaign: Campaign, effort: Effort, reachable: Int) {
   expect rows_under(as_text.stdout, "Group").map(row => "{row[0]} {row[1]}")
     == printed.groups.map(row => "{row.name} {row.spend}")
 
-  (_, some(rest)) = as_text.stdout.cut_text("returns more than ") else panic("a bound is shown")
+  lead_in = if has_hurdle { "has a surplus above " } else { "returns more than " }
+  (_, some(rest)) = as_text.stdout.cut_text(lead_in) else panic("a bound is shown")
   expect Amount.read(rest.cut_text(", so").0.replace(",", "")) is some(shown)
     and shown >= printed.bound
 }
@@ -288,7 +297,7 @@ fn expect_true_reports(campaign: Campaign, effort: Effort, reachable: Int) {
 test "what's printed of a small campaign keeps the rules, and no split beats its bound" (seed: u64)
     with scenarios {
   var rng = random.new(seed)
-  campaign = varied_campaign(seed, 16)
+  campaign = with_and_without_hurdle(varied_campaign(seed, 16), seed)
   effort = varied_effort(edit rng)
   with_tool(() => expect_true_reports(campaign, effort, best_by_brute_force(campaign)))
 }
@@ -297,10 +306,10 @@ test "what's printed at any scale keeps the rules, and a finer search doesn't be
   seed: u64,
 ) with scenarios {
   var rng = random.new(seed)
-  campaign = varied_campaign(seed, of_any_size(edit rng, max_cents))
+  campaign = with_and_without_hurdle(varied_campaign(seed, of_any_size(edit rng, max_cents)), seed)
   effort = varied_effort(edit rng)
   (finer, _) = plan.best_split(campaign, Effort { tolerance: 0.0001, max_nodes: 1_000 })
-  with_tool(() => expect_true_reports(campaign, effort, finer.responses(campaign).sum()))
+  with_tool(() => expect_true_reports(campaign, effort, Int(finer.surpluses(campaign).sum())))
 }
 
 const three_channels = """
@@ -470,6 +479,58 @@ test "if every channel falls short, nothing is spent of any budget" with scenari
   with_tool(() => {
     expect run_command("--hurdle 4 --budget 1000000000000 -", input: input)
       == CommandResult { stdout }
+  })
+}
+
+test "the JSON report has the hurdle and the surpluses" with scenarios {
+  input = """
+    \{"budget": 50000, "hurdle": 1.5, "channels": [
+      \{"name": "Search",
+       "curve": \{"type": "points", "points": [[10000, 40000], [30000, 80000], [60000, 110000]]}},
+      \{"name": "Print", "curve": \{"type": "points", "points": [[20000, 24000]]}}]}
+    """
+  stdout = """
+    \{
+      "budget": 50000.00,
+      "hurdle": 1.5000,
+      "unspent": 20000.00,
+      "return": 80000.000000,
+      "surplus": 35000.000000,
+      "bound": 35000.000000,
+      "gap": 0.000000,
+      "tolerance_percent": 0.0000,
+      "optimal": true,
+      "nodes": 1,
+      "channels": [
+        \{
+          "name": "Search",
+          "spend": 30000.00,
+          "return": 80000.000000,
+          "surplus": 35000.000000,
+          "average": 2.6667,
+          "marginal": 2.0000
+        },
+        \{
+          "name": "Print",
+          "spend": 0.00,
+          "return": 0.000000,
+          "surplus": 0.000000,
+          "average": null,
+          "marginal": null
+        }
+      ],
+      "groups": [],
+      "thresholds": [
+        \{
+          "outlook": "below_hurdle",
+          "channel": "Print"
+        }
+      ]
+    }
+
+    """
+  with_tool(() => {
+    expect run_command("--tolerance 0 --json -", input: input) == CommandResult { stdout }
   })
 }
 
