@@ -41,8 +41,10 @@ pub fn Envelope.over(points: [Point], rate: Rate) -> Envelope {
   require points.size > 0
 
   var corners: List<Point> = [points[0]], slopes = List<F64>()
+  var greatest = points[0].surplus(rate)
   for point in points[1..] {
-    if point.surplus(rate) <= corners[slopes.size].surplus(rate) { continue }
+    if point.surplus(rate) <= greatest { continue }
+    greatest = point.surplus(rate)
 
     var slope = slope_between(corners[slopes.size], point, rate)
     while slopes.last() is some(previous) and previous <= slope {

@@ -100,7 +100,7 @@ fn extend_to(edit points: List<Point>, end: Cents, formula: Formula, allowance: 
   middle = (start + end) / 2
   position = F64(middle - start) / F64(end - start)
   bulge = (formula.height(middle) - (left + (right - left) * position)) / position
-  if bulge.abs() > allowance.between(start, left, end, right) {
+  if not allowance.permits(bulge, start, left, end, right) {
     extend_to(edit points, middle, formula, allowance)
     extend_to(edit points, end, formula, allowance)
     return
@@ -113,12 +113,21 @@ fn extend_to(edit points: List<Point>, end: Cents, formula: Formula, allowance: 
   points.push(Point { spend: end, height: rounded_up(right + lift) })
 }
 
-fn Allowance.between(self, start: Cents, left: F64, end: Cents, right: F64) -> F64 {
-  (start_cost, end_cost) = (F64(@rate) * F64(start), F64(@rate) * F64(end))
-  distance_from_hurdle = min((left - start_cost).abs(), (right - end_cost).abs())
+// Says whether a chord will do, where the curve runs from `left` to `right` and bulges above it.
+fn Allowance.permits(self, bulge: F64, start: Cents, left: F64, end: Cents, right: F64) -> Bool {
+  if @rate == 0 { return bulge.abs() <= @share * left + @micros + 1.0 }
+
+  cost = F64(@rate) * F64(start)
+  (first, last) = (left - cost, right - F64(@rate) * F64(end))
+
+  // No split wants these spends, so it's enough that the outline stays below the hurdle too. But a
+  // lift on the way up to the hurdle would tilt the segment that crosses it.
+  if max(first, last) < 0.0 and bulge <= if last < first { -first / 2.0 } else { 0.0 } {
+    return true
+  }
 
   // Where a large return only breaks even, a finer outline would just trace its rounding errors.
-  @share * distance_from_hurdle + @micros + 1.0 + float_margin * start_cost
+  bulge.abs() <= @share * min(first.abs(), last.abs()) + @micros + 1.0 + float_margin * cost
 }
 
 fn rounded_up(height: F64) -> Micros {

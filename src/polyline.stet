@@ -6,6 +6,9 @@ pub data Point { spend: Cents, height: Micros }
 // Returns what's left of the height once each cent has paid `rate`.
 pub fn Point.surplus(self, rate: Rate) -> i128 { @height - i128(rate) * @spend }
 
+// This is for the search's estimates, since an i128 is slow to convert.
+pub fn Point.rough_surplus(self, rate: Rate) -> F64 { F64(@height) - F64(rate) * F64(@spend) }
+
 // The points begin at the origin, and cover every possible spend from left to right.
 pub data Polyline { points: List<Point> }
   where points.size >= 2 and points[0].spend == 0 and points[0].height == 0,

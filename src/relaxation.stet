@@ -153,7 +153,7 @@ fn Variable.position_at(self, offset: F64, slope: F64, rate: Rate) -> Position {
   corner = @envelope.corners[@corner]
   Position {
     spend: F64(corner.spend) + offset,
-    surplus: F64(corner.surplus(rate)) + slope * offset,
+    surplus: corner.rough_surplus(rate) + slope * offset,
   }
 }
 

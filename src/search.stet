@@ -176,7 +176,7 @@ fn Search.choose_cut(self, ranges: [Range], positions: [Position], spends: [Int]
   for channel, range in ranges {
     if range.low == range.high { continue }
     delivered = Point { spend: spends[channel], height: @outlines[channel].at(spends[channel]) }
-    shortfall = positions[channel].surplus - F64(delivered.surplus(@campaign.rate()))
+    shortfall = positions[channel].surplus - delivered.rough_surplus(@campaign.rate())
     if shortfall > largest_shortfall {
       largest_shortfall = shortfall
       chosen = Cut { channel, threshold: threshold_near(positions[channel].whole_spend(), range) }
