@@ -38,6 +38,11 @@ fn point_above(outline: Polyline, segment: Size, spend: Cents) -> Point {
 // Returns the upper hull of points that are in order of spend. It ends at the first one with the
 // greatest surplus, because spending more than that never helps.
 pub fn Envelope.over(points: [Point], rate: Rate) -> Envelope {
+  // This is the search's hot loop, so it's compiled twice, and costs no more without a hurdle.
+  if rate == 0 { hull(points, 0) } else { hull(points, rate) }
+}
+
+inline fn hull(points: [Point], rate: Rate) -> Envelope {
   require points.size > 0
 
   var corners: List<Point> = [points[0]], slopes = List<F64>()
