@@ -24,6 +24,9 @@ None.
 - Breaking even is judged a channel at a time. Of two splits that fund different channels for the
   same surplus, either may be chosen.
 - If no channel beats the hurdle within its limits, spending nothing is optimal, with a bound of 0.
+- Returns of billions on a Hill or logistic curve have errors of more than a millionth. If such a
+  curve exactly breaks even at best, those errors decide. It may then be funded for a surplus of a
+  few millionths, or be "none found" and leave a gap that's put down to rounding.
 - A hurdle of 0 gives the same split and worthwhile budgets as none, in the report for a hurdle.
 - The file's hurdle has to be valid even if `--hurdle` overrides it, and can't be null.
 - Among identical channels, those listed first get the most.

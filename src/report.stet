@@ -81,7 +81,11 @@ fn verdict(campaign: Campaign, plan: Plan, effort: Effort) -> Text {
     "Optimal, within {tolerance}."
   } else if plan.ran_out {
     "Not shown to be within {tolerance}: the search reached --max-nodes."
-  } else if is_close_enough(plan.gap() - rounding_error(plan), plan.total, effort.tolerance) {
+  } else if is_close_enough(
+    plan.gap() - rounding_error(campaign, plan),
+    plan.total,
+    effort.tolerance,
+  ) {
     "Not shown to be within {tolerance}: the rest of the gap is rounding."
   } else {
     "Not shown to be within {tolerance}: the search got stuck."
@@ -99,7 +103,15 @@ fn verdict(campaign: Campaign, plan: Plan, effort: Effort) -> Text {
 }
 
 // Returns the most that whole millionths, the outlines and floating point can add to a gap.
-fn rounding_error(plan: Plan) -> Int { 8 * plan.earnings.size + plan.total / 1_000_000 }
+fn rounding_error(campaign: Campaign, plan: Plan) -> Int {
+  // A return that breaks even has its floating-point error, though it's no part of the total.
+  at_stake = campaign.channels.sum(channel => {
+    reach = campaign.reach(channel)
+    min(i128(campaign.rate()) * reach, channel.curve.response(reach))
+  })
+
+  8 * plan.earnings.size + plan.total / 1_000_000 + Int(at_stake / 100_000_000_000)
+}
 
 // These are rounded up, so that they're still true as printed.
 fn ceilings(plan: Plan) -> Ceilings {

@@ -1,5 +1,6 @@
 import ./amounts { Micros }
-import ./samples { channel, points }
+import ./plan { best }
+import ./samples { channel, hill, points }
 import ./split { Split }
 
 // Returns the report on one channel that earns `total`. Both amounts are in millionths.
@@ -101,4 +102,13 @@ test "under a hurdle, the bound is of the surplus, and the gap's percentage is o
     At a hurdle of 2,000, no split has a surplus above 20.01, so at most 20.01 (1%) is left to gain.
 
     """
+}
+
+test "billions that just break even leave a gap that's put down to rounding" {
+  half_spend = each(200_000_000_000, 2_000_000_000_000)
+  channels: List<Channel> = [channel(hill(50_000 * half_spend, half_spend, 2.0))]
+  campaign = Campaign { budget: 3 * half_spend, channels, groups: [], hurdle: 2.5 }
+  effort = Effort { tolerance: 0.01, max_nodes: 1_000 }
+  expect of_plan(campaign, best(campaign, effort), effort)
+    .contains("the rest of the gap is rounding")
 }
