@@ -40,6 +40,12 @@ pub fn Channel.peak(self, most: Cents, rate: Rate) -> Cents {
 
 // Says that there's a hurdle, and that it can be funded with `most` but can't beat the hurdle.
 pub fn Channel.falls_short(self, most: Cents, rate: Rate) -> Bool {
+  claim every spend: Cents {
+    if result and @curve is :points(_) and (spend == 0 or @min_buy <= spend <= most) {
+      @curve.response(spend) <= rate * spend
+    }
+  }
+
   most >= @min_buy and @curve.falls_short(@min_buy, most, rate)
 }
 

@@ -51,7 +51,7 @@ pub fn Curve.peak(self, low: PositiveCents, high: Cents, rate: Rate) -> Cents {
 
   if rate == 0 { return high }
   match self {
-    :points(line) => line.peak(low, high, rate)
+    :points(line) => line.peak(low, high, rate).spend
     :smooth(formula) => {
       before = formula.last_steeper_than(rate, low, high)
       after = min(before + 1, high)

@@ -74,6 +74,20 @@ pub fn best(campaign: Campaign, effort: Effort) -> Plan {
   bound = findings.certificate.bound(campaign, outlines)
   if bound < surplus { panic("an outline is below its curve") }
 
+  prove every spends: List<Int> {
+    every others: List<Int> {
+      if campaign.channels.all(channel => channel.curve is :points(_))
+          and campaign.allows(spends)
+          and campaign.earns(spends, others) {
+        is_possible(campaign, outlines, spends, others)
+      }
+    }
+  } by {
+    prove every i in 0..spends.size { outlines[i].covers(spends[i], others[i]) } by {
+      campaign.is_within_reach(spends, i)
+    }
+  }
+
   Plan {
     split,
     earnings,

@@ -78,25 +78,55 @@ pub fn ceiling_between(left: Point, right: Point, spend: Cents) -> Int {
   Int((scaled_height(left, right, spend) + (width - 1)) / width)
 }
 
-// Returns a spend from `low` to `high` with the greatest surplus. No earlier segment has as much.
-pub fn Polyline.peak(self, low: Cents, high: Cents, rate: Rate) -> Cents {
+// Returns a point from `low` to `high` with the greatest surplus. No earlier segment has as much.
+pub fn Polyline.peak(self, low: Cents, high: Cents, rate: Rate) -> Point {
   require low <= high
-  claim low <= result <= high
-  claim every spend: Cents {
-    if low <= spend <= high { @at(spend) - rate * spend <= @at(result) - rate * result }
+  claim low <= result.spend <= high and @covers(result.spend, result.height)
+  claim every spend: Int {
+    every height: Int {
+      if low <= spend <= high and @covers(spend, height) {
+        height - rate * spend <= result.surplus(rate)
+      }
+    }
   }
 
   var best = Point { spend: low, height: @at(low) }
   for k in 0..@points.size - 1 {
-    (left, right) = (@points[k], @points[k + 1])
-    if right.spend <= low or left.spend >= high { continue }
+    invariant low <= best.spend <= high and @covers(best.spend, best.height)
+    invariant every j in 0..k {
+      every spend: Int {
+        every height: Int {
+          if low <= spend <= high and segment_covers(@points[j], @points[j + 1], spend, height) {
+            height - rate * spend <= best.surplus(rate)
+          }
+        }
+      }
+    }
 
-    spend = min(right.spend, high)
-    end = Point { spend, height: height_between(left, right, spend) }
-    if end.surplus(rate) > best.surplus(rate) { best = end }
+    (left, right) = (@points[k], @points[k + 1])
+    (first, last) = (max(left.spend, low), min(right.spend, high))
+    if first <= last {
+      end = better_end(left, right, first, last, rate)
+      if end.surplus(rate) > best.surplus(rate) { best = end }
+    }
   }
 
-  best.spend
+  best
+}
+
+fn better_end(left: Point, right: Point, first: Cents, last: Cents, rate: Rate) -> Point {
+  require left.spend <= first <= last <= right.spend and left.spend < right.spend
+  claim first <= result.spend <= last and segment_covers(left, right, result.spend, result.height)
+  claim every spend: Int {
+    every height: Int {
+      if first <= spend <= last and segment_covers(left, right, spend, height) {
+        height - rate * spend <= result.surplus(rate)
+      }
+    }
+  }
+
+  end = if right.surplus(rate) > left.surplus(rate) { last } else { first }
+  Point { spend: end, height: height_between(left, right, end) }
 }
 
 // A charge for spending. Each cent costs `price / scale` millionths of return.
