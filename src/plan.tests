@@ -214,6 +214,15 @@ test "under a hurdle, funded channels beat it, and no other spend is better, dow
   }
 }
 
+test "under a hurdle too, the first of identical channels get the most" (seed: u64) {
+  var rng = random.new(seed)
+  drawn = with_hurdle(varied_campaign(seed, of_any_size(edit rng, max_cents)), seed)
+  count = drawn.channels.size
+  doubled = Campaign { ..drawn, channels: drawn.channels + drawn.channels }
+  spends = best(doubled, varied_effort(edit rng)).split.spends
+  expect every i in 0..count { spends[i] >= spends[count + i] }
+}
+
 test "a hurdle of 0 gives the same plan as none" (seed: u64) {
   var rng = random.new(seed)
   campaign = varied_campaign(seed, of_any_size(edit rng, max_cents))

@@ -5,7 +5,7 @@ import math
 import os
 import random
 import subprocess
-from decimal import Decimal
+from decimal import ROUND_HALF_UP, Decimal
 
 
 def make_campaign(seed, channel_count, group_count):
@@ -55,8 +55,12 @@ def is_allowed(channel, spend):
     return spend == 0 or channel["min_buy"] <= spend <= channel["max_spend"]
 
 
+def surplus(campaign, channel, spend):
+    return response(channel["curve"], float(spend)) - campaign.get("hurdle", 0) * float(spend)
+
+
 def check_unspent(campaign, spends, unspent):
-    """No channel, funded or dropped, could earn more with the money that's left."""
+    """No channel, funded or dropped, could do better with less, or with the money that's left."""
     spare = {name: unspent for name in spends}
     for group in campaign["groups"]:
         room = group["limit"] - sum(spends[name] for name in group["channels"])
@@ -64,10 +68,29 @@ def check_unspent(campaign, spends, unspent):
             spare[name] = min(spare[name], room)
 
     for channel in campaign["channels"]:
-        curve, spend = channel["curve"], spends[channel["name"]]
+        spend = spends[channel["name"]]
         most = min(spend + spare[channel["name"]], channel["max_spend"])
-        if is_allowed(channel, most):
-            assert response(curve, float(most)) - response(curve, float(spend)) < 2e-6, channel
+        limit = surplus(campaign, channel, spend) + 2e-6
+        for other in [most * k / 16 for k in range(17)] + [spend - 1, spend + 1]:
+            if other <= most and is_allowed(channel, other):
+                assert surplus(campaign, channel, other) < limit, channel
+
+
+def check_hurdle(campaign, report):
+    hurdle = report["hurdle"]
+    assert hurdle == Decimal(str(campaign["hurdle"]))
+    assert sum(row["surplus"] for row in report["channels"]) == report["surplus"]
+    for channel, row in zip(campaign["channels"], report["channels"], strict=True):
+        curve, spend = channel["curve"], row["spend"]
+        assert row["surplus"] == row["return"] - hurdle * spend, row
+        if spend == 0:
+            assert row["average"] is None and row["marginal"] is None, row
+            continue
+
+        assert row["surplus"] > 0, row
+        assert row["average"] == (row["return"] / spend).quantize(Decimal("0.0001"), ROUND_HALF_UP)
+        slope = (response(curve, float(spend)) - response(curve, float(spend) - 0.001)) / 0.001
+        assert abs(slope - float(row["marginal"])) < 0.000051, row
 
 
 def run(campaign, *options, tolerance="0.01"):
@@ -87,9 +110,11 @@ def run(campaign, *options, tolerance="0.01"):
 
     assert sum(row["return"] for row in report["channels"]) == report["return"]
     assert report["optimal"]
-    assert 0 <= report["bound"] - report["return"] == report["gap"]
+    assert 0 <= report["bound"] - report.get("surplus", report["return"]) == report["gap"]
     assert report["gap"] <= report["return"] * Decimal(tolerance) / 100
     check_unspent(campaign, spends, report["unspent"])
+    if "hurdle" in campaign:
+        check_hurdle(campaign, report)
     return report, spends
 
 
@@ -98,7 +123,7 @@ def best_on_a_grid(campaign, step):
     best = [0.0] * (campaign["budget"] // step + 1)
     for channel in campaign["channels"]:
         choices = [
-            (k, response(channel["curve"], k * step))
+            (k, surplus(campaign, channel, k * step))
             for k in range(len(best)) if is_allowed(channel, k * step)
         ]
         best = [
@@ -110,13 +135,14 @@ def best_on_a_grid(campaign, step):
 
 # No split on a grid beats the bound.
 for seed in range(5):
-    campaign = make_campaign(seed, 12, 0)
-    report, _ = run(campaign, "--up-to", "0")
-    assert best_on_a_grid(campaign, 500) <= float(report["bound"]) + 1e-4, seed
+    for hurdle in [{}, {"hurdle": 0.8 + seed / 4}]:
+        campaign = make_campaign(seed, 12, 0) | hurdle
+        report, _ = run(campaign, "--up-to", "0")
+        assert best_on_a_grid(campaign, 500) <= float(report["bound"]) + 1e-4, seed
 
 # A run at each threshold funds its channel, and a run just below it doesn't.
-campaign = make_campaign(5, 50, 6)
-for tolerance in ["0.001", "0.01", "2"]:
+for tolerance, hurdle in [("0.001", {}), ("0.01", {}), ("2", {}), ("0.01", {"hurdle": 0.9})]:
+    campaign = make_campaign(5, 50, 6) | hurdle
     report, _ = run(campaign, tolerance=tolerance)
     entries = [row for row in report["thresholds"] if row["outlook"] == "enters"]
     assert len(entries) >= 10
@@ -138,6 +164,11 @@ for seed in range(20):
 
 run(make_campaign(6, 150, 8))
 run(make_campaign(7, 5_000, 10), "--up-to", "0")
+
+# However little a hurdle leaves funded, the split is optimal within a few nodes.
+for hurdle in [0, 1, 2, 2.3, 1_000_000]:
+    run(make_campaign(6, 150, 8) | {"hurdle": hurdle})
+    run(make_campaign(7, 5_000, 10) | {"hurdle": hurdle}, "--up-to", "0", "--max-nodes", "100")
 
 # Equally good channels tie at every step. Here each is in a region, a medium and a product.
 channels = [
