@@ -74,6 +74,7 @@ pub fn best(campaign: Campaign, effort: Effort) -> Plan {
   bound = findings.certificate.bound(campaign, outlines)
   if bound < surplus { panic("an outline is below its curve") }
 
+  // A split's spends are all within reach, which is where the outlines cover the curves.
   prove every spends: List<Int> {
     every others: List<Int> {
       if campaign.channels.all(channel => channel.curve is :points(_))

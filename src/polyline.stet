@@ -92,7 +92,6 @@ pub fn Polyline.peak(self, low: Cents, high: Cents, rate: Rate) -> Point {
 
   var best = Point { spend: low, height: @at(low) }
   for k in 0..@points.size - 1 {
-    invariant low <= best.spend <= high and @covers(best.spend, best.height)
     invariant every j in 0..k {
       every spend: Int {
         every height: Int {

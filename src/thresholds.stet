@@ -82,6 +82,7 @@ pub fn find(
   unlimited = Campaign { ..campaign, budget: max_cents }
   var sought = List<Size>(), hopeless = List<Threshold>()
   for i, channel in campaign.channels {
+    // Each "never" is justified as it's found.
     invariant every threshold in hopeless { threshold.is_true_of(campaign, effort) }
     invariant every j in sought {
       j < i and j < current.split.spends.size and current.split.spends[j] <= 0
