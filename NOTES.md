@@ -25,8 +25,8 @@ None.
   same surplus, either may be chosen.
 - If no channel beats the hurdle within its limits, spending nothing is optimal, with a bound of 0.
 - Returns of billions on a Hill or logistic curve have errors of more than a millionth. If such a
-  curve exactly breaks even at best, those errors decide. It may then be funded for a surplus of a
-  few millionths, or be "none found" and leave a gap that's put down to rounding.
+  curve exactly breaks even at best, those errors decide. It may then be funded for a surplus that's
+  only such an error, or be "none found" and leave a gap that's put down to rounding.
 - A hurdle of 0 gives the same split and worthwhile budgets as none, in the report for a hurdle.
 - The file's hurdle has to be valid even if `--hurdle` overrides it, and can't be null.
 - Among identical channels, those listed first get the most.
@@ -44,6 +44,6 @@ None.
   four significant digits. It's only as sharp as the tolerance, and the channel may be dropped again
   at a higher budget. It's `--up-to` itself, unrounded, if that's the first to fund the channel.
 - Without `--up-to`, the look ends at the budget plus enough to earn 99% of what each channel can,
-  or to reach its greatest surplus if it only beats the hurdle beyond that.
-  An `--up-to` that isn't above the budget skips the look.
+  or to reach its greatest surplus if it only beats the hurdle beyond that. An `--up-to` that isn't
+  above the budget skips the look.
 - The exit code is about the split alone, and rough thresholds don't change it.
