@@ -1,7 +1,9 @@
 # Notes
 
 ## Open questions
-None.
+- With `--round`, what should happen to a spend whose multiple below is under its minimum buy, or
+  doesn't beat the hurdle? The ticket doesn't say, and rules 2 and 7 forbid leaving it there. For now
+  it goes up if it can, since dropping a whole channel usually costs far more (see Rounding).
 
 ## Rules that must always hold
 1. My allocations and my unspent money add up to my budget, to the cent.
@@ -15,12 +17,16 @@ None.
    options and hurdle funds it. One that's marked as rough (`~`) is the exception. "Never" is true
    at every budget.
 7. Every funded channel returns more than the hurdle times its spend, even if the search gave up.
+8. With `--round`, every spend that I'm shown is a whole multiple of the amount. That includes what a
+   dropped channel would get.
+9. Every return, surplus and total that I'm shown is that of the spends beside it.
 
 ## Other rules
-- Money stays unspent if the limits leave it nowhere to go, or if it would add less than a millionth
-  to the surplus, and only then. No one channel could raise the surplus, beyond rounding, by giving
-  money back or by taking what's unspent. That counts dropped channels too, whatever the tolerance
-  or node limit. What the search leaves over is offered first to the channel that would gain the most.
+- Without `--round`, money stays unspent if the limits leave it nowhere to go, or if it would add less
+  than a millionth to the surplus, and only then. No one channel could raise the surplus, beyond
+  rounding, by giving money back or by taking what's unspent. That counts dropped channels too,
+  whatever the tolerance or node limit. What the search leaves over is offered first to the channel
+  that would gain the most.
 - Breaking even is judged a channel at a time. Of two splits that fund different channels for the
   same surplus, either may be chosen.
 - If no channel beats the hurdle within its limits, spending nothing is optimal, with a bound of 0.
@@ -29,7 +35,8 @@ None.
   only such an error, or be "none found" and leave a gap that's put down to rounding.
 - A hurdle of 0 gives the same split and worthwhile budgets as none, in the report for a hurdle.
 - The file's hurdle has to be valid even if `--hurdle` overrides it, and can't be null.
-- Among identical channels, those listed first get the most.
+- Among identical channels, those listed first get the most, unless `--round` has to drop one whose
+  spend can go neither down nor up.
 - Names are matched without regard to case or surrounding spaces, and have to be unique among the
   channels and among the groups. A field that isn't known is refused.
 - The highest returns of all the channels together can't be more than a trillion.
@@ -47,3 +54,19 @@ None.
   or to reach its greatest surplus if it only beats the hurdle beyond that. An `--up-to` that isn't
   above the budget skips the look.
 - The exit code is about the split alone, and rough thresholds don't change it.
+
+### Rounding
+- With `--round`, each spend of the unrounded split goes down to the multiple at or below it.
+- If that multiple isn't 0, and is under the minimum buy or has no positive surplus, the channel gives
+  all its money back. It then gets the next multiple up, if that has a positive surplus and fits the
+  budget, its maximum and its groups. These channels are served before any other, the one with the
+  greatest surplus there first, and on a tie the one listed first.
+- The rest goes out one amount at a time, to the channel whose surplus it raises most, and on a tie to
+  the one listed first. A channel is passed over if the amount would break its maximum or a group's
+  limit, or leave it under its minimum buy. With returns of billions on a Hill or logistic curve, gains
+  that differ only by floating-point error may be taken in another order.
+- The bound is the unrounded split's. The gap, "optimal" and the exit code are the rounded split's. A
+  gap is put down to rounding, unless the unrounded split missed the tolerance for another reason.
+- Worthwhile budgets are those at which the rounded split funds the channel, and needn't be multiples
+  themselves. Where the look ends, and the reasons for "never", take no account of the amount, so a
+  channel whose limits allow no multiple is "none found".
