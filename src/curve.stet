@@ -84,6 +84,44 @@ pub fn Curve.falls_short(self, low: PositiveCents, high: Cents, rate: Rate) -> B
   true
 }
 
+// Adds `step` to `start` for as long as each one raises the surplus by at least `gain`, and returns
+// the spend that it stops at. There can be trillions of steps, so it takes many at a stride.
+pub fn Curve.step_up(
+  self,
+  start: Cents,
+  most: Cents,
+  step: PositiveCents,
+  gain: Int,
+  rate: Rate,
+) -> Cents {
+  slope = F64(rate) + F64(gain) / F64(step)
+  var spend = start, stride = 1
+  while stride > 0 {
+    next = spend + stride * step
+
+    // If no step gains less than `gain`, or none gains more, their total speaks for each of them.
+    if next <= most
+        and (stride == 1 or @stays_on_one_side(slope, spend, next))
+        and @surplus(next, rate) - @surplus(spend, rate) >= i128(gain) * stride {
+      spend = next
+      stride *= 2
+    } else {
+      stride /= 2
+    }
+  }
+
+  spend
+}
+
+// Returns true only if the curve's own slope doesn't cross `slope` between `low` and `high`.
+fn Curve.stays_on_one_side(self, slope: F64, low: PositiveCents, high: PositiveCents) -> Bool {
+  match self {
+    :points(line) => line.segment_of(low) == line.segment_of(high - 1)
+    :smooth(formula) => not (F64(low) < formula.inflection() < F64(high))
+      and (formula.slope(low) < slope) == (formula.slope(high) < slope)
+  }
+}
+
 // Under a hurdle, a formula's peak is found in floating point, and is only tested.
 pub spec fn Curve.has_exact_peak(self, rate: Rate) -> Bool {
   if rate == 0 { @never_falls() } else { self is :points(_) }

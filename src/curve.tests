@@ -1,6 +1,6 @@
 import random
 import ./amounts { max_cents }
-import ./samples { varied_campaign }
+import ./samples { of_any_size, points, rate_near, varied_campaign }
 
 fn curve_of(shape: Shape) -> Curve { :smooth(Formula { saturation: 1_000_000, shape }) }
 
@@ -61,4 +61,31 @@ test "a formula's slope is its rise over a short run" (seed: u64) {
 test "the steepest curves have a slope everywhere" {
   shape = each(Shape.hill(max_cents / 2, 1000.0), :logistic(max_cents / 2, 1))
   expect Formula { saturation: max_micros, shape }.slope(each(1, max_cents)) < 1e-200
+}
+
+// With small returns, it's rounding to millionths that decides which step first falls short.
+test "stepping up stops where single steps would" (seed: u64) {
+  var rng = random.new(seed)
+  for each_channel in varied_campaign(seed, 3_000).channels {
+    curve = each_channel.curve
+    (start, step) = (rng.below(2) * rng.below(1_500), of_any_size(edit rng, 100))
+    most = start + rng.below(3_000)
+    rate = rng.below(2) * rate_near(edit rng, curve, most)
+    first_gain = Int(curve.surplus(start + step, rate) - curve.surplus(start, rate))
+    for gain in [1, first_gain / 2, first_gain - 1, first_gain, first_gain + 1] {
+      var spend = start
+      while spend + step <= most
+          and curve.surplus(spend + step, rate) - curve.surplus(spend, rate) >= gain {
+        spend += step
+      }
+
+      expect curve.step_up(start, most, step, gain, rate) == spend
+    }
+  }
+}
+
+test "trillions of steps don't stride over one that gains nothing" {
+  corner = max_cents / 4
+  curve = points([(corner, corner), (corner + 1, corner), (max_cents, 9 * max_cents)])
+  expect curve.step_up(0, max_cents, step: 1, gain: 1, rate: 0) == corner
 }
