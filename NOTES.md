@@ -63,8 +63,8 @@
   greatest surplus there first, and on a tie the one listed first.
 - The rest goes out one amount at a time, to the channel whose surplus it raises most, and on a tie to
   the one listed first. A channel is passed over if the amount would break its maximum or a group's
-  limit, or leave it under its minimum buy. With returns of billions on a Hill or logistic curve, gains
-  that differ only by floating-point error may be taken in another order.
+  limit, or leave it under its minimum buy. Once a Hill or logistic curve has been handed 10,000
+  amounts, floating-point errors in its further gains may be overlooked.
 - The bound is the unrounded split's. The gap, "optimal" and the exit code are the rounded split's. A
   gap is put down to rounding, unless the unrounded split missed the tolerance for another reason.
 - Worthwhile budgets are those at which the rounded split funds the channel, and needn't be multiples

@@ -9,6 +9,10 @@ pub type Steepness = F64 where 0.001 <= it <= 1000.0
 // Relative to a formula's height, this is well above the rounding error in working it out.
 pub const float_margin = 1e-12
 
+// Up to this many steps, it's quick enough to take singly any that floating-point error could
+// decide.
+const careful_steps = 10_000
+
 // Every curve returns nothing for no spend, and never falls as the spend rises.
 pub type Curve = points(Polyline) | smooth(Formula)
 
@@ -98,10 +102,11 @@ pub fn Curve.step_up(
   var spend = start, stride = 1
   while stride > 0 {
     next = spend + stride * step
+    margin = if spend - start < careful_steps * step { float_margin / F64(step) } else { 0.0 }
 
     // If no step gains less than `gain`, or none gains more, their total speaks for each of them.
     if next <= most
-        and (stride == 1 or @stays_on_one_side(slope, spend, next))
+        and (stride == 1 or @stays_on_one_side(slope, spend, next, margin))
         and @surplus(next, rate) - @surplus(spend, rate) >= i128(gain) * stride {
       spend = next
       stride *= 2
@@ -113,12 +118,23 @@ pub fn Curve.step_up(
   spend
 }
 
-// Returns true only if the curve's own slope doesn't cross `slope` between `low` and `high`.
-fn Curve.stays_on_one_side(self, slope: F64, low: PositiveCents, high: PositiveCents) -> Bool {
+// Returns true only if the curve's own slope doesn't cross `slope` between `low` and `high`. A
+// formula's has to keep clear of it, by `margin` times the saturation.
+fn Curve.stays_on_one_side(
+  self,
+  slope: F64,
+  low: PositiveCents,
+  high: PositiveCents,
+  margin: F64,
+) -> Bool {
   match self {
     :points(line) => line.segment_of(low) == line.segment_of(high - 1)
-    :smooth(formula) => not (F64(low) < formula.inflection() < F64(high))
-      and (formula.slope(low) < slope) == (formula.slope(high) < slope)
+    :smooth(formula) => {
+      if F64(low) < formula.inflection() < F64(high) { return false }
+      (first, last) = (formula.slope(low), formula.slope(high))
+      clearance = margin * F64(formula.saturation)
+      min(first, last) >= slope + clearance or max(first, last) <= slope - clearance
+    }
   }
 }
 

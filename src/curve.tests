@@ -89,3 +89,9 @@ test "trillions of steps don't stride over one that gains nothing" {
   curve = points([(corner, corner), (corner + 1, corner), (max_cents, 9 * max_cents)])
   expect curve.step_up(0, max_cents, step: 1, gain: 1, rate: 0) == corner
 }
+
+test "a step that floating-point error leaves with no gain ends the climb" {
+  curve: Curve = :smooth(Formula { saturation: 14_440_070_418_332_204, shape: :logistic(366, 18) })
+  expect curve.response(996) == curve.response(993)
+  expect curve.step_up(0, 2_692, step: 3, gain: 1, rate: 0) == 993
+}
