@@ -17,6 +17,7 @@ pub data Campaign {
   channels: List<Channel>,
   groups: List<Group>,
   hurdle: Hurdle? = none,
+  step: PositiveCents? = none,  // what the spends are rounded to multiples of, after the search
 }
 
 // Only the reports tell a hurdle of 0 from none.

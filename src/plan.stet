@@ -4,6 +4,7 @@ import ./leftover { is_well_spent }
 import ./outline
 import ./polyline { Polyline }
 import ./pricing { is_possible }
+import ./rounding { rounded }
 import ./search { Effort, Tolerance, is_close_enough }
 import ./split { Split }
 
@@ -22,7 +23,7 @@ pub data Plan {
 
 pub fn best(campaign: Campaign, effort: Effort) -> Plan {
   claim result.split.is_valid_for(campaign)
-  claim is_well_spent(campaign, result.split.spends)
+  claim if campaign.step is none { is_well_spent(campaign, result.split.spends) }
   claim result.total == result.earnings.sum() and result.earnings.size == campaign.channels.size
   claim every i in 0..campaign.channels.size {
     result.earnings[i] == campaign.channels[i].curve.response(result.split.spends[i])
@@ -67,7 +68,7 @@ pub fn best(campaign: Campaign, effort: Effort) -> Plan {
 
   outlines = outlines_for(campaign, effort.tolerance)
   findings = search.run(campaign, outlines, effort)
-  split = findings.split
+  split = as_booked(campaign, findings.split)
   earnings = split.responses(campaign)
   total = earnings.sum()
   surplus = total - campaign.rate() * split.spends.sum()
@@ -105,7 +106,11 @@ pub fn best(campaign: Campaign, effort: Effort) -> Plan {
 // out.
 pub fn best_split(campaign: Campaign, effort: Effort) -> (Split, Bool) {
   findings = search.run(campaign, outlines_for(campaign, effort.tolerance), effort)
-  (findings.split, findings.ran_out)
+  (as_booked(campaign, findings.split), findings.ran_out)
+}
+
+fn as_booked(campaign: Campaign, take split: Split) -> Split {
+  if campaign.step is some(step) { rounded(campaign, split, step) } else { split }
 }
 
 pub fn Plan.gap(self) -> Int { @bound - @surplus }

@@ -286,3 +286,18 @@ test "a small channel is optimal beside a large rival with a little less surplus
   plan = best(Campaign { budget: 2_050_000, channels, groups: [], hurdle: 2.5 }, usual)
   expect plan.is_optimal and plan.split.spends == [0, 100_000]
 }
+
+test "a rounded plan keeps the rules, the order of identical channels and the bound" (seed: u64) {
+  var rng = random.new(seed)
+  drawn = with_and_without_hurdle(varied_campaign(seed, of_any_size(edit rng, max_cents)), seed)
+  effort = varied_effort(edit rng)
+  step = of_any_size(edit rng, max(drawn.budget, 1))
+  plan = best(Campaign { ..drawn, step }, effort)
+  expect keeps_the_rules(drawn, plan.split.spends) and plan.bound == best(drawn, effort).bound
+  for i, spend in plan.split.spends {
+    expect spend % step == 0 and (spend == 0 or surplus_of(drawn, i, spend) > 0)
+    for j in 0..i {
+      if drawn.channels[j] == drawn.channels[i] { expect plan.split.spends[j] >= spend }
+    }
+  }
+}

@@ -156,6 +156,12 @@ pub fn with_and_without_hurdle(campaign: Campaign, seed: u64) -> Campaign {
   if each(false, true) { with_hurdle(campaign, seed) } else { campaign }
 }
 
+// Has a campaign's spends rounded, to anything from a thousandth of its budget to all of it.
+pub fn with_step(campaign: Campaign, seed: u64) -> Campaign {
+  var rng = random.new(seed ^ 1)
+  Campaign { ..campaign, step: max(campaign.budget / of_any_size(edit rng, 1_000), 1) }
+}
+
 // Names the channels c0, c1 and so on, and the groups g0, g1 and so on.
 pub fn named(take campaign: Campaign) -> Campaign {
   for i, edit each_channel in campaign.channels { each_channel.name = "c{i}" }

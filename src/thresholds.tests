@@ -1,7 +1,7 @@
 import random
 import ./samples {
   best_by_brute_force, channel, group, hill, of_any_size, points, small_campaign, varied_campaign,
-  varied_effort, with_and_without_hurdle, with_hurdle, most_for, surplus_of,
+  varied_effort, with_and_without_hurdle, with_hurdle, most_for, surplus_of, with_step,
 }
 
 const exact = Effort { tolerance: 0, max_nodes: 100_000 }
@@ -163,7 +163,8 @@ test "with any curves and options, a firm threshold is what runs on either side 
   var rng = random.new(seed)
   scale = 100 + of_any_size(edit rng, max_cents - 100)
   drawn = with_and_without_hurdle(varied_campaign(seed, scale), seed)
-  campaign = Campaign { ..drawn, budget: scale / 8 + rng.below(scale / 4) }
+  unrounded = Campaign { ..drawn, budget: scale / 8 + rng.below(scale / 4) }
+  campaign = if each(false, true) { with_step(unrounded, seed) } else { unrounded }
   scan = varied_effort(edit rng)
   full = Effort { ..scan, max_nodes: scan.max_nodes + rng.below(2) * 500 }
   for threshold in find(campaign, plan.best(campaign, full), scale, scan) {
@@ -187,4 +188,11 @@ test "with any curves and options, a firm threshold is what runs on either side 
 fn previous_round_budget(budget: Int) -> Int {
   digits = "{budget - 1}"
   (digits.first_bytes(4).pad_end(digits.size, '0')).to_int() else panic("they're digits")
+}
+
+test "with rounding, a channel is worthwhile only once the budget covers a multiple for it" {
+  channels: List<Channel> = [lump(250, 900), Channel { ..lump(50, 5), max_spend: 99 }]
+  campaign = Campaign { budget: 260, channels, groups: [], step: 100 }
+  expect thresholds_of(campaign, exact)
+    == [entering(0, 300, 300), Threshold { channel: 1, outlook: :not_up_to(560) }]
 }
