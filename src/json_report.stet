@@ -9,10 +9,12 @@ import ./thresholds { Threshold }
 
 type Amount = Decimal(6)
 
-// Without a hurdle, the optional fields here and in a ChannelRow are left out.
+// `round` is left out unless the spends are rounded. Without a hurdle, so are the other optional
+// fields here and in a ChannelRow.
 data Report {
   budget: Money,
   hurdle: Hurdle?,
+  round: Money?,
   unspent: Money,
   total: Amount,
   surplus: Amount?,
@@ -57,6 +59,7 @@ pub fn text(campaign: Campaign, plan: Plan, effort: Effort, thresholds: [Thresho
   report = Report {
     budget: Money.units(campaign.budget),
     hurdle: campaign.hurdle,
+    round: campaign.step.map(step => Money.units(step)),
     unspent: Money.units(plan.split.unspent),
     total: Amount.units(plan.total),
     surplus: campaign.hurdle.map(_ => Amount.units(plan.surplus)),

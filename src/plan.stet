@@ -19,7 +19,10 @@ pub data Plan {
   is_optimal: Bool,
   node_count: Size,
   ran_out: Bool,
+  unrounded: Totals? = none,  // what the search reached, if its spends were then rounded
 }
+
+pub data Totals { total: Int, surplus: Int }
 
 pub fn best(campaign: Campaign, effort: Effort) -> Plan {
   claim result.split.is_valid_for(campaign)
@@ -99,6 +102,7 @@ pub fn best(campaign: Campaign, effort: Effort) -> Plan {
     is_optimal: is_close_enough(bound - surplus, total, effort.tolerance),
     node_count: findings.certificate.nodes.size,
     ran_out: findings.ran_out,
+    unrounded: campaign.step.map(_ => totals_of(campaign, findings.split)),
   }
 }
 
@@ -111,6 +115,10 @@ pub fn best_split(campaign: Campaign, effort: Effort) -> (Split, Bool) {
 
 fn as_booked(campaign: Campaign, take split: Split) -> Split {
   if campaign.step is some(step) { rounded(campaign, split, step) } else { split }
+}
+
+fn totals_of(campaign: Campaign, split: Split) -> Totals {
+  Totals { total: split.responses(campaign).sum(), surplus: Int(split.surpluses(campaign).sum()) }
 }
 
 pub fn Plan.gap(self) -> Int { @bound - @surplus }

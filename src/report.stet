@@ -2,9 +2,9 @@
 import unicode { Align }
 import ./amounts { Cents, Money }
 import ./campaign { Campaign, Channel }
-import ./plan { Plan }
+import ./plan { Plan, Totals }
 import ./ratios
-import ./search { Effort, is_close_enough }
+import ./search { Effort, Tolerance, is_close_enough }
 import ./thresholds { Threshold }
 
 type Amount = Decimal(6)
@@ -20,7 +20,8 @@ data Ceilings { bound: Figure, gap: Figure, share: Percent? }
 pub fn of_plan(campaign: Campaign, plan: Plan, effort: Effort) -> Text {
   var sections: List<Text> = [allocations(campaign, plan)]
   if campaign.groups.size > 0 { sections.push(groups(campaign, plan)) }
-  sections.push(verdict(campaign, plan, effort))
+  notice = campaign.step.map(step => "Spends are rounded to multiples of {money(step)}.\n") else ""
+  sections.push(notice + verdict(campaign, plan, effort))
   sections.join("\n")
 }
 
@@ -79,16 +80,8 @@ fn verdict(campaign: Campaign, plan: Plan, effort: Effort) -> Text {
   tolerance = "the tolerance of {effort.tolerance.text().without_trailing_zeros()}%"
   status = if plan.is_optimal {
     "Optimal, within {tolerance}."
-  } else if plan.ran_out {
-    "Not shown to be within {tolerance}: the search reached --max-nodes."
-  } else if is_close_enough(
-    plan.gap() - rounding_error(campaign, plan),
-    plan.total,
-    effort.tolerance,
-  ) {
-    "Not shown to be within {tolerance}: the rest of the gap is rounding."
   } else {
-    "Not shown to be within {tolerance}: the search got stuck."
+    "Not shown to be within {tolerance}: {cause_of_gap(campaign, plan, effort.tolerance)}."
   }
 
   Ceilings { bound, gap, share } = ceilings(plan)
@@ -100,6 +93,19 @@ fn verdict(campaign: Campaign, plan: Plan, effort: Effort) -> Text {
   }
 
   "{status}\n{ceiling} {bound.text()}, so at most {gap.text()}{aside} is left to gain.\n"
+}
+
+// The search isn't blamed for what rounding its spends cost.
+fn cause_of_gap(campaign: Campaign, plan: Plan, tolerance: Tolerance) -> Text {
+  found = plan.unrounded else Totals { total: plan.total, surplus: plan.surplus }
+  excused = if plan.ran_out { 0 } else { rounding_error(campaign, plan) }
+  if is_close_enough(plan.bound - found.surplus - excused, found.total, tolerance) {
+    "the rest of the gap is rounding"
+  } else if plan.ran_out {
+    "the search reached --max-nodes"
+  } else {
+    "the search got stuck"
+  }
 }
 
 // Returns the most that whole millionths, the outlines and floating point can add to a gap.

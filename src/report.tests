@@ -112,3 +112,21 @@ test "billions that just break even leave a gap that's put down to rounding" {
   expect of_plan(campaign, best(campaign, effort), effort)
     .contains("the rest of the gap is rounding")
 }
+
+// Returns the reason for the gap when a spend that earned `unrounded` was rounded to nothing.
+fn reason_after_rounding(unrounded: Int, ran_out: Bool) -> Text {
+  channels: List<Channel> = [channel(points([(100, 10_100)]))]
+  campaign = Campaign { budget: 100, channels, groups: [], step: 100_000 }
+  effort = Effort { tolerance: 1, max_nodes: 1 }
+  totals = Totals { total: unrounded, surplus: unrounded }
+  report = of_plan(campaign, Plan { ..best(campaign, effort), unrounded: totals, ran_out }, effort)
+  expect report.contains("\n\nSpends are rounded to multiples of 1,000.00.\nNot shown")
+  between(report, "the tolerance of 1%: ", ".\n")
+}
+
+test reason_after_rounding {
+  10_000, false => "the rest of the gap is rounding"
+  10_000, true  => "the rest of the gap is rounding"
+  9_999, true   => "the search reached --max-nodes"
+  9_000, false  => "the search got stuck"
+}
