@@ -14,6 +14,9 @@ pub type Micros = Int where 0 <= it <= 2 * max_micros
 pub type Money = Decimal(2) where 0 <= it <= 1_000_000_000_000
 pub type Return = Decimal(6) where 0 <= it <= 1_000_000_000_000
 
+// What spends are rounded to multiples of, as users write it.
+pub type Step = Decimal(2) where 0.01 <= it <= 1_000_000_000_000
+
 // The least that each 1.00 has to return, as users write it.
 pub type Hurdle = Decimal(4) where 0 <= it <= 1_000_000
 

@@ -1,7 +1,7 @@
 import cli
 import io
 import system
-import ./amounts { Hurdle, Money }
+import ./amounts { Hurdle, Money, Step }
 import ./campaign { Campaign }
 import ./campaign_file
 import ./json_report
@@ -15,6 +15,7 @@ data Options {
   file: cli.FileOrDash,  // the campaign, in JSON
   budget: Money?,  // split this much, and not the file's budget
   hurdle: Hurdle?,  // spend only where each 1.00 returns more than this
+  round: Step?,  // make every spend a whole multiple of this
   tolerance: Tolerance = 0.01,  // the gap from the bound that counts as optimal
   max_nodes: NodeCount = 200_000,  // give up a search after this many ranges
   up_to: Money?,  // look this far for budgets that fund more channels, or 0 not to look
@@ -26,6 +27,7 @@ Options is cli.Cli {
   file as "FILE",
   budget as "--budget AMOUNT",
   hurdle as "--hurdle RATE",
+  round as "--round AMOUNT",
   tolerance as "--tolerance PERCENT",
   up_to as "--up-to AMOUNT"
 }
@@ -80,6 +82,7 @@ fn main() -> u8 {
   var campaign = campaign_file.parse(source) catch e { return complain(:bad_input, e.message) }
   if options.budget is some(budget) { campaign.budget = budget.units }
   campaign.hurdle = options.hurdle else campaign.hurdle
+  if options.round is some(amount) { campaign.step = amount.units }
 
   best = plan.best(campaign, options.effort())
   print_report(campaign, best, options) catch e {

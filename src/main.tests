@@ -11,6 +11,7 @@ import ./samples {
 const lumps: Str = embed "../test/data/two_lumps.json"
 const lumps_json: Str = embed "../test/data/two_lumps.report.json"
 const every_field: Str = embed "../test/data/every_field.json"
+const spring: Str = embed "../examples/spring.json"
 
 fn with_tool(scene: fn()) {
   scenarios.run(main, autostart: false, files: [("lumps", lumps), ("every", every_field)], scene)
@@ -550,5 +551,212 @@ test "a bad hurdle is refused, even in a file whose hurdle is overridden" with s
         and refused.stdout.is_empty()
         and refused.stderr.contains("hurdle")
     }
+  })
+}
+
+test "the spring campaign is rounded to thousands" with scenarios {
+  stdout = """
+    Channel            Spend      Return
+    Search         29,000.00   88,281.74
+    Social         37,000.00   75,378.36
+    Online video   57,000.00  130,062.90
+    TV                  0.00        0.00  dropped
+    Radio          27,000.00   36,300.00
+    Print               0.00        0.00  dropped
+    Unspent             0.00
+    Total         150,000.00  330,023.01
+
+    Group         Spend       Limit
+    Digital  123,000.00  140,000.00
+    Video     57,000.00  260,000.00
+
+    Spends are rounded to multiples of 1,000.00.
+    Optimal, within the tolerance of 0.01%.
+    No split returns more than 330,029.24, so at most 6.24 (0.0019%) is left to gain.
+
+    """
+  with_tool(() => {
+    expect run_command("--round 1000 --tolerance 0.01 --up-to 0 -", input: spring)
+      == CommandResult { stdout }
+  })
+}
+
+test "money that rounding frees goes where it earns the most" with scenarios {
+  input = """
+    \{"budget": 60300, "channels": [
+      \{"name": "Search",
+       "curve": \{"type": "points", "points": [[20400, 102000], [50400, 132000]]}},
+      \{"name": "Social",
+       "curve": \{"type": "points", "points": [[15700, 31400], [35700, 41400]]}},
+      \{"name": "Radio", "curve": \{"type": "points", "points": [[40000, 60000]]}}]}
+    """
+  stdout = """
+    Channel      Spend      Return
+    Search   21,000.00  102,600.00
+    Social   15,000.00   30,000.00
+    Radio    24,000.00   36,000.00
+    Unspent     300.00
+    Total    60,300.00  168,600.00
+
+    Spends are rounded to multiples of 1,000.00.
+    Optimal, within the tolerance of 1%.
+    No split returns more than 169,700.00, so at most 1,100.00 (0.6525%) is left to gain.
+
+    """
+  with_tool(() => {
+    expect run_command("--round 1000 --tolerance 1 -", input: input) == CommandResult { stdout }
+  })
+}
+
+test "on a tie, freed money goes to the channel that's listed first" with scenarios {
+  input = """
+    \{"budget": 21000, "channels": [
+      \{"name": "North",
+       "curve": \{"type": "points", "points": [[10500, 21000], [20500, 31000]]}},
+      \{"name": "South",
+       "curve": \{"type": "points", "points": [[10500, 21000], [20500, 31000]]}}]}
+    """
+  stdout = """
+    Channel      Spend     Return
+    North    11,000.00  21,500.00
+    South    10,000.00  20,000.00
+    Unspent       0.00
+    Total    21,000.00  41,500.00
+
+    Spends are rounded to multiples of 1,000.00.
+    Optimal, within the tolerance of 2%.
+    No split returns more than 42,000.00, so at most 500.00 (1.2049%) is left to gain.
+
+    """
+  with_tool(() => {
+    expect run_command("--round 1000 --tolerance 2 -", input: input) == CommandResult { stdout }
+  })
+}
+
+test "under a hurdle, freed money is spent only if it raises a surplus" with scenarios {
+  input = """
+    \{"budget": 50000, "hurdle": 1.5, "channels": [
+      \{"name": "Search",
+       "curve": \{"type": "points", "points": [[20200, 80800], [30200, 90800]]}},
+      \{"name": "Social", "curve": \{"type": "points", "points": [[10700, 21400]]}}]}
+    """
+  stdout = """
+    Channel      Spend      Return    Surplus  Average  Marginal
+    Search   21,000.00   81,600.00  50,100.00   3.8857    1.0000
+    Social   10,000.00   20,000.00   5,000.00   2.0000    2.0000
+    Unspent  19,000.00
+    Total    50,000.00  101,600.00  55,100.00
+
+    Spends are rounded to multiples of 1,000.00.
+    Optimal, within the tolerance of 1%.
+    At a hurdle of 1.5, no split has a surplus above 55,850.00, so at most 750.00 (0.7382%) is left to gain.
+
+    """
+  with_tool(() => {
+    expect run_command("--round 1000 --tolerance 1 -", input: input) == CommandResult { stdout }
+  })
+}
+
+test "a channel that's rounded to nothing is dropped" with scenarios {
+  input = """
+    \{"budget": 30000, "channels": [
+      \{"name": "Search",
+       "curve": \{"type": "points", "points": [[29800, 89400], [39800, 99400]]}},
+      \{"name": "Flyers", "curve": \{"type": "points", "points": [[200, 400]]}}]}
+    """
+  stdout = """
+    Channel      Spend     Return
+    Search   30,000.00  89,600.00
+    Flyers        0.00       0.00  dropped
+    Unspent       0.00
+    Total    30,000.00  89,600.00
+
+    Spends are rounded to multiples of 1,000.00.
+    Optimal, within the tolerance of 1%.
+    No split returns more than 89,800.00, so at most 200.00 (0.2233%) is left to gain.
+
+    """
+  with_tool(() => {
+    expect run_command("--round 1000 --tolerance 1 --up-to 0 -", input: input)
+      == CommandResult { stdout }
+  })
+}
+
+test "rounding leaves spends that are multiples already" with scenarios {
+  input = """
+    \{"budget": 50000, "hurdle": 1.5, "channels": [
+      \{"name": "TV", "min_buy": 50000,
+       "curve": \{"type": "points", "points": [[50000, 100000]]}},
+      \{"name": "Search", "min_buy": 20000,
+       "curve": \{"type": "points", "points": [[20000, 70000]]}}]}
+    """
+  stdout = """
+    Channel      Spend     Return    Surplus  Average  Marginal
+    TV            0.00       0.00       0.00                     dropped
+    Search   20,000.00  70,000.00  40,000.00   3.5000    3.5000  at its minimum buy
+    Unspent  30,000.00
+    Total    50,000.00  70,000.00  40,000.00
+
+    Spends are rounded to multiples of 5,000.00.
+    Optimal, within the tolerance of 0%.
+    At a hurdle of 1.5, no split has a surplus above 40,000.00, so at most 0.00 (0%) is left to gain.
+
+    Dropped channel  Worthwhile at  Would get
+    TV                   70,000.00  50,000.00
+
+    """
+  with_tool(() => {
+    expect run_command("--round 5000 --tolerance 0 -", input: input) == CommandResult { stdout }
+  })
+}
+
+test "the JSON report has the amount that spends are rounded to" with scenarios {
+  input = """
+    \{"budget": 10250.75, "channels": [
+      \{"name": "Search", "curve": \{"type": "points", "points": [[20000, 40000]]}}]}
+    """
+  stdout = """
+    \{
+      "budget": 10250.75,
+      "round": 2.50,
+      "unspent": 0.75,
+      "return": 20500.000000,
+      "bound": 20501.500000,
+      "gap": 1.500000,
+      "tolerance_percent": 0.0100,
+      "optimal": true,
+      "nodes": 1,
+      "channels": [
+        \{
+          "name": "Search",
+          "spend": 10250.00,
+          "return": 20500.000000
+        }
+      ],
+      "groups": [],
+      "thresholds": []
+    }
+
+    """
+  with_tool(() => {
+    expect run_command("--round 2.5 --json -", input: input) == CommandResult { stdout }
+  })
+}
+
+test "--round takes only amounts from a cent to a trillion" with scenarios {
+  with_tool(() => {
+    for amount in ["0", "-1", "0.001", "2.505", "1000000000000.01", "some"] {
+      refused = run_command("lumps --round {amount}")
+      expect refused.exit_code == 2
+        and refused.stdout.is_empty()
+        and refused.stderr.contains("round")
+    }
+
+    expect run_command("lumps --round 0.01").stdout
+      == lumps_report.replace("Optimal", "Spends are rounded to multiples of 0.01.\nOptimal")
+
+    nothing_spent = run_command("lumps --round 1000000000000")
+    expect nothing_spent.exit_code == 1 and nothing_spent.stdout.contains("Unspent  1,500.00\n")
+    expect nothing_spent.stdout.contains("0.01%: the rest of the gap is rounding.")
   })
 }
