@@ -5,7 +5,7 @@ import server/scenarios { CommandResult, run_command, start_command }
 import ./amounts { max_cents }
 import ./samples {
   best_by_brute_force, file_for, keeps_the_rules, named, of_any_size, varied_campaign,
-  varied_effort, surplus_of, with_and_without_hurdle,
+  varied_effort, surplus_of, with_and_without_hurdle, with_step,
 }
 
 const lumps: Str = embed "../test/data/two_lumps.json"
@@ -212,10 +212,12 @@ test "a run with the same options funds a channel at the budget that it's worthw
   scale = 100 + of_any_size(edit rng, max_cents - 100)
   input = file_for(named(with_and_without_hurdle(varied_campaign(seed, scale), seed)))
   effort = varied_effort(edit rng)
-  options = "--tolerance {effort.tolerance} --max-nodes {effort.max_nodes}"
+  var options = "--tolerance {effort.tolerance} --max-nodes {effort.max_nodes}"
   budget = Money.units(scale / 8 + rng.below(scale / 4))
   look = "--scan-nodes {[3, 25, 2_000][rng.below(3)]}"
     + if rng.below(2) == 0 { " --up-to {Money.units(scale)}" } else { "" }
+  step = each(1, of_any_size(edit rng, scale / 4))
+  if step > 1 { options += " --round {Money.units(step)}" }
 
   with_tool(() => {
     first = run_command("- {options} --budget {budget} {look}", input: input)
@@ -224,7 +226,7 @@ test "a run with the same options funds a channel at the budget that it's worthw
       if row[1] is "never" | "none" or row[1].starts_with("~") { continue }
 
       again = run_command("- {options} --budget {row[1]} --up-to 0", input: input)
-      expect row[2] != "0.00"
+      expect row[2].replace(".", "").to_int() is some(cents) and cents > 0 and cents % step == 0
       expect rows_under(again.stdout, "Channel")
         .any(funded => funded[0] == row[0] and funded[1] == row[2])
     }
@@ -233,7 +235,7 @@ test "a run with the same options funds a channel at the budget that it's worthw
 
 type Amount = Decimal(6)
 
-// The parts of the JSON report that rules 1 to 5 and 7 are about.
+// The parts of the JSON report that rules 1 to 5 and 7 to 9 are about.
 data Printed {
   budget: Money,
   unspent: Money,
@@ -246,15 +248,17 @@ data Printed {
   groups: List<PrintedSpend>,
 }
 
-data PrintedSpend { name: Text, spend: Money, surplus: Amount? }
+data PrintedSpend { name: Text, spend: Money, earned: Amount?, surplus: Amount? }
 
 Printed is Json { total as "return" }
+PrintedSpend is Json { earned as "return" }
 
-// Expects both reports to keep rules 1 to 5 and 7 of NOTES.md. Some split is known to have a
+// Expects both reports to keep rules 1 to 5 and 7 to 9 of NOTES.md. Some split is known to have a
 // surplus of `reachable`.
 fn expect_true_reports(campaign: Campaign, effort: Effort, reachable: Int) {
   input = file_for(named(campaign))
   command = "- --tolerance {effort.tolerance} --max-nodes {effort.max_nodes} --up-to 0"
+    + (campaign.step.map(step => " --round {Money.units(step)}") else "")
   as_json = run_command("{command} --json", input: input)
   printed = json.decode<Printed>(as_json.stdout) catch e { panic("{e}") }
   spends = printed.channels.map(row => Int(row.spend.units))
@@ -264,6 +268,8 @@ fn expect_true_reports(campaign: Campaign, effort: Effort, reachable: Int) {
   has_hurdle = campaign.hurdle is not none
   var total = 0, surplus = 0, by_group = campaign.groups.map(_ => 0)
   for i, each_channel in campaign.channels {
+    expect spends[i] % (campaign.step else 1) == 0
+    expect printed.channels[i].earned == Amount.units(each_channel.curve.response(spends[i]))
     total += each_channel.curve.response(spends[i])
     kept = Int(surplus_of(campaign, i, spends[i]))
     expect kept > 0 or spends[i] == 0
@@ -311,6 +317,15 @@ test "what's printed at any scale keeps the rules, and a finer search doesn't be
   effort = varied_effort(edit rng)
   (finer, _) = plan.best_split(campaign, Effort { tolerance: 0.0001, max_nodes: 1_000 })
   with_tool(() => expect_true_reports(campaign, effort, Int(finer.surpluses(campaign).sum())))
+}
+
+test "what's printed of a rounded split keeps the rules, and is true of its spends" (seed: u64)
+    with scenarios {
+  var rng = random.new(seed)
+  campaign = with_and_without_hurdle(varied_campaign(seed, of_any_size(edit rng, max_cents)), seed)
+  effort = varied_effort(edit rng)
+  unrounded = plan.best(campaign, effort)
+  with_tool(() => expect_true_reports(with_step(campaign, seed), effort, unrounded.surplus))
 }
 
 const three_channels = """

@@ -59,8 +59,11 @@ def surplus(campaign, channel, spend):
     return response(channel["curve"], float(spend)) - campaign.get("hurdle", 0) * float(spend)
 
 
-def check_unspent(campaign, spends, unspent):
-    """No channel, funded or dropped, could do better with less, or with the money that's left."""
+def check_unspent(campaign, spends, unspent, step):
+    """No channel, funded or dropped, could do better with less, or with the money that's left.
+
+    If the spends are rounded, the only move is to take one more step.
+    """
     spare = {name: unspent for name in spends}
     for group in campaign["groups"]:
         room = group["limit"] - sum(spends[name] for name in group["channels"])
@@ -71,7 +74,8 @@ def check_unspent(campaign, spends, unspent):
         spend = spends[channel["name"]]
         most = min(spend + spare[channel["name"]], channel["max_spend"])
         limit = surplus(campaign, channel, spend) + 2e-6
-        for other in [most * k / 16 for k in range(17)] + [spend - 1, spend + 1]:
+        others = [most * k / 16 for k in range(17)] + [spend - 1, spend + 1]
+        for other in [spend + step] if step else others:
             if other <= most and is_allowed(channel, other):
                 assert surplus(campaign, channel, other) < limit, channel
 
@@ -96,7 +100,7 @@ def check_hurdle(campaign, report):
 def run(campaign, *options, tolerance="0.01"):
     done = subprocess.run(
         [os.environ["PROGRAM"], "-", "--json", "--tolerance", tolerance, *options],
-        input=json.dumps(campaign), stdout=subprocess.PIPE, text=True, check=True,
+        input=json.dumps(campaign), stdout=subprocess.PIPE, text=True,
     )
     report = json.loads(done.stdout, parse_float=Decimal)
     spends = {row["name"]: row["spend"] for row in report["channels"]}
@@ -109,10 +113,12 @@ def run(campaign, *options, tolerance="0.01"):
         assert sum(spends[name] for name in group["channels"]) == row["spend"] <= group["limit"], row
 
     assert sum(row["return"] for row in report["channels"]) == report["return"]
-    assert report["optimal"]
+    step = report.get("round")
+    assert all(spend % step == 0 for spend in spends.values()) if step else report["optimal"]
+    assert done.returncode == (0 if report["optimal"] else 1)
     assert 0 <= report["bound"] - report.get("surplus", report["return"]) == report["gap"]
-    assert report["gap"] <= report["return"] * Decimal(tolerance) / 100
-    check_unspent(campaign, spends, report["unspent"])
+    assert report["optimal"] == (report["gap"] <= report["return"] * Decimal(tolerance) / 100)
+    check_unspent(campaign, spends, report["unspent"], step)
     if "hurdle" in campaign:
         check_hurdle(campaign, report)
     return report, spends
@@ -169,6 +175,32 @@ run(make_campaign(7, 5_000, 10), "--up-to", "0")
 for hurdle in [0, 1, 2, 2.3, 1_000_000]:
     run(make_campaign(6, 150, 8) | {"hurdle": hurdle})
     run(make_campaign(7, 5_000, 10) | {"hurdle": hurdle}, "--up-to", "0", "--max-nodes", "100")
+
+# Rounding leaves the bound alone, and a rounded run at each threshold funds its channel.
+for hurdle in [{}, {"hurdle": 0.9}]:
+    campaign = make_campaign(7, 5_000, 10) | hurdle
+    unrounded, _ = run(campaign, "--up-to", "0")
+    for amount in ["0.01", "2.5", "1000", "1000000000000"]:
+        report, _ = run(campaign, "--up-to", "0", "--round", amount)
+        assert report["round"] == Decimal(amount) and report["bound"] == unrounded["bound"]
+
+    campaign = make_campaign(5, 50, 6) | hurdle
+    report, _ = run(campaign, "--round", "1000")
+    entries = [row for row in report["thresholds"] if row["outlook"] == "enters"]
+    assert len(entries) >= 10
+    for entry in entries:
+        _, at = run(campaign, "--up-to", "0", "--round", "1000", "--budget", str(entry["budget"]))
+        assert at[entry["channel"]] == entry["spend"] > 0, entry
+
+# A buy at a fixed price that isn't a multiple is dropped, which frees billions of steps.
+campaign = make_campaign(7, 5_000, 10)
+price = campaign["budget"] - 1
+campaign["channels"].append({"name": "fixed", "min_buy": price, "max_spend": price,
+                             "curve": {"type": "points", "points": [[price, 9 * price]]}})
+for channel in campaign["channels"][:-1]:
+    channel["min_buy"] = 0
+report, spends = run(campaign, "--up-to", "0", "--round", "0.03")
+assert spends["fixed"] == 0 == report["unspent"]
 
 # Equally good channels tie at every step. Here each is in a region, a medium and a product.
 channels = [
