@@ -96,6 +96,9 @@ pub spec fn Campaign.allows(self, spends: [Int]) -> Bool {
     and every g in 0..@groups.size { @group_spend(g, spends) <= @groups[g].limit }
 }
 
+// Says that `spend` is a whole multiple of the step, if there is one.
+pub spec fn Campaign.is_on_step(self, spend: Int) -> Bool { spend % (@step else 1) == 0 }
+
 // Says that `earnings` is what the channels' own curves return for `spends`.
 pub spec fn Campaign.earns(self, spends: [Int], earnings: [Int]) -> Bool {
   spends.size == @channels.size and earnings.size == spends.size and every i in 0..spends.size {

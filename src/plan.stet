@@ -41,6 +41,9 @@ pub fn best(campaign: Campaign, effort: Effort) -> Plan {
     }
   }
 
+  // Rule 8 of NOTES.md.
+  claim every spend in result.split.spends { campaign.is_on_step(spend) }
+
   // The look for worthwhile budgets calls `best_split`, and relies on getting what a run would.
   claim best_split(campaign, effort) == (result.split, result.ran_out)
 
@@ -109,11 +112,15 @@ pub fn best(campaign: Campaign, effort: Effort) -> Plan {
 // Returns the split that `best` would, without the cost of its bound, and whether the search ran
 // out.
 pub fn best_split(campaign: Campaign, effort: Effort) -> (Split, Bool) {
+  claim every spend in result.0.spends { campaign.is_on_step(spend) }
+
   findings = search.run(campaign, outlines_for(campaign, effort.tolerance), effort)
   (as_booked(campaign, findings.split), findings.ran_out)
 }
 
 fn as_booked(campaign: Campaign, take split: Split) -> Split {
+  proved require split.is_valid_for(campaign)
+
   if campaign.step is some(step) { rounded(campaign, split, step) } else { split }
 }
 

@@ -1,5 +1,5 @@
 // Rounds a split's spends to whole multiples of a step, so that they can be booked.
-import ./amounts { Cents, max_micros }
+import ./amounts { Cents, max_cents, max_micros }
 import ./campaign { Campaign }
 import ./curve { PositiveCents }
 import ./split { Split, least_room, use_room }
@@ -7,25 +7,76 @@ import ./split { Split, least_room, use_room }
 // A split on its way to being rounded. `rooms` has what's left of each group's limit.
 type Draft { campaign: read Campaign, step: PositiveCents, split: Split, rooms: List<Int> }
 
+// Says that `spend` is nothing, or a multiple that covers the minimum buy and beats the hurdle.
+pub spec fn is_bookable(campaign: Campaign, i: Int, spend: Int, step: PositiveCents) -> Bool {
+  channel = campaign.channels.get(i) else return false
+  spend == 0
+    or (spend % step == 0
+      and channel.min_buy <= spend <= max_cents
+      and channel.curve.response(spend) > campaign.rate() * spend)
+}
+
 pub fn rounded(campaign: Campaign, split: Split, step: PositiveCents) -> Split {
+  proved require split.is_valid_for(campaign)
+  claim result.is_valid_for(campaign)
+  claim every i in 0..campaign.channels.size { is_bookable(campaign, i, result.spends[i], step) }
+
+  // No channel loses a whole step, unless the multiple below its spend would break a rule.
+  claim every i, spend in split.spends {
+    if is_bookable(campaign, i, spend / step * step, step) { result.spends[i] > spend - step }
+  }
+
   var draft = Draft { campaign, step, split, rooms: split.rooms(campaign) }
-  for i, spend in split.spends { draft.set(i, rounded_down(campaign, i, spend, step)) }
+  for i, spend in split.spends {
+    invariant draft.is_sound()
+    invariant every j in 0..i {
+      draft.split.spends[j] == rounded_down(campaign, j, split.spends[j], step)
+    }
+
+    invariant every j in i..split.spends.size { draft.split.spends[j] == split.spends[j] }
+
+    draft.set(i, rounded_down(campaign, i, spend, step))
+  }
+
+  spec floors = draft.split.spends
 
   // A spend that can't go down goes up instead, if there's room.
   for i in stranded(campaign, split.spends, step) {
+    invariant draft.is_sound() and draft.has_grown_from(floors)
+
     above = multiple_above(split.spends[i], step)
     if above <= draft.most_for(i) { draft.raise(i, above) }
   }
 
   loop {
+    invariant draft.is_sound() and draft.has_grown_from(floors)
+
     unspent = draft.split.unspent
     draft.hand_out()
     if draft.split.unspent == unspent { return draft.split }
   }
 }
 
+spec fn Draft.is_sound(self) -> Bool {
+  @split.is_valid_for(@campaign)
+    and @rooms.size == @campaign.groups.size
+    and every g in 0..@rooms.size {
+      @campaign.group_spend(g, @split.spends) + @rooms[g] == @campaign.groups[g].limit
+    }
+}
+
+// Says that each spend is as it was, or has risen to one that can be booked.
+spec fn Draft.has_grown_from(self, before: [Int]) -> Bool {
+  before.size == @split.spends.size and every i, spend in @split.spends {
+    spend == before[i] or (spend > before[i] and is_bookable(@campaign, i, spend, @step))
+  }
+}
+
 // Returns the multiple at or below `spend`, or 0 if that's under the minimum buy or doesn't pay.
 fn rounded_down(campaign: Campaign, i: Size, spend: Cents, step: PositiveCents) -> Cents {
+  claim is_bookable(campaign, i, result, step) and result <= spend
+  claim if is_bookable(campaign, i, spend / step * step, step) { result > spend - step }
+
   (channel, multiple) = (campaign.channels[i], spend / step * step)
   pays = multiple >= channel.min_buy and channel.curve.surplus(multiple, campaign.rate()) > 0
   if pays { multiple } else { 0 }
@@ -52,6 +103,9 @@ fn stranded(campaign: Campaign, spends: [Int], step: PositiveCents) -> List<Size
 // gains some amount is taken before any that gains less, so this bisects for the least gain at
 // which all the channels' wishes fit.
 fn Draft.hand_out(edit self) {
+  proved require @is_sound()
+  claim @is_sound() and @has_grown_from(old @split.spends)
+
   var too_low = 0, gain = max_micros + 1
   while gain - too_low > 1 {
     middle = (too_low + gain) / 2
@@ -95,11 +149,22 @@ fn Draft.most_for(self, i: Size) -> Cents {
 
 // Gives a channel as much of `wish` as can be booked, if that's more than it has.
 fn Draft.raise(edit self, i: Size, wish: Cents) {
+  proved require @is_sound()
+  claim @is_sound() and @has_grown_from(old @split.spends)
+
   spend = rounded_down(@campaign, i, min(wish, @most_for(i)), @step)
   if spend > @split.spends[i] { @set(i, spend) }
 }
 
 fn Draft.set(edit self, i: Size, spend: Cents) {
+  proved require @is_sound() and i < @split.spends.size
+  proved require @campaign.channels[i].allows(spend) and spend - @split.spends[i] <= @split.unspent
+  proved require every g, room in @rooms {
+    if @campaign.is_in_group(i, g) { spend - @split.spends[i] <= room }
+  }
+
+  claim @is_sound() and @split.spends == (old @split.spends).with_item_at(i, spend)
+
   extra = spend - @split.spends[i]
   @split.spends[i] = spend
   @split.unspent -= extra

@@ -79,6 +79,11 @@ pub fn find(
 ) -> List<Threshold> {
   claim every threshold in result { threshold.is_true_of(campaign, effort) }
 
+  // Rule 8 of NOTES.md, for what a dropped channel would get.
+  claim every threshold in result {
+    if threshold.outlook is :enters(entry) { campaign.is_on_step(entry.spend) }
+  }
+
   unlimited = Campaign { ..campaign, budget: max_cents }
   var sought = List<Size>(), hopeless = List<Threshold>()
   for i, channel in campaign.channels {
@@ -158,7 +163,9 @@ fn budgets_to_try(looks: [Look], sought: [Size], horizon: Cents) -> List<Cents> 
 
 spec fn Look.is_from(self, campaign: Campaign, effort: Effort) -> Bool {
   (split, ran_out) = plan.best_split(Campaign { ..campaign, budget: @budget }, effort)
-  @spends == split.spends and @ran_out == ran_out
+  @spends == split.spends
+    and @ran_out == ran_out
+    and every spend in @spends { campaign.is_on_step(spend) }
 }
 
 fn Look.line_up(self) -> List<Bool> { @spends.map(spend => spend > 0) }
