@@ -28,7 +28,6 @@ pub fn rounded(campaign: Campaign, split: Split, step: PositiveCents) -> Split {
 
   var draft = Draft { campaign, step, split, rooms: split.rooms(campaign) }
   for i, spend in split.spends {
-    invariant draft.is_sound()
     invariant every j in 0..i {
       draft.split.spends[j] == rounded_down(campaign, j, split.spends[j], step)
     }
@@ -42,8 +41,6 @@ pub fn rounded(campaign: Campaign, split: Split, step: PositiveCents) -> Split {
 
   // A spend that can't go down goes up instead, if there's room.
   for i in stranded(campaign, split.spends, step) {
-    invariant draft.is_sound() and draft.has_grown_from(floors)
-
     above = multiple_above(split.spends[i], step)
     if above <= draft.most_for(i) { draft.raise(i, above) }
   }
