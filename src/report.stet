@@ -98,7 +98,7 @@ fn verdict(campaign: Campaign, plan: Plan, effort: Effort) -> Text {
 // The search isn't blamed for what rounding its spends cost.
 fn cause_of_gap(campaign: Campaign, plan: Plan, tolerance: Tolerance) -> Text {
   found = plan.unrounded else Totals { total: plan.total, surplus: plan.surplus }
-  excused = if plan.ran_out { 0 } else { rounding_error(campaign, plan) }
+  excused = if plan.ran_out { 0 } else { rounding_error(campaign, found.total) }
   if is_close_enough(plan.bound - found.surplus - excused, found.total, tolerance) {
     "the rest of the gap is rounding"
   } else if plan.ran_out {
@@ -109,14 +109,14 @@ fn cause_of_gap(campaign: Campaign, plan: Plan, tolerance: Tolerance) -> Text {
 }
 
 // Returns the most that whole millionths, the outlines and floating point can add to a gap.
-fn rounding_error(campaign: Campaign, plan: Plan) -> Int {
+fn rounding_error(campaign: Campaign, total: Int) -> Int {
   // A return that breaks even has its floating-point error, though it's no part of the total.
   at_stake = campaign.channels.sum(channel => {
     reach = campaign.reach(channel)
     min(i128(campaign.rate()) * reach, channel.curve.response(reach))
   })
 
-  8 * plan.earnings.size + plan.total / 1_000_000 + Int(at_stake / 100_000_000_000)
+  8 * campaign.channels.size + total / 1_000_000 + Int(at_stake / 100_000_000_000)
 }
 
 // These are rounded up, so that they're still true as printed.

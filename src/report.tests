@@ -130,3 +130,12 @@ test reason_after_rounding {
   9_999, true   => "the search reached --max-nodes"
   9_000, false  => "the search got stuck"
 }
+
+test "the outlines' error is excused even if rounding leaves no return" {
+  channels = List.filled(2, channel(hill(20_000_000_000, 3_000_000, 1.0)))
+  campaign = Campaign { budget: 5_000_000, channels, groups: [], step: 9_000_000 }
+  effort = Effort { tolerance: 0, max_nodes: 1_000 }
+  plan = best(campaign, effort)
+  expect plan.total == 0 and plan.unrounded is some(found) and plan.bound - found.surplus > 16
+  expect of_plan(campaign, plan, effort).contains("the rest of the gap is rounding")
+}
