@@ -87,3 +87,66 @@ report shows the gap and exits with 1, but doesn't say which channel rounding dr
 
 The two slow kinds of campaign in README.md, and a huge return that exactly breaks even, behaved as
 described, and the report said that they weren't shown to be optimal.
+
+## 2027-01-07, a second review, at 5986c23
+I found one more bug, which is about speed. I found no new answer that breaks a rule. The program
+wasn't changed, so the two bugs above still stand.
+
+### What I tried
+- About 115,000 drawn campaigns of up to 80 channels, for panics, time and searches that give up. They
+  had stepped prices, returns in tiny units, channels of very different sizes, tolerances down to 0,
+  and hurdles that a channel only just beats. Another 40,000 had every number at its extremes. None
+  panicked or took 20 s.
+- Worthwhile budgets against the same campaign with its channels reversed, with `--tolerance 0`, with
+  `--budget 0` and with a higher `--up-to`. That led to points 6 and 7.
+- Up to 5,000 identical channels, which led to bug 3. Curves of 100,000 points took under a second,
+  and 2,000 groups that mostly reach their limits took 21 s.
+- Odd forms of numbers in options and in the file, repeated options, UTF-16, a byte-order mark, two
+  campaigns in one file, a million nested lists, a folder, and closed input and output. All were
+  handled properly.
+
+### Bug 3: identical channels take three minutes for a split that's found in under a second
+This writes a campaign of 5,000 stores with the same curve. Run the program on it with `--up-to 0`.
+```python
+import json
+curve = {"type": "hill", "saturation": 30000, "half_spend": 10000, "steepness": 1}
+stores = [{"name": f"Store {i}", "min_buy": 10000, "curve": curve} for i in range(5000)]
+print(json.dumps({"budget": 30005000, "channels": stores}))
+```
+**The right answer** is an optimal return of 45,003,749.69, in about a second. With `--max-nodes 1`,
+the program itself gives that return in 0.6 s, calls it optimal at the default tolerance, and exits
+with 0. `--budget 30000000` also takes 0.6 s. README.md gives under a second for 5,000 varied
+channels, and its slow kinds are channels that are "nearly but not exactly alike", and full groups.
+
+With the default limit, the program prints nothing for 177 s, and then gives the same return. It uses
+6,007 nodes, so this isn't bug 2, where the search can't close the gap and gives up.
+
+An S-shaped curve does it too. With a steepness of 3, no minimum buy and a budget of 5,005,000, it
+takes 46 s to return 7,944,408.54. With `--max-nodes 1`, it takes 1.1 s, is optimal, and returns 500
+more.
+
+### For the owner to decide
+Each of these keeps to README.md and NOTES.md, but could hurt a user. The report shows a gap and exits
+with 1 only in the last two.
+
+6. **An optimal split can fund a small channel where it earns almost nothing.** TV is a Hill curve
+   with a saturation of 100,000,000, a half spend of 20,000,000 and a steepness of 3. Flyers is a
+   logistic one with a saturation of 3,000, a midpoint of 1,000, a width of 100 and a minimum buy of
+   500. With a budget of 20,000,000, Flyers gets 500.00 to return 19.94, where TV would return 1,875
+   on it. That's within the tolerance, but it's the kind of spend that SPEC.md wants dropped. With
+   `--tolerance 0.001`, Flyers is dropped, and is worthwhile only at 27,100,000. In 20,000 drawn
+   campaigns of mixed sizes, 135 channels got more than 1.00 that `--tolerance 0` drops. README.md
+   warns of small channels' worthwhile budgets, but not of their place in the split.
+7. **The look can end just short of a good channel, even without `--round`.** TV has the points
+   `[[1000000, 5000000]]`, and Radio has `[[5000, 20000]]`. With a budget of 5,000, Radio is "none
+   found" up to 1,000,000, and with `--budget 0` up to 995,000. It returns 4 for each 1.00, and
+   `--up-to 2000000` finds it at 1,001,000. Should the look go on while a channel is sure to enter?
+8. **With `--round`, money that earns nothing is spent, even under a hurdle.** Print is sold in two
+   packages, `[[10000, 30000], [20499.99, 30000], [20500, 60000]]`. With a budget of 20,500, a hurdle
+   of 1 and `--round 1000`, it gets 20,000 to return 30,000, which 10,000 would return too. That halves
+   the surplus. The ticket says that a spend normally goes down to the multiple below, but the hurdle's
+   ticket said that no channel could gain by giving money back. Should it go further down?
+9. **With returns in a small unit, a finer `--round` can leave most of the budget unspent.** Returns
+   are shares of an audience. TV costs exactly 80,500.50 and returns 0.24, and Radio has
+   `[[200000, 0.15]]`. With a budget of 100,000, `--round 10` gives Radio all of it, and returns 0.075.
+   `--round 1` leaves 80,500 unspent and returns 0.014625, as 1.00 more earns under a millionth.
