@@ -1,6 +1,6 @@
 // The problem to solve, and what it means for a split to keep to its rules.
-import ./amounts { Cents, Hurdle, Rate, max_cents }
-import ./curve { Curve, PositiveCents }
+import ./amounts { Cents, Hurdle, PositiveCents, Rate, max_cents, multiples_within }
+import ./curve { Curve }
 
 pub data Channel {
   name: Text,
@@ -25,17 +25,21 @@ pub fn Campaign.rate(self) -> Rate {
   if @hurdle is some(hurdle) { hurdle.units } else { 0 }
 }
 
-// Returns a spend up to `most` with the greatest surplus. That's 0 if none has a positive one.
-pub fn Channel.peak(self, most: Cents, rate: Rate) -> Cents {
+// Returns a multiple of `step` up to `most` with the greatest surplus. That's 0 if none has a
+// positive one.
+pub fn Channel.peak(self, most: Cents, rate: Rate, step: PositiveCents = 1) -> Cents {
   claim result == 0 or (@min_buy <= result <= most and @curve.surplus(result, rate) > 0)
+  claim result % step == 0
   claim every spend: Cents {
-    if @curve.has_exact_peak(rate) and (spend == 0 or @min_buy <= spend <= most) {
+    if @curve.has_exact_peak(rate)
+        and (spend == 0 or @min_buy <= spend <= most)
+        and spend % step == 0 {
       @curve.surplus(spend, rate) <= @curve.surplus(result, rate)
     }
   }
 
-  if most < @min_buy { return 0 }
-  peak = @curve.peak(@min_buy, most, rate)
+  (first, last) = multiples_within(@min_buy, most, step) else return 0
+  peak = @curve.peak(first, last, rate, step)
   if @curve.surplus(peak, rate) > 0 { peak } else { 0 }
 }
 
@@ -50,29 +54,36 @@ pub fn Channel.falls_short(self, most: Cents, rate: Rate) -> Bool {
   most >= @min_buy and @curve.falls_short(@min_buy, most, rate)
 }
 
-// Returns the least spend up to `most` with the greatest surplus, so that money which only breaks
-// even is kept.
-pub fn Channel.best_spend(self, most: Cents, rate: Rate) -> Cents {
-  peak = @peak(most, rate)
-  @least_spend_for(Int(@curve.surplus(peak, rate)), peak, rate)
+// Returns the least multiple of `step` up to `most` with the greatest surplus, so that money which
+// only breaks even is kept.
+pub fn Channel.best_spend(self, most: Cents, rate: Rate, step: PositiveCents = 1) -> Cents {
+  peak = @peak(most, rate, step)
+  @least_spend_for(Int(@curve.surplus(peak, rate)), peak, rate, step)
 }
 
-// Returns the least that can be spent for a surplus of `target`. `enough` is known to give that,
-// and not to be past the peak.
-pub fn Channel.least_spend_for(self, target: Int, enough: Cents, rate: Rate) -> Cents {
+// Returns the least multiple of `step` that can be spent for a surplus of `target`. `enough` is a
+// multiple that's known to give that, and not to be past the peak.
+pub fn Channel.least_spend_for(
+  self,
+  target: Int,
+  enough: Cents,
+  rate: Rate,
+  step: PositiveCents = 1,
+) -> Cents {
+  require enough % step == 0
   claim result <= enough
   claim if @curve.surplus(enough, rate) >= target { @curve.surplus(result, rate) >= target }
-  claim result <= @min_buy or @curve.surplus(result - 1, rate) < target
+  claim result - step < @min_buy or @curve.surplus(result - step, rate) < target
 
   if target <= 0 { return 0 }
 
-  var low = @min_buy - 1, high = enough
+  var low = (@min_buy - 1) / step, high = enough / step
   while high - low > 1 {
     middle = (low + high) / 2
-    if @curve.surplus(middle, rate) >= target { high = middle } else { low = middle }
+    if @curve.surplus(middle * step, rate) >= target { high = middle } else { low = middle }
   }
 
-  high
+  high * step
 }
 
 pub spec fn Channel.allows(self, spend: Int) -> Bool {

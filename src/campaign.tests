@@ -47,3 +47,23 @@ test "the best spend is the cheapest with the greatest surplus, of every cent" (
       == (rate > 0 and most >= each_channel.min_buy and greatest == 0)
   }
 }
+
+test "the best multiple is the cheapest with the greatest surplus, of every multiple" (seed: u64) {
+  var rng = random.new(seed)
+  scale = of_any_size(edit rng, 100_000)
+  step = 1 + scale / of_any_size(edit rng, 200)
+  for each_channel in varied_campaign(seed, scale).channels {
+    (curve, most) = (each_channel.curve, rng.below(scale + 1))
+    rate = rate_near(edit rng, curve, scale)
+    var cheapest = 0, greatest = 0
+    for count in 1..=most / step {
+      surplus = curve.response(count * step) - rate * count * step
+      if count * step >= each_channel.min_buy and surplus > greatest {
+        cheapest = count * step
+        greatest = surplus
+      }
+    }
+
+    expect each_channel.best_spend(most, rate, step) == cheapest
+  }
+}

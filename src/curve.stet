@@ -1,9 +1,8 @@
 // Response curves: what a channel returns for each spend.
-import ./amounts { Cents, Micros, Rate, max_micros }
+import ./amounts { Cents, Micros, PositiveCents, Rate, max_micros }
 import ./polyline { Polyline }
 
 pub type Saturation = Int where 0 <= it <= max_micros
-pub type PositiveCents = Cents where it > 0
 pub type Steepness = F64 where 0.001 <= it <= 1000.0
 
 // Relative to a formula's height, this is well above the rounding error in working it out.
@@ -43,22 +42,29 @@ pub fn Curve.surplus(self, spend: Cents, rate: Rate) -> i128 {
   @response(spend) - i128(rate) * spend
 }
 
-// Returns a spend from `low` to `high` with the greatest surplus, if any there has a positive one.
-pub fn Curve.peak(self, low: PositiveCents, high: Cents, rate: Rate) -> Cents {
-  require low <= high
-  claim low <= result <= high
+// Returns a multiple of `step` from `low` to `high` with the greatest surplus, if any there has a
+// positive one.
+pub fn Curve.peak(
+  self,
+  low: PositiveCents,
+  high: Cents,
+  rate: Rate,
+  step: PositiveCents = 1,
+) -> Cents {
+  require low <= high and low % step == 0 and high % step == 0
+  claim low <= result <= high and result % step == 0
   claim every spend: Cents {
-    if @has_exact_peak(rate) and low <= spend <= high {
+    if @has_exact_peak(rate) and low <= spend <= high and spend % step == 0 {
       @surplus(spend, rate) <= @surplus(result, rate)
     }
   }
 
   if rate == 0 { return high }
   match self {
-    :points(line) => line.peak(low, high, rate).spend
+    :points(line) => line.peak(low, high, rate, step).spend
     :smooth(formula) => {
-      before = formula.last_steeper_than(rate, low, high)
-      after = min(before + 1, high)
+      before = formula.last_steeper_than(rate, low, high) / step * step
+      after = min(before + step, high)
       if @surplus(after, rate) > @surplus(before, rate) { after } else { before }
     }
   }

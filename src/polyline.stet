@@ -1,5 +1,5 @@
 // A piecewise linear function of spend, in exact arithmetic.
-import ./amounts { Cents, Micros, Rate, max_cents }
+import ./amounts { Cents, Micros, PositiveCents, Rate, max_cents, multiples_within }
 
 pub data Point { spend: Cents, height: Micros }
 
@@ -78,13 +78,15 @@ pub fn ceiling_between(left: Point, right: Point, spend: Cents) -> Int {
   Int((scaled_height(left, right, spend) + (width - 1)) / width)
 }
 
-// Returns a point from `low` to `high` with the greatest surplus. No earlier segment has as much.
-pub fn Polyline.peak(self, low: Cents, high: Cents, rate: Rate) -> Point {
-  require low <= high
-  claim low <= result.spend <= high and @covers(result.spend, result.height)
+// Of the points at multiples of `step` from `low` to `high`, returns one with the greatest surplus.
+// No earlier segment has as much.
+pub fn Polyline.peak(self, low: Cents, high: Cents, rate: Rate, step: PositiveCents) -> Point {
+  require low <= high and low % step == 0
+  claim low <= result.spend <= high and result.spend % step == 0
+  claim @covers(result.spend, result.height)
   claim every spend: Int {
     every height: Int {
-      if low <= spend <= high and @covers(spend, height) {
+      if low <= spend <= high and spend % step == 0 and @covers(spend, height) {
         height - rate * spend <= result.surplus(rate)
       }
     }
@@ -95,7 +97,9 @@ pub fn Polyline.peak(self, low: Cents, high: Cents, rate: Rate) -> Point {
     invariant every j in 0..k {
       every spend: Int {
         every height: Int {
-          if low <= spend <= high and segment_covers(@points[j], @points[j + 1], spend, height) {
+          if low <= spend <= high
+              and spend % step == 0
+              and segment_covers(@points[j], @points[j + 1], spend, height) {
             height - rate * spend <= best.surplus(rate)
           }
         }
@@ -103,8 +107,7 @@ pub fn Polyline.peak(self, low: Cents, high: Cents, rate: Rate) -> Point {
     }
 
     (left, right) = (@points[k], @points[k + 1])
-    (first, last) = (max(left.spend, low), min(right.spend, high))
-    if first <= last {
+    if multiples_within(max(left.spend, low), min(right.spend, high), step) is some((first, last)) {
       end = better_end(left, right, first, last, rate)
       if end.surplus(rate) > best.surplus(rate) { best = end }
     }

@@ -1,6 +1,7 @@
 // What a funded channel returns for each 1.00, to four places and rounded half up. These are text,
 // since the steepest curves' slopes don't fit in a Decimal.
-import ./curve { Curve, PositiveCents }
+import ./amounts { PositiveCents }
+import ./curve { Curve }
 
 // A slope that's a rounding error short of a half counts as that half.
 const nudge = 1e-8

@@ -1,7 +1,6 @@
 // Rounds a split's spends to whole multiples of a step, so that they can be booked.
-import ./amounts { Cents, max_cents, max_micros }
+import ./amounts { Cents, PositiveCents, max_cents, max_micros }
 import ./campaign { Campaign }
-import ./curve { PositiveCents }
 import ./split { Split, least_room, use_room }
 
 // A split on its way to being rounded. `rooms` has what's left of each group's limit.
