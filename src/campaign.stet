@@ -17,13 +17,21 @@ pub data Campaign {
   channels: List<Channel>,
   groups: List<Group>,
   hurdle: Hurdle? = none,
-  step: PositiveCents? = none,  // what the spends are rounded to multiples of, after the search
+  step: PositiveCents? = none,  // what every spend has to be a multiple of
 }
 
 // Only the reports tell a hurdle of 0 from none.
 pub fn Campaign.rate(self) -> Rate {
   if @hurdle is some(hurdle) { hurdle.units } else { 0 }
 }
+
+// Every spend is a multiple of this.
+pub fn Campaign.unit(self) -> PositiveCents { @step else 1 }
+
+// Returns as much of a limit as spends can add up to.
+pub fn Campaign.usable(self, limit: Cents) -> Cents { limit / @unit() * @unit() }
+
+pub fn Campaign.unrounded(self) -> Campaign { Campaign { ..self, step: none } }
 
 // Returns a multiple of `step` up to `most` with the greatest surplus. That's 0 if none has a
 // positive one.
@@ -103,7 +111,7 @@ pub spec fn Campaign.group_spend(self, group: Int, spends: [Int]) -> Int {
 pub spec fn Campaign.allows(self, spends: [Int]) -> Bool {
   spends.size == @channels.size
     and spends.sum() <= @budget
-    and every i in 0..spends.size { @channels[i].allows(spends[i]) }
+    and every i in 0..spends.size { @channels[i].allows(spends[i]) and @is_on_step(spends[i]) }
     and every g in 0..@groups.size { @group_spend(g, spends) <= @groups[g].limit }
 }
 
@@ -152,4 +160,23 @@ pub proof fn Campaign.changes_one_spend(self, group: Int, spends: [Int], i: Int,
   require 0 <= i < spends.size
   claim @group_spend(group, spends.with_item_at(i, spend))
     == @group_spend(group, spends) + if @is_in_group(i, group) { spend - spends[i] } else { 0 }
+}
+
+// Multiples add up to a multiple, so no split can use the odd end of a limit.
+pub proof fn Campaign.uses_whole_steps(self, spends: [Int]) {
+  require @allows(spends)
+  claim spends.sum() <= @usable(@budget)
+  claim every g in 0..@groups.size { @group_spend(g, spends) <= @usable(@groups[g].limit) }
+
+  @adds_up_on_step(spends, 0, spends.size)
+  prove every g in 0..@groups.size { @is_on_step(@group_spend(g, spends)) } by {
+    @adds_up_on_step(spends, g, spends.size)
+  }
+}
+
+proof fn Campaign.adds_up_on_step(self, spends: [Int], group: Int, size: Int) {
+  require 0 <= size <= spends.size and every spend in spends { @is_on_step(spend) }
+  claim @is_on_step(spends[..size].sum()) and @is_on_step(@group_spend(group, spends[..size]))
+
+  if size > 0 { @adds_up_on_step(spends, group, size - 1) }
 }

@@ -1,6 +1,6 @@
 // The search leaves behind a tree of the cuts that it made, with prices at each leaf. This module
 // turns any such tree into a bound on every split, so the search itself needs no proof.
-import ./amounts { Cents }
+import ./amounts { Cents, multiples_within }
 import ./campaign { Campaign }
 import ./polyline { Polyline }
 import ./pricing { Prices, Range, is_possible, is_within }
@@ -26,7 +26,12 @@ pub fn full_ranges(campaign: Campaign) -> List<Range> {
     if campaign.allows(spends) { is_within(result, spends) }
   }
 
-  ranges = campaign.channels.map(channel => Range { low: 0, high: campaign.reach(channel) })
+  ranges = campaign.channels.map(channel => {
+    (_, high) =
+      multiples_within(channel.min_buy, campaign.reach(channel), campaign.unit()) else (0, 0)
+    Range { low: 0, high }
+  })
+
   prove every spends: List<Int> {
     if campaign.allows(spends) { is_within(ranges, spends) }
   } by {
@@ -54,7 +59,8 @@ pub fn are_twins(
     and outlines[i] == outlines[j]
 }
 
-// Narrows `ranges` to one side of the cut, skipping the spends that the minimum buy rules out.
+// Narrows `ranges` to one side of the cut, skipping the spends that the minimum buy or the
+// campaign's step rules out.
 pub fn Cut.narrow(self, side: Side, campaign: Campaign, edit ranges: List<Range>) {
   claim @has_side(side, campaign, old ranges, ranges)
 
@@ -65,7 +71,7 @@ pub fn Cut.narrow(self, side: Side, campaign: Campaign, edit ranges: List<Range>
       ranges[@channel].high = high
       for twin in @twins { ranges[twin].high = high }
     }
-    :above => ranges[@channel].low = max(@threshold + 1, min_buy)
+    :above => ranges[@channel].low = max(@threshold + 1, min_buy).round_up(campaign.unit())
   }
 }
 
@@ -160,7 +166,12 @@ spec fn Cut.has_side(
   every i in 0..ranges.size {
     is_raised = side == :above and i == @channel
     is_lowered = side == :below and (i == @channel or any twin in @twins { twin == i })
-    narrowed[i].low == (if is_raised { max(@threshold + 1, min_buy) } else { ranges[i].low })
+    narrowed[i].low
+        == (if is_raised {
+          max(@threshold + 1, min_buy).round_up(campaign.unit())
+        } else {
+          ranges[i].low
+        })
       and narrowed[i].high
         == (if not is_lowered {
           ranges[i].high

@@ -51,11 +51,14 @@ pub fn best(campaign: Campaign, effort: Effort) -> Plan {
   claim result.is_optimal
     == ((result.bound - result.surplus) * 100 * 10_000 <= effort.tolerance.units * result.total)
 
+  // The bound is that of all splits, rounded or not.
+  spec unrounded = campaign.unrounded()
+
   // A curve that's given as points is proved to be under its outline. For the others, that's
   // tested.
   claim every spends: List<Int> {
     every earnings: List<Int> {
-      if is_possible(campaign, outlines_for(campaign, effort.tolerance), spends, earnings) {
+      if is_possible(unrounded, outlines_for(unrounded, effort.tolerance), spends, earnings) {
         campaign.surplus(spends, earnings) <= result.bound
       }
     }
@@ -65,34 +68,35 @@ pub fn best(campaign: Campaign, effort: Effort) -> Plan {
   claim if campaign.channels.all(channel => channel.curve is :points(_)) {
     every spends: List<Int> {
       every earnings: List<Int> {
-        if campaign.allows(spends) and campaign.earns(spends, earnings) {
+        if unrounded.allows(spends) and campaign.earns(spends, earnings) {
           campaign.surplus(spends, earnings) <= result.bound
         }
       }
     }
   }
 
-  outlines = outlines_for(campaign, effort.tolerance)
-  findings = search.run(campaign, outlines, effort)
+  free = campaign.unrounded()
+  outlines = outlines_for(free, effort.tolerance)
+  findings = search.run(free, outlines, effort)
   split = as_booked(campaign, findings.split)
   earnings = split.responses(campaign)
   total = earnings.sum()
   surplus = total - campaign.rate() * split.spends.sum()
-  bound = findings.certificate.bound(campaign, outlines)
+  bound = findings.certificate.bound(free, outlines)
   if bound < surplus { panic("an outline is below its curve") }
 
   // A split's spends are all within reach, which is where the outlines cover the curves.
   prove every spends: List<Int> {
     every others: List<Int> {
       if campaign.channels.all(channel => channel.curve is :points(_))
-          and campaign.allows(spends)
+          and free.allows(spends)
           and campaign.earns(spends, others) {
-        is_possible(campaign, outlines, spends, others)
+        is_possible(free, outlines, spends, others)
       }
     }
   } by {
     prove every i in 0..spends.size { outlines[i].covers(spends[i], others[i]) } by {
-      campaign.is_within_reach(spends, i)
+      free.is_within_reach(spends, i)
     }
   }
 
@@ -114,14 +118,15 @@ pub fn best(campaign: Campaign, effort: Effort) -> Plan {
 pub fn best_split(campaign: Campaign, effort: Effort) -> (Split, Bool) {
   claim every spend in result.0.spends { campaign.is_on_step(spend) }
 
-  findings = search.run(campaign, outlines_for(campaign, effort.tolerance), effort)
+  free = campaign.unrounded()
+  findings = search.run(free, outlines_for(free, effort.tolerance), effort)
   (as_booked(campaign, findings.split), findings.ran_out)
 }
 
 fn as_booked(campaign: Campaign, take split: Split) -> Split {
-  proved require split.is_valid_for(campaign)
+  proved require split.is_valid_for(campaign.unrounded())
 
-  if campaign.step is some(step) { rounded(campaign, split, step) } else { split }
+  if campaign.step is some(step) { rounded(campaign.unrounded(), split, step) } else { split }
 }
 
 fn totals_of(campaign: Campaign, split: Split) -> Totals {

@@ -139,11 +139,18 @@ pub spec fn Charge.surplus(self, spend: Int, height: Int) -> Int {
   @scale * height - @price * spend
 }
 
-// Returns a limit on the surplus of any spend from `low` to `high`, or none if low is above high.
-pub fn Polyline.peak_surplus(self, low: Cents, high: Cents, charge: Charge) -> i128? {
+// Returns a limit on the surplus of any multiple of `step` from `low` to `high`, or none if low is
+// above high.
+pub fn Polyline.peak_surplus(
+  self,
+  low: Cents,
+  high: Cents,
+  charge: Charge,
+  step: PositiveCents = 1,
+) -> i128? {
   claim every spend: Int {
     every height: Int {
-      if low <= spend <= high and @covers(spend, height) {
+      if low <= spend <= high and spend % step == 0 and @covers(spend, height) {
         result is some(peak) and charge.surplus(spend, height) <= peak
       }
     }
@@ -156,7 +163,9 @@ pub fn Polyline.peak_surplus(self, low: Cents, high: Cents, charge: Charge) -> i
     invariant every j in 0..k {
       every spend: Int {
         every height: Int {
-          if low <= spend <= high and segment_covers(@points[j], @points[j + 1], spend, height) {
+          if low <= spend <= high
+              and spend % step == 0
+              and segment_covers(@points[j], @points[j + 1], spend, height) {
             charge.surplus(spend, height) <= peak
           }
         }
@@ -164,8 +173,7 @@ pub fn Polyline.peak_surplus(self, low: Cents, high: Cents, charge: Charge) -> i
     }
 
     (left, right) = (@points[k], @points[k + 1])
-    (first, last) = (max(left.spend, low), min(right.spend, high))
-    if first <= last {
+    if multiples_within(max(left.spend, low), min(right.spend, high), step) is some((first, last)) {
       peak = max(peak, segment_peak(left, right, first, last, charge))
     }
   }

@@ -2,7 +2,7 @@
 // buy what pays best at those prices, on top of the hurdle. No split has a surplus above what the
 // channels then keep, plus the value of the limits. Poor prices give a loose bound, but never a
 // wrong one.
-import ./amounts { Cents }
+import ./amounts { Cents, PositiveCents }
 import ./campaign { Campaign, Channel }
 import ./polyline { Charge, Polyline }
 
@@ -53,7 +53,7 @@ pub fn Prices.bound(self, campaign: Campaign, outlines: [Polyline], ranges: [Ran
     invariant every j in 0..i { is_peak(peaks[j], campaign, j, outlines[j], ranges[j], self) }
 
     charge = Charge { price: @price_for(campaign, i), scale: @scale }
-    peaks.push(channel_peak(channel, outlines[i], ranges[i], charge))
+    peaks.push(channel_peak(channel, outlines[i], ranges[i], charge, campaign.unit()))
   }
 
   total = peaks.sum() + @value_of_limits(campaign)
@@ -110,10 +110,11 @@ spec fn Prices.channel_price(self, campaign: Campaign, channel: Int, count: Int)
 
 spec fn Prices.limits_value(self, campaign: Campaign, count: Int) -> Int {
   if count <= 0 or count > @groups.size or count > campaign.groups.size {
-    return @budget * campaign.budget
+    return @budget * campaign.usable(campaign.budget)
   }
 
-  @limits_value(campaign, count - 1) + @groups[count - 1] * campaign.groups[count - 1].limit
+  @limits_value(campaign, count - 1)
+    + @groups[count - 1] * campaign.usable(campaign.groups[count - 1].limit)
 }
 
 fn Prices.price_for(self, campaign: Campaign, channel: Size) -> i128 {
@@ -132,25 +133,34 @@ fn Prices.value_of_limits(self, campaign: Campaign) -> i128 {
   require @groups.size == campaign.groups.size
   claim result == @limits_value(campaign, @groups.size)
 
-  var total = i128(@budget) * campaign.budget
-  for g, price in @groups { total += i128(price) * campaign.groups[g].limit }
+  var total = i128(@budget) * campaign.usable(campaign.budget)
+  for g, price in @groups {
+    total += i128(price) * campaign.usable(campaign.groups[g].limit)
+  }
 
   total
 }
 
-// Returns a limit on the surplus of any spend in `range` that the channel allows.
-fn channel_peak(channel: Channel, outline: Polyline, range: Range, charge: Charge) -> i128 {
+// Returns a limit on the surplus of any multiple of `step` in `range` that the channel allows.
+fn channel_peak(
+  channel: Channel,
+  outline: Polyline,
+  range: Range,
+  charge: Charge,
+  step: PositiveCents,
+) -> i128 {
   claim every spend: Int {
     every height: Int {
       if range.low <= spend <= range.high
           and channel.allows(spend)
+          and spend % step == 0
           and outline.covers(spend, height) {
         charge.surplus(spend, height) <= result
       }
     }
   }
 
-  funded = outline.peak_surplus(max(range.low, channel.min_buy), range.high, charge)
+  funded = outline.peak_surplus(max(range.low, channel.min_buy), range.high, charge, step)
   peak = funded else return 0  // The channel can only be dropped.
   if range.low == 0 { max(peak, 0) } else { peak }
 }
@@ -167,6 +177,7 @@ spec fn is_peak(
     every height: Int {
       if range.low <= spend <= range.high
           and campaign.channels[i].allows(spend)
+          and campaign.is_on_step(spend)
           and outline.covers(spend, height) {
         prices.scale * height - prices.channel_price(campaign, i, prices.groups.size) * spend
           <= peak
@@ -234,6 +245,7 @@ proof fn charges_are_covered(campaign: Campaign, prices: Prices, spends: [Int], 
   claim prices.charged(campaign, spends, spends.size, count)
     <= prices.limits_value(campaign, count) + prices.scale * campaign.rate() * spends.sum()
 
+  campaign.uses_whole_steps(spends)
   if count == 0 {
     budget_charge(campaign, prices, spends, spends.size)
   } else {

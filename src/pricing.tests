@@ -1,5 +1,6 @@
 import ./samples {
   best_by_brute_force, channel, group, points, small_campaign, with_and_without_hurdle,
+  with_and_without_step,
 }
 import ./outline
 
@@ -19,10 +20,15 @@ test "the right prices give a tight bound, and others a looser one" {
   // At 3 millionths a cent, only the first channel pays, and its group allows it 5 cents.
   hurdled = Campaign { ..campaign, hurdle: 0.0003 }
   expect Prices { scale: 10, budget: 0, groups: [20] }.bound(hurdled, outlines, ranges) == 10
+
+  // In multiples of 4 cents, only 12 of the budget can be used, and 4 of the group's limit.
+  in_fours = Campaign { ..campaign, step: 4 }
+  expect Prices { scale: 10, budget: 20, groups: [30] }.bound(in_fours, outlines, ranges) == 36
 }
 
 test "any prices give a true bound" (seed: u64, scale: Scale, budget: u32, for_groups: [u32; 3]) {
-  campaign = with_and_without_hurdle(small_campaign(seed, has_formulas: true), seed)
+  campaign =
+    with_and_without_step(with_and_without_hurdle(small_campaign(seed, has_formulas: true), seed))
   prices = Prices {
     scale,
     budget,

@@ -16,7 +16,7 @@ pub spec fn is_bookable(campaign: Campaign, i: Int, spend: Int, step: PositiveCe
 }
 
 pub fn rounded(campaign: Campaign, split: Split, step: PositiveCents) -> Split {
-  proved require split.is_valid_for(campaign)
+  proved require campaign.step is none and split.is_valid_for(campaign)
   claim result.is_valid_for(campaign)
   claim every i in 0..campaign.channels.size { is_bookable(campaign, i, result.spends[i], step) }
 
@@ -54,7 +54,8 @@ pub fn rounded(campaign: Campaign, split: Split, step: PositiveCents) -> Split {
 }
 
 spec fn Draft.is_sound(self) -> Bool {
-  @split.is_valid_for(@campaign)
+  @campaign.step is none
+    and @split.is_valid_for(@campaign)
     and @rooms.size == @campaign.groups.size
     and every g in 0..@rooms.size {
       @campaign.group_spend(g, @split.spends) + @rooms[g] == @campaign.groups[g].limit

@@ -162,6 +162,11 @@ pub fn with_step(campaign: Campaign, seed: u64) -> Campaign {
   Campaign { ..campaign, step: max(campaign.budget / of_any_size(edit rng, 1_000), 1) }
 }
 
+// A test that calls this runs unrounded, and with spends in multiples of two cents and of three.
+pub fn with_and_without_step(campaign: Campaign) -> Campaign {
+  Campaign { ..campaign, step: each(none, 2, 3) }
+}
+
 // Names the channels c0, c1 and so on, and the groups g0, g1 and so on.
 pub fn named(take campaign: Campaign) -> Campaign {
   for i, edit each_channel in campaign.channels { each_channel.name = "c{i}" }
@@ -260,6 +265,7 @@ pub fn keeps_the_rules(campaign: Campaign, spends: [Int]) -> Bool {
   for i, spend in spends {
     each_channel = campaign.channels[i]
     if spend != 0 and not (each_channel.min_buy <= spend <= each_channel.max_spend) { return false }
+    if spend % (campaign.step else 1) != 0 { return false }
     for g in each_channel.groups { group_totals[g] += spend }
   }
 
@@ -284,7 +290,9 @@ fn best_after(campaign: Campaign, spends: [Int]) -> Int {
   if spends.size == campaign.channels.size { return 0 }
 
   var best = 0
-  for spend in 0..=campaign.budget - spends.sum() {
+  step = campaign.step else 1
+  for count in 0..=(campaign.budget - spends.sum()) / step {
+    spend = count * step
     longer = copy spends + [spend]
     if keeps_the_rules(campaign, longer) {
       best = max(best, Int(surplus_of(campaign, spends.size, spend)) + best_after(campaign, longer))

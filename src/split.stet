@@ -4,7 +4,7 @@ import ./campaign { Campaign }
 
 pub data Split { spends: List<Int>, unspent: Cents }
 
-// Rules 1 to 3 of NOTES.md.
+// Rules 1 to 3 and 8 of NOTES.md.
 pub spec fn Split.is_valid_for(self, campaign: Campaign) -> Bool {
   @spends.sum() + @unspent == campaign.budget and campaign.allows(@spends)
 }
@@ -18,7 +18,10 @@ pub fn Split.fit(campaign: Campaign, wishes: [Int]) -> Split {
   var rooms = campaign.groups.map(group => Int(group.limit))
   for i, channel in campaign.channels {
     invariant spends.size == i and spends.sum() + unspent == campaign.budget
-    invariant every j in 0..i { campaign.channels[j].allows(spends[j]) }
+    invariant every j in 0..i {
+      campaign.channels[j].allows(spends[j]) and campaign.is_on_step(spends[j])
+    }
+
     invariant rooms.size == campaign.groups.size
     invariant every g in 0..rooms.size {
       rooms[g] >= 0 and campaign.group_spend(g, spends) + rooms[g] == campaign.groups[g].limit
@@ -26,7 +29,8 @@ pub fn Split.fit(campaign: Campaign, wishes: [Int]) -> Split {
 
     affordable =
       min(min(wishes[i], channel.max_spend), min(unspent, least_room(rooms, channel.groups)))
-    spend = if affordable >= channel.min_buy { affordable } else { 0 }
+    multiple = if affordable > 0 { campaign.usable(affordable) } else { 0 }
+    spend = if multiple >= channel.min_buy { multiple } else { 0 }
     use_room(edit rooms, channel.groups, spend)
     unspent -= spend
     spends.push(spend)

@@ -1,4 +1,4 @@
-import ./samples { channel, group, keeps_the_rules, points, small_campaign }
+import ./samples { channel, group, keeps_the_rules, points, small_campaign, with_and_without_step }
 
 test "wishes are cut to the limits, and dropped if that's below the minimum buy" {
   curve = points([(1, 1)])
@@ -13,7 +13,7 @@ test "wishes are cut to the limits, and dropped if that's below the minimum buy"
 }
 
 test "wishes are met just when they keep the rules" (seed: u64, wanted: [u8; 4]) {
-  campaign = small_campaign(seed, has_formulas: false)
+  campaign = with_and_without_step(small_campaign(seed, has_formulas: false))
   wishes = List.filled_by(campaign.channels.size, i => Int(wanted[i] % 8))
   split = Split.fit(campaign, wishes)
   expect keeps_the_rules(campaign, split.spends)
