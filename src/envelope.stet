@@ -1,5 +1,5 @@
 // The concave envelope of a channel's outline, over the spends that it may have in a range.
-import ./amounts { Cents, Rate }
+import ./amounts { Cents, PositiveCents, Rate, multiples_within }
 import ./polyline { Point, Polyline, ceiling_between }
 import ./pricing { Range }
 
@@ -7,23 +7,34 @@ import ./pricing { Range }
 // corners have the outline's own heights, and the slopes are those of the surplus.
 pub data Envelope { corners: List<Point>, slopes: List<F64> } where corners.size == slopes.size + 1
 
-// The range has to hold a spend that the channel allows.
+// The corners are at multiples of `step`. The range has to end at one that the channel allows.
 pub fn Envelope.of_outline(
   outline: Polyline,
   min_buy: Cents,
   range: Range,
   rate: Rate,
+  step: PositiveCents = 1,
 ) -> Envelope {
   var points = List<Point>()
   if range.low == 0 { points.push(Point { spend: 0, height: 0 }) }
 
-  first = max(range.low, min_buy)
+  first = max(range.low, min_buy).round_up(step)
   if first == range.high {
     points.push(Point { spend: first, height: outline.at(first) })
   } else if first < range.high {
     (from, to) = (outline.segment_of(first), outline.segment_of(range.high))
     points.push(point_above(outline, from, first))
-    points.extend(outline.points[from + 1..to + 1])
+    if step == 1 {
+      points.extend(outline.points[from + 1..to + 1])
+    } else {
+      for k in from..=to {
+        (left, right) = (outline.points[k].spend, outline.points[k + 1].spend)
+        (start, end) =
+          multiples_within(max(left, first), min(right, range.high), step) else continue
+        points.extend([point_above(outline, k, start), point_above(outline, k, end)])
+      }
+    }
+
     points.push(point_above(outline, to, range.high))
   }
 

@@ -32,3 +32,10 @@ test "an envelope's best corner pays at least as well as any spend" (seed: u64, 
     }
   }
 }
+
+test "with a step, the corners are at multiples of it" {
+  :points(s_curve) = points([(10, 5), (20, 60), (40, 80)]) else panic("it's made of points")
+  envelope = Envelope.of_outline(s_curve, 7, Range { low: 0, high: 60 }, 0, step: 6)
+  expect envelope.corners.map(corner => (corner.spend, corner.height))
+    == [(0, 0), (18, 49), (24, 64), (36, 76), (42, 80)]
+}

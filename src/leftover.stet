@@ -1,6 +1,6 @@
 // Spends money that's left over. A search that stops within its tolerance can leave enough to fund
 // a dropped channel, and so can trimming the spends that add nothing to the surplus.
-import ./amounts { Cents, Rate, max_cents }
+import ./amounts { Cents, max_cents }
 import ./campaign { Campaign, Channel }
 import ./split { Split, least_room, use_room }
 
@@ -40,9 +40,9 @@ pub fn topped_up(campaign: Campaign, split: Split) -> List<Int>? {
   for (_, i) in movers.sorted() {
     channel = campaign.channels[i]
     most = raised(channel, spends[i], min(unspent, least_room(rooms, channel.groups)))
-    if gain_from_moving(channel, spends[i], most, campaign.rate()) is none { continue }
+    if gain_from_moving(campaign, channel, spends[i], most) is none { continue }
 
-    extra = channel.best_spend(most, campaign.rate()) - spends[i]
+    extra = channel.best_spend(most, campaign.rate(), campaign.unit()) - spends[i]
     spends[i] += extra
     unspent -= extra
     use_room(edit rooms, channel.groups, extra)
@@ -68,13 +68,14 @@ fn possible_gain(campaign: Campaign, split: Split, rooms: [Int], i: Size) -> i12
     if campaign.allows(split.spends.with_item_at(i, other)) { other <= most }
   }
 
-  gain_from_moving(channel, spend, most, campaign.rate())
+  gain_from_moving(campaign, channel, spend, most)
 }
 
 // Returns none if the channel should stay at `spend`. One that only breaks even gains 0 by moving.
-fn gain_from_moving(channel: Channel, spend: Cents, most: Cents, rate: Rate) -> i128? {
+fn gain_from_moving(campaign: Campaign, channel: Channel, spend: Cents, most: Cents) -> i128? {
+  rate = campaign.rate()
   surplus = channel.curve.surplus(spend, rate)
-  gain = channel.curve.surplus(channel.peak(most, rate), rate) - surplus
+  gain = channel.curve.surplus(channel.peak(most, rate, campaign.unit()), rate) - surplus
   if gain > 0 or (spend > 0 and surplus <= 0) { gain } else { none }
 }
 

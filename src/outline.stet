@@ -1,6 +1,6 @@
 // An outline is a polyline that's never below a channel's curve at any spend that the channel can
 // get. Bounds are worked out on outlines, so that they need no floating point.
-import ./amounts { Cents, Micros, Rate, max_cents, max_micros }
+import ./amounts { Cents, Micros, PositiveCents, Rate, max_cents, max_micros, multiples_within }
 import ./campaign { Campaign, Channel }
 import ./curve { Curve, Formula, float_margin }
 import ./polyline { Point, Polyline }
@@ -18,7 +18,10 @@ pub fn of_channels(campaign: Campaign, error: F64) -> List<Polyline> {
   // The best split has at least the surplus that any one channel can have by itself.
   rate = campaign.rate()
   alone = campaign.channels.map(
-    channel => channel.curve.surplus(channel.peak(campaign.reach(channel), rate), rate)
+    channel => channel.curve.surplus(
+      channel.peak(campaign.reach(channel), rate, campaign.unit()),
+      rate,
+    )
   )
   allowance = Allowance {
     share: error / 2.0,
@@ -45,8 +48,36 @@ fn of_channel(campaign: Campaign, channel: Channel, allowance: Allowance) -> Pol
   if channel.falls_short(reach, allowance.rate) { return breaking_even(allowance.rate) }
   match channel.curve {
     :points(line) => line
-    :smooth(formula) => of_formula(formula, channel.min_buy, reach, allowance)
+    :smooth(formula) => if campaign.step is some(step) and allowance.would_list(reach / step) {
+      through_multiples(channel, reach, step)
+    } else {
+      of_formula(formula, channel.min_buy, reach, allowance)
+    }
   }
+}
+
+// Says that so many points aren't far more than an outline would need anyway.
+fn Allowance.would_list(self, count: Int) -> Bool { F64(count) <= 4.0 / @share.sqrt() }
+
+// This is exact at every spend that the channel can get, so the search can close the whole gap.
+fn through_multiples(channel: Channel, reach: Cents, step: PositiveCents) -> Polyline {
+  var points: List<Point> = [Point { spend: 0, height: 0 }]
+  if multiples_within(channel.min_buy, reach, step) is some((first, last)) {
+    for count in first / step..=last / step {
+      points.push(Point { spend: count * step, height: channel.curve.response(count * step) })
+    }
+  }
+
+  Polyline.through(points)
+}
+
+// Says that an outline overstates none of the spends that its channel might want.
+pub fn is_exact(outline: Polyline, campaign: Campaign, channel: Channel) -> Bool {
+  if channel.curve is :points(_) { return true }
+  step = campaign.step else return false
+  points = outline.points
+  channel.falls_short(campaign.reach(channel), campaign.rate())
+    or every k in 2..points.size - 1 { points[k].spend - points[k - 1].spend == step }
 }
 
 // Covers any curve that never beats the hurdle, and adds nothing to the bound. Even a millionth

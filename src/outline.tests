@@ -157,3 +157,15 @@ test "an outline covers the rounding errors in a large return that breaks even" 
     line.at(spend) >= curve.response(spend)
   }
 }
+
+test "with a step, an outline covers every multiple that its channel can get" (seed: u64) {
+  var rng = random.new(seed)
+  drawn = with_and_without_hurdle(varied_campaign(seed, of_any_size(edit rng, max_cents)), seed)
+  step = 1 + drawn.budget / of_any_size(edit rng, 3_000)
+  outlines = of_channels(Campaign { ..drawn, step }, any_error(edit rng))
+  for i, highest in highest_spends(drawn) {
+    for count in drawn.channels[i].min_buy.ceil_div(step)..=highest / step {
+      expect outlines[i].at(count * step) >= drawn.channels[i].curve.response(count * step)
+    }
+  }
+}

@@ -1,6 +1,6 @@
 // The search leaves spends at the corners of the outlines, and stops once it's within tolerance.
 // This module moves them to where the real curves do best nearby. The surplus never falls.
-import ./amounts { Cents, Rate }
+import ./amounts { Cents }
 import ./campaign { Campaign, Channel }
 import ./envelope { Envelope }
 import ./leftover { is_well_spent, topped_up }
@@ -17,7 +17,7 @@ pub fn polished(campaign: Campaign, spends: [Int]) -> Split {
   // Money that adds nothing to the surplus is given back.
   var wishes = List.filled_by(
     climbed.size,
-    i => Int(campaign.channels[i].best_spend(climbed[i], campaign.rate())),
+    i => Int(campaign.channels[i].best_spend(climbed[i], campaign.rate(), campaign.unit())),
   )
 
   // The second round seldom finds anything to add.
@@ -49,16 +49,13 @@ fn favor_earlier_twins(channels: [Channel], edit spends: List<Int>) {
   }
 }
 
-// Lets every channel move up or down by a step at once, with ever smaller steps.
+// Lets every channel move up or down by a stride at once, with ever smaller strides.
 fn climb(campaign: Campaign, spends: [Int]) -> List<Int> {
   var best = Split.fit(campaign, spends), relaxation = Relaxation.new(campaign)
-  var best_total = best.surpluses(campaign).sum(), step = campaign.budget
-  while step > 0 {
+  var best_total = best.surpluses(campaign).sum(), stride = campaign.usable(campaign.budget)
+  while stride > 0 {
     for i, channel in campaign.channels {
-      relaxation.set_envelope(
-        i,
-        envelope_near(channel, best.spends[i], step, campaign.reach(channel), campaign.rate()),
-      )
+      relaxation.set_envelope(i, envelope_near(campaign, channel, best.spends[i], stride))
     }
 
     candidate = Split.fit(campaign, relaxation.solve().whole_spends())
@@ -68,25 +65,25 @@ fn climb(campaign: Campaign, spends: [Int]) -> List<Int> {
       best_total = total
     }
 
-    step /= 2
+    stride = campaign.usable(stride / 2)
   }
 
   best.spends
 }
 
 // A funded channel stays at or above its minimum buy, and a dropped one stays dropped unless one
-// step covers that.
-fn envelope_near(
-  channel: Channel,
-  spend: Cents,
-  step: Cents,
-  reach: Cents,
-  rate: Rate,
-) -> Envelope {
-  down = if spend == 0 { 0 } else { max(spend - step, channel.min_buy) }
-  up = if spend + step < channel.min_buy { spend } else { min(spend + step, reach) }
+// stride covers that.
+fn envelope_near(campaign: Campaign, channel: Channel, spend: Cents, stride: Cents) -> Envelope {
+  down = if spend == 0 {
+    0
+  } else {
+    max(spend - stride, channel.min_buy).round_up(campaign.unit())
+  }
+
+  highest = campaign.usable(min(spend + stride, campaign.reach(channel)))
+  up = if highest < channel.min_buy { spend } else { highest }
   Envelope.over(
     [down, spend, up].map(x => Point { spend: x, height: channel.curve.response(x) }),
-    rate,
+    campaign.rate(),
   )
 }

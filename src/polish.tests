@@ -1,5 +1,6 @@
 import ./samples {
   channel, group, hill, keeps_the_rules, points, small_campaign, with_and_without_hurdle,
+  with_and_without_step,
 }
 
 test "equal concave channels end up with equal spends" {
@@ -29,7 +30,8 @@ test "money that only breaks even is given back" {
 }
 
 test "polishing keeps the rules and loses no surplus" (seed: u64, wanted: [u8; 4]) {
-  campaign = with_and_without_hurdle(small_campaign(seed, has_formulas: true), seed)
+  campaign =
+    with_and_without_step(with_and_without_hurdle(small_campaign(seed, has_formulas: true), seed))
   before = Split.fit(campaign, List.filled_by(campaign.channels.size, i => Int(wanted[i] % 12)))
   spends = polished(campaign, before.spends).spends
   expect keeps_the_rules(campaign, spends)

@@ -57,7 +57,8 @@ const largest_tilt = 1e-8
 
 // Each channel is held at 0 until it's given an envelope.
 pub fn Relaxation.new(campaign: Campaign) -> Relaxation {
-  limits = [campaign.budget] + campaign.groups.map(group => group.limit)
+  limits =
+    [campaign.usable(campaign.budget)] + campaign.groups.map(group => campaign.usable(group.limit))
   var variables = campaign.channels.map(channel => Variable {
     rows: [Size(0)] + channel.groups.map(g => Size(g + 1)),
     envelope: level_envelope(0),

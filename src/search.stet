@@ -1,9 +1,10 @@
 // Branch and bound over ranges of spend, always working on the node that promises the most.
-import ./amounts { Cents }
+import ./amounts { Cents, PositiveCents }
 import ./campaign { Campaign }
 import ./certificate { Certificate, Cut, Node, Side, are_twins, full_ranges }
 import ./envelope { Envelope }
 import ./leftover { is_well_spent }
+import ./outline
 import ./polish { polished }
 import ./polyline { Point, Polyline }
 import ./pricing { Prices, Range }
@@ -49,7 +50,7 @@ pub fn run(campaign: Campaign, outlines: [Polyline], effort: Effort) -> Findings
   var search = Search {
     campaign,
     outlines,
-    ignored_shortfall: ignored_shortfall(campaign, effort.tolerance),
+    ignored_shortfall: ignored_shortfall(campaign, outlines, effort.tolerance),
     relaxation: Relaxation.new(campaign),
     enveloped: List.filled(outlines.size, none),
     best_spends: List.filled(outlines.size, 0),
@@ -96,8 +97,9 @@ fn Search.adopt(edit self, split: Split) {
 // Rounding to millionths can by itself leave a shortfall of up to 2. Closing that means trying
 // spends one by one, which is only worth it if an exact answer is wanted and the outlines are
 // exact.
-fn ignored_shortfall(campaign: Campaign, tolerance: Tolerance) -> F64 {
-  is_exact = tolerance == 0 and campaign.channels.all(channel => channel.curve is :points(_))
+fn ignored_shortfall(campaign: Campaign, outlines: [Polyline], tolerance: Tolerance) -> F64 {
+  is_exact = tolerance == 0
+    and every i, channel in campaign.channels { outline.is_exact(outlines[i], campaign, channel) }
   if is_exact { 0.001 } else { 2.0 }
 }
 
@@ -165,7 +167,13 @@ fn Search.update_envelopes(edit self, ranges: [Range]) {
     @enveloped[i] = range
     @relaxation.set_envelope(
       i,
-      Envelope.of_outline(@outlines[i], @campaign.channels[i].min_buy, range, @campaign.rate()),
+      Envelope.of_outline(
+        @outlines[i],
+        @campaign.channels[i].min_buy,
+        range,
+        @campaign.rate(),
+        @campaign.unit(),
+      ),
     )
   }
 }
@@ -179,7 +187,8 @@ fn Search.choose_cut(self, ranges: [Range], positions: [Position], spends: [Int]
     shortfall = positions[channel].surplus - delivered.rough_surplus(@campaign.rate())
     if shortfall > largest_shortfall {
       largest_shortfall = shortfall
-      chosen = Cut { channel, threshold: threshold_near(positions[channel].whole_spend(), range) }
+      threshold = threshold_near(positions[channel].whole_spend(), range, @campaign.unit())
+      chosen = Cut { channel, threshold }
     }
   }
 
@@ -188,10 +197,10 @@ fn Search.choose_cut(self, ranges: [Range], positions: [Position], spends: [Int]
 
 // Stays away from the ends of the range. Cuts that shaved off a cent at a time would make the tree
 // too deep to walk.
-fn threshold_near(spend: Int, range: Range) -> Cents {
-  require range.low < range.high
+fn threshold_near(spend: Int, range: Range, step: PositiveCents) -> Cents {
+  require range.low < range.high and range.low % step == 0
   claim range.low <= result < range.high
 
   margin = (range.high - range.low) / 32
-  spend.clamp(range.low + margin, range.high - 1 - margin)
+  spend.clamp(range.low + margin, range.high - 1 - margin) / step * step
 }
