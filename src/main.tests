@@ -775,3 +775,135 @@ test "--round takes only amounts from a cent to a trillion" with scenarios {
     expect nothing_spent.stdout.contains("0.01%: the rest of the gap is rounding.")
   })
 }
+
+test "a spend goes up to a multiple at another channel's expense, if that pays" with scenarios {
+  input = """
+    \{"budget": 50000, "channels": [
+      \{"name": "TV", "min_buy": 15500, "curve": \{"type": "points", "points": [[15500, 62000]]}},
+      \{"name": "Radio", "min_buy": 10500,
+       "curve": \{"type": "points", "points": [[10500, 40000]]}},
+      \{"name": "Search", "curve": \{"type": "points", "points": [[100000, 150000]]}}]}
+    """
+  stdout = """
+    Channel      Spend      Return
+    TV       16,000.00   62,000.00
+    Radio    11,000.00   40,000.00
+    Search   23,000.00   34,500.00
+    Unspent       0.00
+    Total    50,000.00  136,500.00
+
+    Spends are rounded to multiples of 1,000.00.
+    Not shown to be within the tolerance of 0.01%: the rest of the gap is rounding.
+    No split returns more than 138,000.00, so at most 1,500.00 (1.099%) is left to gain.
+
+    """
+  with_tool(() => {
+    expect run_command("--round 1000 -", input: input) == CommandResult { exit_code: 1, stdout }
+  })
+}
+
+test "a spend doesn't go up to a multiple if the money earns more elsewhere" with scenarios {
+  input = """
+    \{"budget": 20000, "channels": [
+      \{"name": "Search", "curve": \{"type": "points", "points": [[9000, 90000]]}},
+      \{"name": "Print", "min_buy": 11000,
+       "curve": \{"type": "points", "points": [[11000, 12000]]}}]}
+    """
+  stdout = """
+    Channel      Spend     Return
+    Search   10,000.00  90,000.00
+    Print         0.00       0.00  dropped
+    Unspent  10,000.00
+    Total    20,000.00  90,000.00
+
+    Spends are rounded to multiples of 10,000.00.
+    Not shown to be within the tolerance of 0.01%: the rest of the gap is rounding.
+    No split returns more than 102,000.00, so at most 12,000.00 (13.3334%) is left to gain.
+
+    Dropped channel  Worthwhile at  Would get
+    Print                30,000.00  20,000.00
+
+    """
+  with_tool(() => {
+    expect run_command("--round 10000 -", input: input) == CommandResult { exit_code: 1, stdout }
+  })
+}
+
+test "the money for a minimum buy that can't go up goes to another channel" with scenarios {
+  input = """
+    \{"budget": 50500, "channels": [
+      \{"name": "TV", "min_buy": 50500,
+       "curve": \{"type": "points", "points": [[50500, 200000]]}},
+      \{"name": "Search", "min_buy": 5000,
+       "curve": \{"type": "points", "points": [[100000, 300000]]}}]}
+    """
+  stdout = """
+    Channel      Spend      Return
+    TV            0.00        0.00  dropped
+    Search   50,000.00  150,000.00
+    Unspent     500.00
+    Total    50,500.00  150,000.00
+
+    Spends are rounded to multiples of 1,000.00.
+    Not shown to be within the tolerance of 0.01%: the rest of the gap is rounding.
+    No split returns more than 200,000.00, so at most 50,000.00 (33.3334%) is left to gain.
+
+    Dropped channel  Worthwhile at  Would get
+    TV                   51,000.00  51,000.00  in place of Search
+
+    """
+  with_tool(() => {
+    expect run_command("--round 1000 -", input: input) == CommandResult { exit_code: 1, stdout }
+  })
+}
+
+test "the money for a fixed price that isn't a multiple goes to another channel" with scenarios {
+  input = """
+    \{"budget": 100000, "channels": [
+      \{"name": "TV", "min_buy": 80500, "max_spend": 80500,
+       "curve": \{"type": "points", "points": [[80500, 240000]]}},
+      \{"name": "Radio", "min_buy": 30000,
+       "curve": \{"type": "points", "points": [[100000, 200000]]}}]}
+    """
+  stdout = """
+    Channel       Spend      Return
+    TV             0.00        0.00  dropped
+    Radio    100,000.00  200,000.00
+    Unspent        0.00
+    Total    100,000.00  200,000.00
+
+    Spends are rounded to multiples of 1,000.00.
+    Not shown to be within the tolerance of 0.01%: the rest of the gap is rounding.
+    No split returns more than 240,000.00, so at most 40,000.00 (20%) is left to gain.
+
+    Dropped channel  Worthwhile at  Would get
+    TV                  none found             at budgets up to 200,000.00
+
+    """
+  with_tool(() => {
+    expect run_command("--round 1000 --up-to 200000 -", input: input)
+      == CommandResult { exit_code: 1, stdout }
+  })
+}
+
+test "rounding doesn't leave a spend on money that earns nothing" with scenarios {
+  input = """
+    \{"budget": 20500, "hurdle": 1, "channels": [
+      \{"name": "Print",
+       "curve": \{"type": "points", "points": [[10000, 30000], [20499.99, 30000], [20500, 60000]]}}]}
+    """
+  stdout = """
+    Channel      Spend     Return    Surplus  Average  Marginal
+    Print    10,000.00  30,000.00  20,000.00   3.0000    3.0000
+    Unspent  10,500.00
+    Total    20,500.00  30,000.00  20,000.00
+
+    Spends are rounded to multiples of 1,000.00.
+    Not shown to be within the tolerance of 0.01%: the rest of the gap is rounding.
+    At a hurdle of 1, no split has a surplus above 39,500.00, so at most 19,500.00 (65%) is left to gain.
+
+    """
+  with_tool(() => {
+    expect run_command("--round 1000 -", input: input) == CommandResult { exit_code: 1, stdout }
+  })
+}
