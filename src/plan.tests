@@ -301,3 +301,42 @@ test "a rounded plan keeps the rules, the order of identical channels and the bo
     }
   }
 }
+
+// Returns a campaign of any size, whose budget holds so few multiples that every split can be
+// tried.
+fn coarsely_rounded(seed: u64) -> Campaign {
+  var rng = random.new(seed)
+  varied = varied_campaign(seed, of_any_size(edit rng, max_cents))
+  with_level_stretches = small_campaign(seed, has_formulas: false)
+  drawn = with_and_without_hurdle(each(varied, with_level_stretches), seed)
+  Campaign { ..drawn, step: max(drawn.budget / (1 + rng.below(12)) - rng.below(2), 1) }
+}
+
+test "no split in the same multiples is better by more than the tolerance" (seed: u64) {
+  campaign = coarsely_rounded(seed)
+  highest = best_by_brute_force(campaign)
+  for tolerance in [Tolerance(0), 0.01, 3] {
+    plan = best(campaign, Effort { tolerance, max_nodes: 2_000 })
+    expect plan.ran_out
+      or i128(highest - plan.surplus) * 1_000_000 <= i128(plan.total) * tolerance.units
+  }
+}
+
+test "unless it's optimal, a rounded split has no money that a channel could do without" (
+  seed: u64,
+) {
+  var rng = random.new(seed)
+  campaign = coarsely_rounded(seed)
+  plan = best(campaign, varied_effort(edit rng))
+  if plan.is_optimal { return }
+
+  for i, spend in plan.split.spends {
+    for count in 0..spend / campaign.unit() {
+      var trial = copy plan.split.spends
+      trial[i] = count * campaign.unit()
+      if keeps_the_rules(campaign, trial) {
+        expect surplus_of(campaign, i, trial[i]) < surplus_of(campaign, i, spend)
+      }
+    }
+  }
+}
