@@ -1,9 +1,9 @@
 # Notes
 
 ## Open questions
-- With `--round`, what should happen to a spend whose multiple below is under its minimum buy, or
-  doesn't beat the hurdle? The ticket doesn't say, and rules 2 and 7 forbid leaving it there. For now
-  it goes up if it can, since dropping a whole channel usually costs far more (see Rounding).
+- With `--round`, may a split that stands keep money that earns nothing? The ticket says both that
+  simple rounding stands if it's optimal or ties, and that money which raises no surplus stays
+  unspent. For now an optimal one keeps that money, and one that only ties gives it back.
 
 ## Rules that must always hold
 1. My allocations and my unspent money add up to my budget, to the cent.
@@ -20,6 +20,8 @@
 8. With `--round`, every spend that I'm shown is a whole multiple of the amount. That includes what a
    dropped channel would get.
 9. Every return, surplus and total that I'm shown is that of the spends beside it.
+10. With `--round`, no split in the same multiples beats mine by more than the tolerance, unless I'm
+    told that the search gave up.
 
 ## Other rules
 - Without `--round`, money stays unspent if the limits leave it nowhere to go, or if it would add less
@@ -35,8 +37,8 @@
   only such an error, or be "none found" and leave a gap that's put down to rounding.
 - A hurdle of 0 gives the same split and worthwhile budgets as none, in the report for a hurdle.
 - The file's hurdle has to be valid even if `--hurdle` overrides it, and can't be null.
-- Among identical channels, those listed first get the most, unless `--round` has to drop one whose
-  spend can go neither down nor up.
+- Among identical channels, those listed first get the most, unless simple rounding stands, and had to
+  drop one whose spend can go neither down nor up.
 - Names are matched without regard to case or surrounding spaces, and have to be unique among the
   channels and among the groups. A field that isn't known is refused.
 - The highest returns of all the channels together can't be more than a trillion.
@@ -56,17 +58,23 @@
 - The exit code is about the split alone, and rough thresholds don't change it.
 
 ### Rounding
-- With `--round`, each spend of the unrounded split goes down to the multiple at or below it.
-- If that multiple isn't 0, and is under the minimum buy or has no positive surplus, the channel gives
-  all its money back. It then gets the next multiple up, if that has a positive surplus and fits the
-  budget, its maximum and its groups. These channels are served before any other, the one with the
-  greatest surplus there first, and on a tie the one listed first.
-- The rest goes out one amount at a time, to the channel whose surplus it raises most, and on a tie to
-  the one listed first. A channel is passed over if the amount would break its maximum or a group's
-  limit, or leave it under its minimum buy. Once a Hill or logistic curve has been handed 10,000
-  amounts, floating-point errors in its further gains may be overlooked.
+- With `--round`, simple rounding is tried first:
+  - Each spend of the unrounded split goes down to the multiple at or below it.
+  - If that multiple isn't 0, and is under the minimum buy or has no positive surplus, the channel
+    gives all its money back. It then gets the next multiple up, if that has a positive surplus and
+    fits the budget, its maximum and its groups. These channels are served before any other, the one
+    with the greatest surplus there first, and on a tie the one listed first.
+  - The rest goes out one amount at a time, to the channel whose surplus it raises most, and on a tie
+    to the one listed first. A channel is passed over if the amount would break its maximum or a
+    group's limit, or leave it under its minimum buy. Once a Hill or logistic curve has been handed
+    10,000 amounts, floating-point errors in its further gains may be overlooked.
+- If that split is optimal, it stands. Otherwise the splits in multiples are searched, and only a
+  better one replaces it. No channel then keeps money that it could give back at no loss of surplus, or
+  could gain from what's unspent.
+- That search has a node limit of its own, as large as the first one's. The JSON's `nodes` counts only
+  the first. A worthwhile budget is rough if either ran out.
 - The bound is the unrounded split's. The gap, "optimal" and the exit code are the rounded split's. A
-  gap is put down to rounding, unless the unrounded split missed the tolerance for another reason.
+  gap is put down to rounding, unless either search missed the tolerance for another reason.
 - Worthwhile budgets are those at which the rounded split funds the channel, and needn't be multiples
   themselves. Where the look ends, and the reasons for "never", take no account of the amount, so a
   channel whose limits allow no multiple is "none found".

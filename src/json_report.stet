@@ -9,8 +9,8 @@ import ./thresholds { Threshold }
 
 type Amount = Decimal(6)
 
-// `round` is left out unless the spends are rounded. Without a hurdle, so are the other optional
-// fields here and in a ChannelRow.
+// `round` is left out unless the spends are rounded, and `gave_up` unless it's true. Without a
+// hurdle, so are the other optional fields here and in a ChannelRow.
 data Report {
   budget: Money,
   hurdle: Hurdle?,
@@ -22,6 +22,7 @@ data Report {
   gap: Amount,
   tolerance_percent: Tolerance,
   optimal: Bool,
+  gave_up: Bool?,
   nodes: Int,
   channels: List<ChannelRow>,
   groups: List<GroupRow>,
@@ -67,6 +68,7 @@ pub fn text(campaign: Campaign, plan: Plan, effort: Effort, thresholds: [Thresho
     gap: Amount.units(plan.gap()),
     tolerance_percent: effort.tolerance,
     optimal: plan.is_optimal,
+    gave_up: if plan.gave_up { true } else { none },
     nodes: plan.node_count,
     channels: List.filled_by(campaign.channels.size, i => channel_row(campaign, plan, i)),
     groups: List.filled_by(campaign.groups.size, g => GroupRow {

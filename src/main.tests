@@ -907,3 +907,32 @@ test "rounding doesn't leave a spend on money that earns nothing" with scenarios
     expect run_command("--round 1000 -", input: input) == CommandResult { exit_code: 1, stdout }
   })
 }
+
+test "both reports say if the search in multiples gave up" with scenarios {
+  // Unrounded, the budget buys both. In thousands it buys either, which takes a cut to settle.
+  input = """
+    \{"budget": 5000, "channels": [
+      \{"name": "TV", "min_buy": 2500, "curve": \{"type": "points", "points": [[2500, 9000]]}},
+      \{"name": "Radio", "min_buy": 2500, "curve": \{"type": "points", "points": [[2500, 8000]]}}]}
+    """
+  with_tool(() => {
+    command = "- --round 1000 --up-to 0"
+    expect run_command(command, input: input).stdout.contains("%: the rest of the gap is rounding.")
+    expect not run_command("{command} --json", input: input).stdout.contains("gave_up")
+
+    cut_short = run_command("{command} --max-nodes 1", input: input)
+    expect cut_short.exit_code == 1
+      and cut_short.stdout.contains("%: the search reached --max-nodes.")
+    expect run_command("{command} --max-nodes 1 --json", input: input).stdout
+      .contains(`"gave_up": true`)
+  })
+}
+
+test "a smooth curve is searched exactly in large multiples, but not in cents" with scenarios {
+  with_tool(() => {
+    expect run_command("- --round 100 --tolerance 0 --up-to 0", input: spring).stdout
+      .contains("0%: the rest of the gap is rounding.")
+    expect run_command("- --round 0.01 --tolerance 0 --up-to 0", input: spring).stdout
+      .contains("0%: the search gave up, as the rest of the gap is rounding.")
+  })
+}

@@ -1,11 +1,13 @@
 // The program's answer: a split, a bound on every other, and whether the two are close.
+import ./amounts { PositiveCents }
 import ./campaign { Campaign }
+import ./certificate { Certificate }
 import ./leftover { is_well_spent }
 import ./outline
 import ./polyline { Polyline }
 import ./pricing { is_possible }
 import ./rounding { rounded }
-import ./search { Effort, Tolerance, is_close_enough }
+import ./search { Effort, Findings, Tolerance, is_close_enough }
 import ./split { Split }
 
 // `earnings` has each channel's return, and `total` is their sum. The bound is on `surplus`, which
@@ -19,8 +21,14 @@ pub data Plan {
   is_optimal: Bool,
   node_count: Size,
   ran_out: Bool,
-  unrounded: Totals? = none,  // what the search reached, if its spends were then rounded
+  unrounded: Totals? = none,   // what the search reached, if its spends were then rounded
+  rounded_bound: Int? = none,  // on the splits in the same multiples, if those were searched too
+  // Some split in the same multiples may be better by more than the tolerance.
+  gave_up: Bool = false,
 }
+
+// The split to book. It has a certificate if it took a search of its own, in multiples of the step.
+data Booking { split: Split, ran_out: Bool, certificate: Certificate? = none }
 
 pub data Totals { total: Int, surplus: Int }
 
@@ -75,15 +83,36 @@ pub fn best(campaign: Campaign, effort: Effort) -> Plan {
     }
   }
 
+  // Rule 10 of NOTES.md. For an optimal split, it follows from the bound.
+  claim if campaign.step is not none and not result.is_optimal and not result.gave_up {
+    every spends: List<Int> {
+      every earnings: List<Int> {
+        if is_possible(campaign, outlines_for(campaign, effort.tolerance), spends, earnings) {
+          (campaign.surplus(spends, earnings) - result.surplus) * 100 * 10_000
+            <= effort.tolerance.units * result.total
+        }
+      }
+    }
+  }
+
   free = campaign.unrounded()
   outlines = outlines_for(free, effort.tolerance)
   findings = search.run(free, outlines, effort)
-  split = as_booked(campaign, findings.split)
+  bound = findings.certificate.bound(free, outlines)
+  booking = if campaign.step is some(step) {
+    booked(campaign, step, findings, bound, effort)
+  } else {
+    Booking { split: findings.split, ran_out: findings.ran_out }
+  }
+
+  split = booking.split
   earnings = split.responses(campaign)
   total = earnings.sum()
   surplus = total - campaign.rate() * split.spends.sum()
-  bound = findings.certificate.bound(free, outlines)
-  if bound < surplus { panic("an outline is below its curve") }
+  rounded_bound = booking.certificate.map(
+    certificate => certificate.bound(campaign, outlines_for(campaign, effort.tolerance))
+  )
+  if min(bound, rounded_bound else bound) < surplus { panic("an outline is below its curve") }
 
   // A split's spends are all within reach, which is where the outlines cover the curves.
   prove every spends: List<Int> {
@@ -100,33 +129,60 @@ pub fn best(campaign: Campaign, effort: Effort) -> Plan {
     }
   }
 
+  is_optimal = is_close_enough(bound - surplus, total, effort.tolerance)
   Plan {
     split,
     earnings,
     total,
     surplus,
     bound,
-    is_optimal: is_close_enough(bound - surplus, total, effort.tolerance),
+    is_optimal,
     node_count: findings.certificate.nodes.size,
-    ran_out: findings.ran_out,
+    ran_out: booking.ran_out,
     unrounded: campaign.step.map(_ => totals_of(campaign, findings.split)),
+    rounded_bound,
+    gave_up: campaign.step is not none
+      and not is_optimal
+      and not is_close_enough((rounded_bound else bound) - surplus, total, effort.tolerance),
   }
 }
 
-// Returns the split that `best` would, without the cost of its bound, and whether the search ran
-// out.
+// Returns the split that `best` would, without the cost of a bound that it doesn't depend on, and
+// whether a search ran out.
 pub fn best_split(campaign: Campaign, effort: Effort) -> (Split, Bool) {
   claim every spend in result.0.spends { campaign.is_on_step(spend) }
 
   free = campaign.unrounded()
-  findings = search.run(free, outlines_for(free, effort.tolerance), effort)
-  (as_booked(campaign, findings.split), findings.ran_out)
+  outlines = outlines_for(free, effort.tolerance)
+  findings = search.run(free, outlines, effort)
+  step = campaign.step else return (findings.split, findings.ran_out)
+  booking = booked(campaign, step, findings, findings.certificate.bound(free, outlines), effort)
+  (booking.split, booking.ran_out)
 }
 
-fn as_booked(campaign: Campaign, take split: Split) -> Split {
-  proved require split.is_valid_for(campaign.unrounded())
+// Rounds the split that was found. If that isn't optimal, the splits in multiples are searched for
+// a better one.
+fn booked(
+  campaign: Campaign,
+  step: PositiveCents,
+  found: Findings,
+  bound: Int,
+  effort: Effort,
+) -> Booking {
+  proved require campaign.step == step and found.split.is_valid_for(campaign.unrounded())
 
-  if campaign.step is some(step) { rounded(campaign.unrounded(), split, step) } else { split }
+  split = rounded(campaign.unrounded(), found.split, step)
+  Totals { total, surplus } = totals_of(campaign, split)
+  if is_close_enough(bound - surplus, total, effort.tolerance) {
+    return Booking { split, ran_out: found.ran_out }
+  }
+
+  better = search.run(campaign, outlines_for(campaign, effort.tolerance), effort, start: split)
+  Booking {
+    split: better.split,
+    ran_out: found.ran_out or better.ran_out,
+    certificate: better.certificate,
+  }
 }
 
 fn totals_of(campaign: Campaign, split: Split) -> Totals {

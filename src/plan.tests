@@ -5,7 +5,7 @@ import ./curve { Formula }
 import ./samples {
   best_by_brute_force, channel, group, hill, keeps_the_rules, lopsided_campaign, most_for,
   of_any_size, points, small_campaign, varied_campaign, varied_effort, surplus_of,
-  with_and_without_hurdle, with_hurdle,
+  with_and_without_hurdle, with_hurdle, with_step,
 }
 
 const usual = Effort { tolerance: 0.01, max_nodes: 100_000 }
@@ -338,5 +338,42 @@ test "unless it's optimal, a rounded split has no money that a channel could do 
         expect surplus_of(campaign, i, trial[i]) < surplus_of(campaign, i, spend)
       }
     }
+  }
+}
+
+test "simple rounding stands if it's optimal or as good, and is never better" (seed: u64) {
+  var rng = random.new(seed)
+  (coarse, effort) = (coarsely_rounded(seed), varied_effort(edit rng))
+  campaign = each(coarse, with_step(coarse, seed))
+  free = campaign.unrounded()
+  simple = rounded(free, best(free, effort).split, campaign.unit())
+  Totals { total, surplus } = totals_of(campaign, simple)
+  plan = best(campaign, effort)
+  expect plan.surplus >= surplus
+  if is_close_enough(plan.bound - surplus, total, effort.tolerance) { expect plan.split == simple }
+
+  // In a tie, it only gives back money that earns nothing.
+  if plan.surplus == surplus {
+    expect every i, spend in plan.split.spends { spend <= simple.spends[i] }
+  }
+}
+
+test "a search in multiples that's cut short says so, if it may have missed a better split" (
+  seed: u64,
+) {
+  var rng = random.new(seed)
+  (campaign, effort) = (coarsely_rounded(seed), varied_effort(edit rng))
+  plan = best(campaign, effort)
+  missed = best_by_brute_force(campaign) - plan.surplus
+  expect plan.gave_up or i128(missed) * 1_000_000 <= i128(plan.total) * effort.tolerance.units
+}
+
+// Rule 6 rests on this too.
+test "searches that didn't run out give the same rounded split with more nodes" (seed: u64) {
+  var rng = random.new(seed)
+  (campaign, effort) = (coarsely_rounded(seed), varied_effort(edit rng))
+  (split, ran_out) = best_split(campaign, effort)
+  if not ran_out {
+    expect split == best(campaign, Effort { ..effort, max_nodes: 2_000 }).split
   }
 }

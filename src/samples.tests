@@ -295,7 +295,7 @@ fn best_after(campaign: Campaign, spends: [Int]) -> Int {
     spend = count * step
     longer = copy spends + [spend]
     if keeps_the_rules(campaign, longer) {
-      best = max(best, Int(surplus_of(campaign, spends.size, spend)) + best_after(campaign, longer))
+      best = Int(max(best, surplus_of(campaign, spends.size, spend) + best_after(campaign, longer)))
     }
   }
 

@@ -44,7 +44,13 @@ pub fn is_close_enough(gap: Int, total: Int, tolerance: Tolerance) -> Bool {
   i128(gap) * 1_000_000 <= i128(total) * tolerance.units
 }
 
-pub fn run(campaign: Campaign, outlines: [Polyline], effort: Effort) -> Findings {
+// If there's a split to `start` from, it's only replaced by a better one.
+pub fn run(
+  campaign: Campaign,
+  outlines: [Polyline],
+  effort: Effort,
+  start: Split? = none,
+) -> Findings {
   claim result.split.is_valid_for(campaign) and is_well_spent(campaign, result.split.spends)
 
   var search = Search {
@@ -55,6 +61,8 @@ pub fn run(campaign: Campaign, outlines: [Polyline], effort: Effort) -> Findings
     enveloped: List.filled(outlines.size, none),
     best_spends: List.filled(outlines.size, 0),
   }
+
+  if start is some(split) { search.adopt(split) }
 
   root_ranges = full_ranges(campaign)
   search.add_leaf(root_ranges, none)
@@ -95,10 +103,10 @@ fn Search.adopt(edit self, split: Split) {
 }
 
 // Rounding to millionths can by itself leave a shortfall of up to 2. Closing that means trying
-// spends one by one, which is only worth it if an exact answer is wanted and the outlines are
-// exact.
+// spends one by one, which is only worth it if the outlines are exact, and either an exact answer
+// is wanted or the spends are rounded.
 fn ignored_shortfall(campaign: Campaign, outlines: [Polyline], tolerance: Tolerance) -> F64 {
-  is_exact = tolerance == 0
+  is_exact = (tolerance == 0 or campaign.step is not none)
     and every i, channel in campaign.channels { outline.is_exact(outlines[i], campaign, channel) }
   if is_exact { 0.001 } else { 2.0 }
 }

@@ -146,6 +146,15 @@ for seed in range(5):
         report, _ = run(campaign, "--up-to", "0")
         assert best_on_a_grid(campaign, 500) <= float(report["bound"]) + 1e-4, seed
 
+# No split in the same multiples beats a rounded one by more than the tolerance.
+for seed in range(5):
+    for hurdle in [{}, {"hurdle": 0.8 + seed / 4}]:
+        campaign = make_campaign(seed, 30, 0) | hurdle
+        for amount in [2_000, 15_000, 40_000]:
+            report, _ = run(campaign, "--up-to", "0", "--round", str(amount))
+            missed = best_on_a_grid(campaign, amount) - float(report.get("surplus", report["return"]))
+            assert "gave_up" not in report and missed <= float(report["return"]) / 10_000, seed
+
 # A run at each threshold funds its channel, and a run just below it doesn't.
 for tolerance, hurdle in [("0.001", {}), ("0.01", {}), ("2", {}), ("0.01", {"hurdle": 0.9})]:
     campaign = make_campaign(5, 50, 6) | hurdle
