@@ -936,3 +936,50 @@ test "a smooth curve is searched exactly in large multiples, but not in cents" w
       .contains("0%: the search gave up, as the rest of the gap is rounding.")
   })
 }
+
+test "a stray cent doesn't make a channel worthwhile" with scenarios {
+  input = """
+    \{"budget": 40000, "channels": [
+      \{"name": "Radio",
+       "curve": \{"type": "points", "points": [[10000, 9000], [20000, 63000], [40000, 90000]]}},
+      \{"name": "Print",
+       "curve": \{"type": "points", "points": [[30000, 12000], [60000, 84000], [120000, 120000]]}},
+      \{"name": "TV",
+       "curve": \{"type": "points", "points": [[25000, 19000], [50000, 133000], [100000, 190000]]}}]}
+    """
+  stdout = """
+    Channel      Spend     Return
+    Radio    40,000.00  90,000.00
+    Print         0.00       0.00  dropped
+    TV            0.00       0.00  dropped
+    Unspent       0.00
+    Total    40,000.00  90,000.00
+
+    Optimal, within the tolerance of 0.01%.
+    No split returns more than 90,000.00, so at most 0.00 (0%) is left to gain.
+
+    Dropped channel  Worthwhile at  Would get
+    TV                   40,010.00      10.00
+    Print               121,000.00  51,000.00
+
+    """
+  with_tool(() => {
+    expect run_command("-", input: input) == CommandResult { stdout }
+  })
+}
+
+test "a small channel isn't funded with money that a large one would earn more on" with scenarios {
+  input = """
+    \{"budget": 20000000, "channels": [
+      \{"name": "TV",
+       "curve": \{"type": "hill", "saturation": 1e8, "half_spend": 20000000, "steepness": 3}},
+      \{"name": "Flyers", "min_buy": 500,
+       "curve": \{"type": "logistic", "saturation": 3000, "midpoint": 1000, "width": 100}}]}
+    """
+  with_tool(() => {
+    for options in ["", " --round 100"] {
+      rows = rows_under(run_command("- --up-to 0{options}", input: input).stdout, "Channel")
+      expect rows[0][1] == "20000000.00" and rows[1][1] == "0.00"
+    }
+  })
+}
