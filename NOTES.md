@@ -22,6 +22,8 @@
 9. Every return, surplus and total that I'm shown is that of the spends beside it.
 10. With `--round`, no split in the same multiples beats mine by more than the tolerance, unless I'm
     told that the search gave up.
+11. No channel is funded with money that would all earn more in one other channel that can take it,
+    whatever the options. A gain of up to two millionths doesn't count, as rounding can make one.
 
 ## Other rules
 - Without `--round`, money stays unspent if the limits leave it nowhere to go, or if it would add less

@@ -9,6 +9,7 @@ import ./pricing { is_possible }
 import ./rounding { rounded }
 import ./search { Effort, Findings, Tolerance, is_close_enough }
 import ./split { Split }
+import ./strays { has_no_strays }
 
 // `earnings` has each channel's return, and `total` is their sum. The bound is on `surplus`, which
 // is the total less the hurdle times all that's spent.
@@ -35,6 +36,7 @@ pub data Totals { total: Int, surplus: Int }
 pub fn best(campaign: Campaign, effort: Effort) -> Plan {
   claim result.split.is_valid_for(campaign)
   claim if campaign.step is none { is_well_spent(campaign, result.split.spends) }
+  claim has_no_strays(campaign, result.split.spends)
   claim result.total == result.earnings.sum() and result.earnings.size == campaign.channels.size
   claim every i in 0..campaign.channels.size {
     result.earnings[i] == campaign.channels[i].curve.response(result.split.spends[i])

@@ -377,3 +377,24 @@ test "searches that didn't run out give the same rounded split with more nodes" 
     expect split == best(campaign, Effort { ..effort, max_nodes: 2_000 }).split
   }
 }
+
+test "no channel's money would all earn more in another, rounded or not" (seed: u64) {
+  var rng = random.new(seed)
+  for _ in 0..8 {
+    next = u64(rng.below(1 << 60))
+    drawn = varied_campaign(next, of_any_size(edit rng, max_cents))
+    hurdled = if rng.below(2) == 0 { with_hurdle(drawn, next) } else { drawn }
+    campaign = if rng.below(2) == 0 { with_step(hurdled, next) } else { hurdled }
+    plan = best(campaign, varied_effort(edit rng))
+    for from, spend in plan.split.spends {
+      for to in 0..campaign.channels.size {
+        var moved = copy plan.split.spends
+        moved[from] = 0
+        moved[to] += spend
+        if not keeps_the_rules(campaign, moved) { continue }
+        expect List.filled_by(moved.size, i => surplus_of(campaign, i, moved[i])).sum()
+          <= plan.surplus + 2
+      }
+    }
+  }
+}
