@@ -31,6 +31,8 @@
   rounding, by giving money back or by taking what's unspent. That counts dropped channels too,
   whatever the tolerance or node limit. What the search leaves over is offered first to the channel
   that would gain the most.
+- Money that breaks rule 11 goes to the channel where it earns the most, and on a tie to the one listed
+  first. The largest spends move first.
 - Breaking even is judged a channel at a time. Of two splits that fund different channels for the
   same surplus, either may be chosen.
 - If no channel beats the hurdle within its limits, spending nothing is optimal, with a bound of 0.
@@ -70,9 +72,9 @@
     to the one listed first. A channel is passed over if the amount would break its maximum or a
     group's limit, or leave it under its minimum buy. Once a Hill or logistic curve has been handed
     10,000 amounts, floating-point errors in its further gains may be overlooked.
-- If that split is optimal, it stands. Otherwise the splits in multiples are searched, and only a
-  better one replaces it. No channel then keeps money that it could give back at no loss of surplus, or
-  could gain from what's unspent.
+- If that split is optimal, it stands, unless money has to move for rule 11. Otherwise the splits in
+  multiples are searched, and only a better one replaces it. After a move or a search, no channel keeps
+  money that it could give back at no loss of surplus, or could gain from what's unspent.
 - That search has a node limit of its own, as large as the first one's. The JSON's `nodes` counts only
   the first. A worthwhile budget is rough if either ran out.
 - The bound is the unrounded split's. The gap, "optimal" and the exit code are the rounded split's. A

@@ -4,12 +4,13 @@ import ./campaign { Campaign }
 import ./certificate { Certificate }
 import ./leftover { is_well_spent }
 import ./outline
+import ./polish { settled }
 import ./polyline { Polyline }
 import ./pricing { is_possible }
 import ./rounding { rounded }
 import ./search { Effort, Findings, Tolerance, is_close_enough }
 import ./split { Split }
-import ./strays { has_no_strays }
+import ./strays { has_no_strays, rehomed }
 
 // `earnings` has each channel's return, and `total` is their sum. The bound is on `surplus`, which
 // is the total less the hurdle times all that's spent.
@@ -172,14 +173,23 @@ fn booked(
   effort: Effort,
 ) -> Booking {
   proved require campaign.step == step and found.split.is_valid_for(campaign.unrounded())
+  claim has_no_strays(campaign, result.split.spends)
 
-  split = rounded(campaign.unrounded(), found.split, step)
-  Totals { total, surplus } = totals_of(campaign, split)
-  if is_close_enough(bound - surplus, total, effort.tolerance) {
-    return Booking { split, ran_out: found.ran_out }
+  simple = rounded(campaign.unrounded(), found.split, step)
+  if totals_of(campaign, simple).are_close_to(bound, effort.tolerance) {
+    split = if rehomed(campaign, simple) is some(spends) {
+      settled(campaign, spends)
+    } else {
+      simple
+    }
+
+    // Settling can give back some of the return that the tolerance is a share of.
+    if totals_of(campaign, split).are_close_to(bound, effort.tolerance) {
+      return Booking { split, ran_out: found.ran_out }
+    }
   }
 
-  better = search.run(campaign, outlines_for(campaign, effort.tolerance), effort, start: split)
+  better = search.run(campaign, outlines_for(campaign, effort.tolerance), effort, start: simple)
   Booking {
     split: better.split,
     ran_out: found.ran_out or better.ran_out,
@@ -189,6 +199,10 @@ fn booked(
 
 fn totals_of(campaign: Campaign, split: Split) -> Totals {
   Totals { total: split.responses(campaign).sum(), surplus: Int(split.surpluses(campaign).sum()) }
+}
+
+fn Totals.are_close_to(self, bound: Int, tolerance: Tolerance) -> Bool {
+  is_close_enough(bound - @surplus, @total, tolerance)
 }
 
 pub fn Plan.gap(self) -> Int { @bound - @surplus }

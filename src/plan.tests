@@ -350,7 +350,9 @@ test "simple rounding stands if it's optimal or as good, and is never better" (s
   Totals { total, surplus } = totals_of(campaign, simple)
   plan = best(campaign, effort)
   expect plan.surplus >= surplus
-  if is_close_enough(plan.bound - surplus, total, effort.tolerance) { expect plan.split == simple }
+  if is_close_enough(plan.bound - surplus, total, effort.tolerance) {
+    expect plan.is_optimal and (plan.split == simple) == (rehomed(campaign, simple) is none)
+  }
 
   // In a tie, it only gives back money that earns nothing.
   if plan.surplus == surplus {

@@ -7,29 +7,49 @@ import ./leftover { is_well_spent, topped_up }
 import ./polyline { Point }
 import ./relaxation { Relaxation }
 import ./split { Split }
+import ./strays { has_no_strays, rehomed }
 
 // `spends` has to keep the campaign's rules.
 pub fn polished(campaign: Campaign, spends: [Int]) -> Split {
   claim result.is_valid_for(campaign) and is_well_spent(campaign, result.spends)
+  claim has_no_strays(campaign, result.spends)
 
-  climbed = climb(campaign, spends)
+  settled(campaign, climb(campaign, spends))
+}
 
-  // Money that adds nothing to the surplus is given back.
-  var wishes = List.filled_by(
-    climbed.size,
-    i => Int(campaign.channels[i].best_spend(climbed[i], campaign.rate(), campaign.unit())),
-  )
+// Moves money until none is idle, left over or stray. `spends` has to keep the campaign's rules.
+pub fn settled(campaign: Campaign, spends: [Int]) -> Split {
+  claim result.is_valid_for(campaign) and is_well_spent(campaign, result.spends)
+  claim has_no_strays(campaign, result.spends)
 
-  // The second round seldom finds anything to add.
-  var previous_total: i128 = -1
+  // The second round seldom finds anything to move.
+  var wishes = trimmed(campaign, spends), previous_total: i128 = -1
   loop {
     favor_earlier_twins(campaign.channels, edit wishes)
     split = Split.fit(campaign, wishes)
     total = split.surpluses(campaign).sum()
-    if total <= previous_total { panic("topping up didn't raise the surplus") }
+    if total <= previous_total { panic("moving money didn't raise the surplus") }
     previous_total = total
-    wishes = topped_up(campaign, split) else return split
+    wishes =
+      topped_up(campaign, split) else trimmed(campaign, rehomed(campaign, split) else return split)
   }
+}
+
+// Gives back the money that adds nothing to the surplus.
+fn trimmed(campaign: Campaign, spends: [Int]) -> List<Int> {
+  rate = campaign.rate()
+  List.filled_by(spends.size, i => {
+    channel = campaign.channels[i]
+    best = channel.best_spend(spends[i], rate, campaign.unit())
+
+    // Floating-point errors in a huge return can put a formula's peak below the spend's own
+    // surplus.
+    if channel.curve.surplus(best, rate) < channel.curve.surplus(spends[i], rate) {
+      spends[i]
+    } else {
+      Int(best)
+    }
+  })
 }
 
 // Among identical channels, those listed first get the most. If that were left to chance, one would

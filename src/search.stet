@@ -10,6 +10,7 @@ import ./polyline { Point, Polyline }
 import ./pricing { Prices, Range }
 import ./relaxation { Position, Relaxation }
 import ./split { Split }
+import ./strays { has_no_strays }
 
 // The tolerance is a percentage of the return that was found.
 pub type Tolerance = Decimal(4) where 0 <= it <= 100
@@ -52,6 +53,7 @@ pub fn run(
   start: Split? = none,
 ) -> Findings {
   claim result.split.is_valid_for(campaign) and is_well_spent(campaign, result.split.spends)
+  claim has_no_strays(campaign, result.split.spends)
 
   var search = Search {
     campaign,

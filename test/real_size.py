@@ -80,6 +80,24 @@ def check_unspent(campaign, spends, unspent, step):
                 assert surplus(campaign, channel, other) < limit, channel
 
 
+def check_strays(campaign, spends):
+    """No channel's money would all earn more in another. Of thousands, only some are tried."""
+    rooms = [(set(group["channels"]), group["limit"] - sum(spends[name] for name in group["channels"]))
+             for group in campaign["groups"]]
+    funded = [channel for channel in campaign["channels"] if spends[channel["name"]] > 0]
+    for giver in sorted(funded, key=lambda channel: spends[channel["name"]])[:10]:
+        amount = spends[giver["name"]]
+        for taker in campaign["channels"]:
+            spend = spends[taker["name"]]
+            if taker is giver or not is_allowed(taker, spend + amount):
+                continue
+            gain = surplus(campaign, taker, spend + amount) - surplus(campaign, taker, spend)
+            assert gain < surplus(campaign, giver, amount) + 5e-6 or any(
+                taker["name"] in members and giver["name"] not in members and room < amount
+                for members, room in rooms
+            ), (giver, taker)
+
+
 def check_hurdle(campaign, report):
     hurdle = report["hurdle"]
     assert hurdle == Decimal(str(campaign["hurdle"]))
@@ -119,6 +137,7 @@ def run(campaign, *options, tolerance="0.01"):
     assert 0 <= report["bound"] - report.get("surplus", report["return"]) == report["gap"]
     assert report["optimal"] == (report["gap"] <= report["return"] * Decimal(tolerance) / 100)
     check_unspent(campaign, spends, report["unspent"], step)
+    check_strays(campaign, spends)
     if "hurdle" in campaign:
         check_hurdle(campaign, report)
     return report, spends
