@@ -983,3 +983,52 @@ test "a small channel isn't funded with money that a large one would earn more o
     }
   })
 }
+
+test "the look goes on until a curve of points has earned all that it can" with scenarios {
+  input = """
+    \{"budget": 5000, "channels": [
+      \{"name": "TV", "curve": \{"type": "points", "points": [[1000000, 5000000]]}},
+      \{"name": "Radio", "curve": \{"type": "points", "points": [[5000, 20000]]}}]}
+    """
+  stdout = """
+    Channel     Spend     Return
+    TV       5,000.00  25,000.00
+    Radio        0.00       0.00  dropped
+    Unspent      0.00
+    Total    5,000.00  25,000.00
+
+    Optimal, within the tolerance of 0.01%.
+    No split returns more than 25,000.00, so at most 0.00 (0%) is left to gain.
+
+    Dropped channel  Worthwhile at  Would get
+    Radio             1,001,000.00   1,000.00
+
+    """
+  with_tool(() => {
+    expect run_command("-", input: input) == CommandResult { stdout }
+  })
+}
+
+test "the look goes on until each channel can have a multiple" with scenarios {
+  input = """
+    \{"budget": 1000, "channels": [
+      \{"name": "Flyers", "curve": \{"type": "points", "points": [[1000, 5000]]}}]}
+    """
+  stdout = """
+    Channel     Spend    Return
+    Flyers       0.00  0.000000  dropped
+    Unspent  1,000.00
+    Total    1,000.00  0.000000
+
+    Spends are rounded to multiples of 5,000.00.
+    Not shown to be within the tolerance of 0.01%: the rest of the gap is rounding.
+    No split returns more than 5,000.000000, so at most 5,000.000000 is left to gain.
+
+    Dropped channel  Worthwhile at  Would get
+    Flyers                5,000.00   5,000.00
+
+    """
+  with_tool(() => {
+    expect run_command("--round 5000 -", input: input) == CommandResult { exit_code: 1, stdout }
+  })
+}
