@@ -196,3 +196,20 @@ test "with rounding, a channel is worthwhile only once the budget covers a multi
   expect thresholds_of(campaign, exact)
     == [entering(0, 300, 300), Threshold { channel: 1, outlook: :not_up_to(560) }]
 }
+
+test "with curves of points, no budget beyond the look's end does better, rounded or not" (
+  seed: u64,
+) {
+  var rng = random.new(seed)
+  scale = of_any_size(edit rng, max_cents / 100)
+  drawn = with_and_without_hurdle(varied_campaign(seed, scale), seed)
+
+  // Without groups, only the budget can keep a channel from its best spend.
+  channels = drawn.channels
+    .filter(each_channel => each_channel.curve is :points(_))
+    .map(each_channel => Channel { ..each_channel, groups: [] })
+  step = of_any_size(edit rng, 2 * scale)
+  campaign = Campaign { ..drawn, channels, groups: [], step: each(none, step) }
+  at_end = plan.best(Campaign { ..campaign, budget: default_horizon(campaign) }, exact)
+  expect at_end.surplus == plan.best(Campaign { ..campaign, budget: max_cents }, exact).surplus
+}
