@@ -56,9 +56,9 @@
 - A worthwhile budget is the first above the given one that's found to fund the channel, rounded up to
   four significant digits. It's only as sharp as the tolerance, and the channel may be dropped again
   at a higher budget. It's `--up-to` itself, unrounded, if that's the first to fund the channel.
-- Without `--up-to`, the look ends at the budget plus enough to earn 99% of what each channel can,
-  or to reach its greatest surplus if it only beats the hurdle beyond that. An `--up-to` that isn't
-  above the budget skips the look.
+- Without `--up-to`, the look ends at the budget plus enough for each channel to earn all that it can
+  on a curve of points. On a Hill or logistic curve that's 99%, or its greatest surplus if it only
+  beats the hurdle beyond that. An `--up-to` that isn't above the budget skips the look.
 - The exit code is about the split alone, and rough thresholds don't change it.
 
 ### Rounding
@@ -80,5 +80,5 @@
 - The bound is the unrounded split's. The gap, "optimal" and the exit code are the rounded split's. A
   gap is put down to rounding, unless either search missed the tolerance for another reason.
 - Worthwhile budgets are those at which the rounded split funds the channel, and needn't be multiples
-  themselves. Where the look ends, and the reasons for "never", take no account of the amount, so a
-  channel whose limits allow no multiple is "none found".
+  themselves. Each channel's part of where the look ends goes up to a multiple. The reasons for "never"
+  take no account of the amount, so a channel whose limits allow no multiple is "none found".

@@ -55,16 +55,19 @@ const entry_digits = 4
 // How many steps up are tried at once, to share them among the cores.
 const steps_per_round = 16
 
-// Returns a budget with enough more in it to buy 99% of all that every channel could earn. A
-// channel that only beats the hurdle beyond that counts as far as its peak.
+// Returns a budget with enough more in it to buy all that every channel could earn, or 99% for a
+// formula, which never stops rising. A channel that only beats the hurdle beyond that counts as far
+// as its peak.
 pub fn default_horizon(campaign: Campaign) -> Cents {
   unlimited = Campaign { ..campaign, budget: max_cents }
   extra = campaign.channels.sum(channel => {
     reach = unlimited.reach(channel)
     most = channel.curve.response(reach)
-    enough = channel.least_spend_for(most - most / 100, reach, rate: 0)
+    target = if channel.curve is :points(_) { Int(most) } else { most - most / 100 }
+    enough = channel.least_spend_for(target, reach, rate: 0)
     pays = channel.curve.surplus(enough, campaign.rate()) > 0
-    i128(if pays { enough } else { max(enough, channel.peak(reach, campaign.rate())) })
+    part = if pays { enough } else { max(enough, channel.peak(reach, campaign.rate())) }
+    i128(part.round_up(campaign.unit()))
   })
 
   rounded_up(Int(min(campaign.budget + extra, max_cents)))

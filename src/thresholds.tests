@@ -94,6 +94,10 @@ test "by default the look reaches a channel that only beats the hurdle in its la
   channels: List<Channel> = [channel(points([(50_000, 0), (100_000, 200_100)]))]
   expect thresholds_of(Campaign { budget: 0, channels, groups: [], hurdle: 0.0002 }, usual)
     == [entering(0, 99_960, 99_960)]
+
+  s_curve = Channel { ..channel(hill(1_000_500, 200_000, 2.0)), max_spend: 100_000 }
+  expect default_horizon(Campaign { budget: 0, channels: [s_curve], groups: [], hurdle: 0.0002 })
+    == 100_000
 }
 
 test "a threshold is rough if a search on the way to it ran out" {
@@ -118,15 +122,19 @@ test "a threshold just past a power of ten has four significant digits too" {
   expect thresholds_of(campaign, usual) == [entering(0, rounded, cost)]
 }
 
-test "by default the look goes far enough to earn 99% of what each channel can" {
+test "by default the look goes far enough to earn all that points can, and 99% of a formula" {
   line = channel(points([(10_000, 10_000)]))
   channels: List<Channel> = [
     line,
     Channel { ..line, max_spend: 2_000 },
     Channel { ..line, groups: [0] },
+    channel(hill(1_000_000, 100, 1.0)),
   ]
-  expect default_horizon(Campaign { budget: 130, channels, groups: [group(1_000)] })
-    == 130 + 9_900 + 1_980 + 990
+
+  campaign = Campaign { budget: 100, channels, groups: [group(1_000)] }
+  expect default_horizon(campaign) == 100 + 10_000 + 2_000 + 1_000 + 9_900
+  expect default_horizon(Campaign { ..campaign, step: 3_000 })
+    == 100 + 12_000 + 3_000 + 3_000 + 12_000
 }
 
 test "the scan reaches the largest budget" {
@@ -194,7 +202,7 @@ test "with rounding, a channel is worthwhile only once the budget covers a multi
   channels: List<Channel> = [lump(250, 900), Channel { ..lump(50, 5), max_spend: 99 }]
   campaign = Campaign { budget: 260, channels, groups: [], step: 100 }
   expect thresholds_of(campaign, exact)
-    == [entering(0, 300, 300), Threshold { channel: 1, outlook: :not_up_to(560) }]
+    == [entering(0, 300, 300), Threshold { channel: 1, outlook: :not_up_to(660) }]
 }
 
 test "with curves of points, no budget beyond the look's end does better, rounded or not" (
