@@ -400,3 +400,12 @@ test "no channel's money would all earn more in another, rounded or not" (seed: 
     }
   }
 }
+
+test "5,000 identical stores take only a few nodes" {
+  channels = List.filled(5_000, channel(hill(30_000_000_000, 1_000_000, 1.0), min_buy: 1_000_000))
+  plan = best(
+    Campaign { budget: 3_000_500_000, channels, groups: [] },
+    Effort { ..usual, max_nodes: 20 },
+  )
+  expect plan.is_optimal and not plan.ran_out and plan.total / 10_000 == 4_500_374_968
+}

@@ -115,10 +115,10 @@ def check_hurdle(campaign, report):
         assert abs(slope - float(row["marginal"])) < 0.000051, row
 
 
-def run(campaign, *options, tolerance="0.01"):
+def run(campaign, *options, tolerance="0.01", timeout=None):
     done = subprocess.run(
         [os.environ["PROGRAM"], "-", "--json", "--tolerance", tolerance, *options],
-        input=json.dumps(campaign), stdout=subprocess.PIPE, text=True,
+        input=json.dumps(campaign), stdout=subprocess.PIPE, text=True, timeout=timeout,
     )
     report = json.loads(done.stdout, parse_float=Decimal)
     spends = {row["name"]: row["spend"] for row in report["channels"]}
@@ -244,3 +244,12 @@ groups = [
 ]
 report, _ = run({"budget": 2_000_000, "channels": channels, "groups": groups}, "--max-nodes", "1")
 assert report["bound"] == 1_000_000
+
+# Identical stores take seconds, with or without their worthwhile budgets. The limit leaves room
+# for a slow machine.
+for count, budget, options in [(5_000, 30_005_000, ["--up-to", "0"]), (300, 1_805_000, [])]:
+    curve = {"type": "hill", "saturation": 30_000, "half_spend": 10_000, "steepness": 1}
+    channels = [{"name": f"store {i}", "curve": curve, "min_buy": 10_000, "max_spend": 10**12}
+                for i in range(count)]
+    report, _ = run({"budget": budget, "channels": channels, "groups": []}, *options, timeout=40)
+    assert all(row["outlook"] == "enters" and not row["rough"] for row in report["thresholds"])
