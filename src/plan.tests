@@ -5,7 +5,7 @@ import ./curve { Formula }
 import ./samples {
   best_by_brute_force, channel, group, hill, keeps_the_rules, lopsided_campaign, most_for,
   of_any_size, points, small_campaign, varied_campaign, varied_effort, surplus_of,
-  with_and_without_hurdle, with_hurdle, with_step,
+  with_and_without_hurdle, with_hurdle, with_step, varied_curve,
 }
 
 const usual = Effort { tolerance: 0.01, max_nodes: 100_000 }
@@ -408,4 +408,20 @@ test "5,000 identical stores take only a few nodes" {
     Effort { ..usual, max_nodes: 20 },
   )
   expect plan.is_optimal and not plan.ran_out and plan.total / 10_000 == 4_500_374_968
+}
+
+// A cut keeps a 32nd of its range from the ends, so up to 32 channels may still be taken singly.
+test "however many identical channels there are, of any kind, 400 nodes are enough" (seed: u64) {
+  var rng = random.new(seed)
+  count = 500 + rng.below(300)
+  size = 10_000 * of_any_size(edit rng, 10_000)
+
+  // Each returns at least 1,000, so that no gap is down to whole millionths.
+  curve = varied_curve(edit rng, size, 1_000_000_000 * of_any_size(edit rng, 1_000))
+  channels = List.filled(count, channel(curve, [1, size, 1 + rng.below(size)][rng.below(3)]))
+  campaign = with_and_without_hurdle(
+    Campaign { budget: rng.below(count * size), channels, groups: [] },
+    seed,
+  )
+  expect not best(campaign, Effort { ..usual, max_nodes: 400 }).ran_out
 }

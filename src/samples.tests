@@ -122,7 +122,7 @@ pub fn varied_campaign(seed: u64, scale: Int) -> Campaign {
   Campaign { budget: rng.below(scale + 1), channels, groups }
 }
 
-fn varied_curve(edit rng: random.Rng, spend: Int, saturation: Int) -> Curve {
+pub fn varied_curve(edit rng: random.Rng, spend: Int, saturation: Int) -> Curve {
   match rng.below(7) {
     0 | 1 => hill(saturation, spend, 0.5 + 5.0 * rng.float())
     2 => hill(saturation, spend, 0.001 * F64(1e6).pow(rng.float()))
