@@ -7,9 +7,10 @@ import ./pricing { Prices, Range, is_possible, is_within }
 
 // Divides the splits by whether a channel's spend is at most `threshold`.
 //
-// `twins` are channels that could trade places with that one. A split with a twin above the
-// threshold has a mirror image on the upper side, so the lower side holds the twins down as well.
-// Without that, the search would try every choice of which among identical channels to fund.
+// `twins` are channels that could trade places with that one. Every split has a mirror image in
+// which the twins above the threshold come first. So the upper side raises the earlier twins as
+// well, and the lower side holds the later ones down, which makes it a cut on how many are above.
+// Without that, the search would take identical channels one at a time.
 pub data Cut { channel: Size, threshold: Cents, twins: List<Size> = [] }
 pub type Side = below | above
 
@@ -69,9 +70,17 @@ pub fn Cut.narrow(self, side: Side, campaign: Campaign, edit ranges: List<Range>
     :below => {
       high = if @threshold < min_buy { 0 } else { @threshold }
       ranges[@channel].high = high
-      for twin in @twins { ranges[twin].high = high }
+      for twin in @twins {
+        if twin > @channel { ranges[twin].high = high }
+      }
     }
-    :above => ranges[@channel].low = max(@threshold + 1, min_buy).round_up(campaign.unit())
+    :above => {
+      low = max(@threshold + 1, min_buy).round_up(campaign.unit())
+      ranges[@channel].low = low
+      for twin in @twins {
+        if twin < @channel { ranges[twin].low = low }
+      }
+    }
   }
 }
 
@@ -119,7 +128,7 @@ fn Certificate.bound_within(
           }
         }
       } by {
-        cut.loses_nothing(campaign, outlines, ranges, lower, upper, bound, spends, earnings)
+        cut.loses_nothing(campaign, outlines, ranges, lower, upper, bound, spends, earnings, 0)
       }
 
       bound
@@ -153,6 +162,10 @@ spec fn can_trade_places(
     and campaign.channels[i].groups == campaign.channels[j].groups
 }
 
+spec fn Cut.involves(self, i: Int) -> Bool {
+  i == @channel or any twin in @twins { twin == i }
+}
+
 // Says that `narrowed` is one side of `ranges`.
 spec fn Cut.has_side(
   self,
@@ -164,8 +177,8 @@ spec fn Cut.has_side(
   if @channel >= campaign.channels.size or narrowed.size != ranges.size { return false }
   min_buy = campaign.channels[@channel].min_buy
   every i in 0..ranges.size {
-    is_raised = side == :above and i == @channel
-    is_lowered = side == :below and (i == @channel or any twin in @twins { twin == i })
+    is_raised = side == :above and i <= @channel and @involves(i)
+    is_lowered = side == :below and i >= @channel and @involves(i)
     narrowed[i].low
         == (if is_raised {
           max(@threshold + 1, min_buy).round_up(campaign.unit())
@@ -183,7 +196,8 @@ spec fn Cut.has_side(
   }
 }
 
-// Every split is on one side of a cut, or has a mirror image that is.
+// Every split is on one side of a cut, or has a mirror image that is. This brings the twins that
+// are above the threshold to the front one at a time, and those before `next` are there already.
 proof fn Cut.loses_nothing(
   self,
   campaign: Campaign,
@@ -194,27 +208,41 @@ proof fn Cut.loses_nothing(
   bound: Int,
   spends: List<Int>,
   earnings: List<Int>,
+  next: Int,
 ) {
   require is_possible(campaign, outlines, spends, earnings) and is_within(ranges, spends)
+  require 0 <= next <= @channel + 1 and every i in 0..next {
+    if @involves(i) { spends[i] > @threshold }
+  }
+
   require every twin in @twins { can_trade_places(campaign, outlines, ranges, @channel, twin) }
   require @has_side(:below, campaign, ranges, lower) and is_bound(bound, campaign, outlines, lower)
   require @has_side(:above, campaign, ranges, upper) and is_bound(bound, campaign, outlines, upper)
   claim campaign.surplus(spends, earnings) <= bound
+  decreases @channel + 1 - next
 
-  if spends[@channel] > @threshold {
-    // The split itself is on the upper side.
+  if next > @channel {
+    // The channel and all its earlier twins are above the threshold.
     prove is_within(upper, spends)
-  } else if @twins.first_where(twin => spends[twin] > @threshold) is some(twin) {
-    mirror_is_possible(campaign, outlines, ranges, spends, earnings, @channel, twin)
-
-    // Trading places with that twin puts it on the upper side.
-    prove is_within(upper, spends.swapped(@channel, twin))
-
-    // So the upper side's bound covers it.
-    prove campaign.surplus(spends.swapped(@channel, twin), earnings.swapped(@channel, twin))
-      <= bound
+  } else if not @involves(next) or spends[next] > @threshold {
+    @loses_nothing(campaign, outlines, ranges, lower, upper, bound, spends, earnings, next + 1)
+  } else if (@twins + [@channel]).first_where(i => i >= @channel and spends[i] > @threshold)
+      is some(later) {
+    // A later twin is above the threshold, and can trade places with this one.
+    mirror_is_possible(campaign, outlines, ranges, spends, earnings, next, later)
+    @loses_nothing(
+      campaign,
+      outlines,
+      ranges,
+      lower,
+      upper,
+      bound,
+      spends.swapped(next, later),
+      earnings.swapped(next, later),
+      next + 1,
+    )
   } else {
-    // Neither the channel nor any twin is above the threshold.
+    // Neither the channel nor any later twin is above the threshold.
     prove is_within(lower, spends)
   }
 }

@@ -34,3 +34,14 @@ test "ranges that just fit aren't ruled out" {
   expect Prices.ruling_out(two_lumps(), [Range { low: 15, high: 15 }, Range { low: 0, high: 15 }])
     is none
 }
+
+test "a cut raises the earlier twins on its upper side, and holds the later ones down on its lower" {
+  campaign = Campaign { budget: 25, channels: List.filled(3, two_lumps().channels[0]), groups: [] }
+  (whole, dropped, funded) =
+    (Range { low: 0, high: 25 }, Range { low: 0, high: 0 }, Range { low: 10, high: 25 })
+  cut = Cut { channel: 1, threshold: 5, twins: [0, 2] }
+  var lower = full_ranges(campaign), upper = full_ranges(campaign)
+  cut.narrow(:below, campaign, edit lower)
+  cut.narrow(:above, campaign, edit upper)
+  expect lower == [whole, dropped, dropped] and upper == [funded, funded, whole]
+}

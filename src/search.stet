@@ -190,19 +190,26 @@ fn Search.update_envelopes(edit self, ranges: [Range]) {
 
 // Cuts the channel whose envelope promised the most that its real spend didn't deliver.
 fn Search.choose_cut(self, ranges: [Range], positions: [Position], spends: [Int]) -> Cut? {
-  var chosen: Cut? = none, largest_shortfall = @ignored_shortfall
+  var chosen: Size? = none, largest_shortfall = @ignored_shortfall
   for channel, range in ranges {
     if range.low == range.high { continue }
     delivered = Point { spend: spends[channel], height: @outlines[channel].at(spends[channel]) }
     shortfall = positions[channel].surplus - delivered.rough_surplus(@campaign.rate())
     if shortfall > largest_shortfall {
       largest_shortfall = shortfall
-      threshold = threshold_near(positions[channel].whole_spend(), range, @campaign.unit())
-      chosen = Cut { channel, threshold }
+      chosen = channel
     }
   }
 
-  chosen
+  worst = try chosen
+  threshold = threshold_near(positions[worst].whole_spend(), ranges[worst], @campaign.unit())
+
+  // Among its twins, the cut falls on the first after as many as are already above the threshold.
+  alike = List
+    .filled_by(ranges.size, i => Size(i))
+    .filter(i => i == worst or are_twins(@campaign, @outlines, ranges, worst, i))
+  rank = alike.count(i => i != worst and positions[i].whole_spend() > threshold)
+  Cut { channel: alike[rank], threshold }
 }
 
 // Stays away from the ends of the range. Cuts that shaved off a cent at a time would make the tree
