@@ -33,6 +33,14 @@ pub fn Campaign.usable(self, limit: Cents) -> Cents { limit / @unit() * @unit() 
 
 pub fn Campaign.unrounded(self) -> Campaign { Campaign { ..self, step: none } }
 
+// Says that two channels differ only in name.
+pub fn Channel.is_identical_to(self, other: Channel) -> Bool {
+  @min_buy == other.min_buy
+    and @max_spend == other.max_spend
+    and @curve == other.curve
+    and @groups == other.groups
+}
+
 // Returns a multiple of `step` up to `most` with the greatest surplus. That's 0 if none has a
 // positive one.
 pub fn Channel.peak(self, most: Cents, rate: Rate, step: PositiveCents = 1) -> Cents {

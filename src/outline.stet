@@ -29,7 +29,20 @@ pub fn of_channels(campaign: Campaign, error: F64) -> List<Polyline> {
     rate,
   }
 
-  campaign.channels.map(channel => of_channel(campaign, channel, allowance))
+  // Outlining a formula can take most of a split's time, so identical ones in a row share the work.
+  var outlines = List<Polyline>()
+  for i, channel in campaign.channels {
+    invariant outlines.size == i
+    invariant every j in 0..i { covers_points(outlines[j], campaign, campaign.channels[j]) }
+
+    is_repeat =
+      i > 0 and channel.curve is :smooth(_) and channel.is_identical_to(campaign.channels[i - 1])
+    outlines.push(
+      if is_repeat { copy outlines[i - 1] } else { of_channel(campaign, channel, allowance) }
+    )
+  }
+
+  outlines
 }
 
 // That a formula's outline covers it is only tested.

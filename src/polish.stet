@@ -55,16 +55,9 @@ fn trimmed(campaign: Campaign, spends: [Int]) -> List<Int> {
 // Among identical channels, those listed first get the most. If that were left to chance, one would
 // seem to become worthwhile just by trading places with another.
 fn favor_earlier_twins(channels: [Channel], edit spends: List<Int>) {
-  for i, a in channels {
+  for i, channel in channels {
     for j in i + 1..channels.size {
-      b = channels[j]
-      if spends[j] > spends[i]
-          and a.min_buy == b.min_buy
-          and a.max_spend == b.max_spend
-          and a.curve == b.curve
-          and a.groups == b.groups {
-        spends.swap(i, j)
-      }
+      if spends[j] > spends[i] and channel.is_identical_to(channels[j]) { spends.swap(i, j) }
     }
   }
 }
