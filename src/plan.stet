@@ -98,6 +98,20 @@ pub fn best(campaign: Campaign, effort: Effort) -> Plan {
     }
   }
 
+  // With only curves of points, that too rests on nothing that's just tested.
+  claim if campaign.step is not none
+      and not result.gave_up
+      and campaign.channels.all(channel => channel.curve is :points(_)) {
+    every spends: List<Int> {
+      every earnings: List<Int> {
+        if campaign.allows(spends) and campaign.earns(spends, earnings) {
+          (campaign.surplus(spends, earnings) - result.surplus) * 100 * 10_000
+            <= effort.tolerance.units * result.total
+        }
+      }
+    }
+  }
+
   free = campaign.unrounded()
   outlines = outlines_for(free, effort.tolerance)
   findings = search.run(free, outlines, effort)
@@ -105,6 +119,9 @@ pub fn best(campaign: Campaign, effort: Effort) -> Plan {
   booking = if campaign.step is some(step) {
     booked(campaign, step, findings, bound, effort)
   } else {
+    // With no step, the search was of this very campaign.
+    prove identical(free, campaign)
+    prove has_no_strays(campaign, findings.split.spends)
     Booking { split: findings.split, ran_out: findings.ran_out }
   }
 
@@ -116,21 +133,6 @@ pub fn best(campaign: Campaign, effort: Effort) -> Plan {
     certificate => certificate.bound(campaign, outlines_for(campaign, effort.tolerance))
   )
   if min(bound, rounded_bound else bound) < surplus { panic("an outline is below its curve") }
-
-  // A split's spends are all within reach, which is where the outlines cover the curves.
-  prove every spends: List<Int> {
-    every others: List<Int> {
-      if campaign.channels.all(channel => channel.curve is :points(_))
-          and free.allows(spends)
-          and campaign.earns(spends, others) {
-        is_possible(free, outlines, spends, others)
-      }
-    }
-  } by {
-    prove every i in 0..spends.size { outlines[i].covers(spends[i], others[i]) } by {
-      free.is_within_reach(spends, i)
-    }
-  }
 
   is_optimal = is_close_enough(bound - surplus, total, effort.tolerance)
   Plan {
@@ -213,6 +215,21 @@ fn outlines_for(campaign: Campaign, tolerance: Tolerance) -> List<Polyline> {
   claim result.size == campaign.channels.size
   claim every i in 0..result.size {
     outline.covers_points(result[i], campaign, campaign.channels[i])
+  }
+
+  // A split's spends are all within reach, which is where the outlines cover the curves.
+  claim every spends: List<Int> {
+    every earnings: List<Int> {
+      if campaign.channels.all(channel => channel.curve is :points(_))
+          and campaign.allows(spends)
+          and campaign.earns(spends, earnings) {
+        is_possible(campaign, result, spends, earnings)
+      }
+    }
+  } by {
+    prove every i in 0..spends.size { result[i].covers(spends[i], earnings[i]) } by {
+      campaign.is_within_reach(spends, i)
+    }
   }
 
   outline.of_channels(campaign, (F64(tolerance) / 100.0 / 2.0).clamp(5e-7, 1e-3))
