@@ -100,17 +100,15 @@ fn cause_of_gap(campaign: Campaign, plan: Plan, tolerance: Tolerance) -> Text {
   found = plan.unrounded else Totals { total: plan.total, surplus: plan.surplus }
   excused = if plan.ran_out { 0 } else { rounding_error(campaign, found.total) }
   is_rounding = is_close_enough(plan.bound - found.surplus - excused, found.total, tolerance)
+
+  // The search in multiples has the same errors, but has to own up even to those.
   rounded_gap = (plan.rounded_bound else plan.bound) - plan.surplus
+  unexplained = rounded_gap - rounding_error(campaign, plan.total)
   if is_rounding and not plan.gave_up {
     "the rest of the gap is rounding"
   } else if plan.ran_out {
     "the search reached --max-nodes"
-  } else if is_rounding
-      and is_close_enough(
-        rounded_gap - rounding_error(campaign, plan.total),
-        plan.total,
-        tolerance,
-      ) {
+  } else if is_rounding and is_close_enough(unexplained, plan.total, tolerance) {
     "the search gave up, as the rest of the gap is rounding"
   } else {
     "the search got stuck"

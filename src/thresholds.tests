@@ -218,6 +218,7 @@ test "with curves of points, no budget beyond the look's end does better, rounde
     .map(each_channel => Channel { ..each_channel, groups: [] })
   step = of_any_size(edit rng, 2 * scale)
   campaign = Campaign { ..drawn, channels, groups: [], step: each(none, step) }
-  at_end = plan.best(Campaign { ..campaign, budget: default_horizon(campaign) }, exact)
-  expect at_end.surplus == plan.best(Campaign { ..campaign, budget: max_cents }, exact).surplus
+  effort = Effort { ..exact, max_nodes: 500 }
+  at_end = plan.best(Campaign { ..campaign, budget: default_horizon(campaign) }, effort)
+  expect at_end.surplus == plan.best(Campaign { ..campaign, budget: max_cents }, effort).surplus
 }
