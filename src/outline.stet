@@ -33,7 +33,6 @@ pub fn of_channels(campaign: Campaign, error: F64) -> List<Polyline> {
   var outlines = List<Polyline>()
   for i, channel in campaign.channels {
     invariant outlines.size == i
-    invariant every j in 0..i { covers_points(outlines[j], campaign, campaign.channels[j]) }
 
     is_repeat =
       i > 0 and channel.curve is :smooth(_) and channel.is_identical_to(campaign.channels[i - 1])

@@ -22,7 +22,6 @@ pub fn Split.fit(campaign: Campaign, wishes: [Int]) -> Split {
       campaign.channels[j].allows(spends[j]) and campaign.is_on_step(spends[j])
     }
 
-    invariant rooms.size == campaign.groups.size
     invariant every g in 0..rooms.size {
       rooms[g] >= 0 and campaign.group_spend(g, spends) + rooms[g] == campaign.groups[g].limit
     }

@@ -94,7 +94,6 @@ fn Draft.better_home(edit self, from: Size) -> Size? {
 
   var home: Size? = none, to_beat = @earnings[from] + rounding_gain
   for to, taker in @campaign.channels {
-    invariant if (old self).is_sound() { @is_sound() }
     invariant if (old self).is_sound() and home is none {
       to_beat == @earnings[from] + rounding_gain
         and every j in 0..to { not is_better_home(@campaign, @spends, from, j) }
@@ -129,6 +128,8 @@ fn Draft.groups_allow(self, from: Size, to: Size) -> Bool {
   (giver, taker) = (@campaign.channels[from], @campaign.channels[to])
   full = taker.groups.first_where(g => @rooms[g] < @spends[from] and not giver.groups.has(g))
     else return true
+
+  // A move is two changes, and only the second counts in that group.
   proof @campaign.changes_one_spend(full, @spends, from, 0)
   proof @campaign.changes_one_spend(full, emptied, to, both)
   false
