@@ -1,10 +1,5 @@
 # Notes
 
-## Open questions
-- With `--round`, may a split that stands keep money that earns nothing? The ticket says both that
-  simple rounding stands if it's optimal or ties, and that money which raises no surplus stays
-  unspent. For now an optimal one keeps that money, and one that only ties gives it back.
-
 ## Rules that must always hold
 1. My allocations and my unspent money add up to my budget, to the cent.
 2. Each channel gets either nothing or at least its minimum buy, and never more than its maximum.
