@@ -94,6 +94,22 @@ test "bad input is refused" with scenarios {
   })
 }
 
+test "a group can't list a channel that the campaign lacks" with scenarios {
+  input = """
+    \{"budget": 1500, "channels": [
+      \{"name": "Cinema", "min_buy": 1000,
+       "curve": \{"type": "points", "points": [[1000, 3000]]}},
+      \{"name": "Posters", "min_buy": 1000,
+       "curve": \{"type": "points", "points": [[1000, 2000]]}}],
+     "groups": [
+      \{"name": "Street", "limit": 1200, "channels": ["Posters", "Flyers"]}]}
+    """
+  stderr = "splitter: group \"Street\": there's no channel named \"Flyers\"\n"
+  with_tool(() => {
+    expect run_command("-", input: input) == CommandResult { exit_code: 2, stderr }
+  })
+}
+
 test "a reader that goes away ends the tool with 141" with scenarios {
   with_tool(() => {
     process = start_command("lumps")

@@ -215,6 +215,48 @@ test "a channel that's rounded to nothing is dropped" with scenarios {
   })
 }
 
+// Print earns nothing more from 10,000 to 20,000.
+const plateau = """
+  \{"budget": 20500, "channels": [
+    \{"name": "Print",
+     "curve": \{"type": "points", "points": [[10000, 30000], [20000, 30000], [20500, 30001]]}}]}
+  """
+
+test "an optimal simple rounding may keep money that earns nothing" with scenarios {
+  stdout = """
+    Channel      Spend     Return
+    Print    20,000.00  30,000.00
+    Unspent     500.00
+    Total    20,500.00  30,000.00
+
+    Spends are rounded to multiples of 1,000.00.
+    Optimal, within the tolerance of 0.01%.
+    No split returns more than 30,001.00, so at most 1.00 (0.0034%) is left to gain.
+
+    """
+  with_tool(() => {
+    expect run_command("--round 1000 -", input: plateau) == CommandResult { stdout }
+  })
+}
+
+test "a simple rounding that isn't optimal gives that money back" with scenarios {
+  stdout = """
+    Channel      Spend     Return
+    Print    10,000.00  30,000.00
+    Unspent  10,500.00
+    Total    20,500.00  30,000.00
+
+    Spends are rounded to multiples of 1,000.00.
+    Not shown to be within the tolerance of 0%: the rest of the gap is rounding.
+    No split returns more than 30,001.00, so at most 1.00 (0.0034%) is left to gain.
+
+    """
+  with_tool(() => {
+    expect run_command("--round 1000 --tolerance 0 -", input: plateau)
+      == CommandResult { exit_code: 1, stdout }
+  })
+}
+
 // The search in multiples
 
 test "a spend goes up to a multiple at another channel's expense, if that pays" with scenarios {
@@ -366,6 +408,48 @@ test "both reports say if the search in multiples gave up" with scenarios {
       and cut_short.stdout.contains("%: the search reached --max-nodes.")
     expect run_command("{command} --max-nodes 1 --json", input: input).stdout
       .contains(`"gave_up": true`)
+  })
+}
+
+test "the JSON of a search in multiples that gave up has the bound on all splits" with scenarios {
+  input = """
+    \{"budget": 5000, "channels": [
+      \{"name": "TV", "min_buy": 2500, "curve": \{"type": "points", "points": [[2500, 9000]]}},
+      \{"name": "Radio", "min_buy": 2500,
+       "curve": \{"type": "points", "points": [[2500, 8000]]}}]}
+    """
+  stdout = """
+    \{
+      "budget": 5000.00,
+      "round": 1000.00,
+      "unspent": 2000.00,
+      "return": 9000.000000,
+      "bound": 17000.000000,
+      "gap": 8000.000000,
+      "tolerance_percent": 0.0100,
+      "optimal": false,
+      "gave_up": true,
+      "nodes": 1,
+      "channels": [
+        \{
+          "name": "TV",
+          "spend": 3000.00,
+          "return": 9000.000000
+        },
+        \{
+          "name": "Radio",
+          "spend": 0.00,
+          "return": 0.000000
+        }
+      ],
+      "groups": [],
+      "thresholds": []
+    }
+
+    """
+  with_tool(() => {
+    expect run_command("--round 1000 --max-nodes 1 --up-to 0 --json -", input: input)
+      == CommandResult { exit_code: 1, stdout }
   })
 }
 

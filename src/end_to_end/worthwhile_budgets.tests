@@ -11,6 +11,97 @@ test "a channel that can never be funded is explained" with scenarios {
   })
 }
 
+test "with a budget of 0, the JSON lists when each channel enters" with scenarios {
+  input = """
+    \{"budget": 700, "channels": [
+      \{"name": "Print", "min_buy": 1000, "curve": \{"type": "points", "points": [[1000, 1500]]}},
+      \{"name": "Radio", "min_buy": 600, "curve": \{"type": "points", "points": [[600, 660]]}}]}
+    """
+  stdout = """
+    \{
+      "budget": 0.00,
+      "unspent": 0.00,
+      "return": 0.000000,
+      "bound": 0.000000,
+      "gap": 0.000000,
+      "tolerance_percent": 0.0100,
+      "optimal": true,
+      "nodes": 1,
+      "channels": [
+        \{
+          "name": "Print",
+          "spend": 0.00,
+          "return": 0.000000
+        },
+        \{
+          "name": "Radio",
+          "spend": 0.00,
+          "return": 0.000000
+        }
+      ],
+      "groups": [],
+      "thresholds": [
+        \{
+          "outlook": "enters",
+          "channel": "Radio",
+          "budget": 600.00,
+          "spend": 600.00,
+          "replaces": [],
+          "rough": false
+        },
+        \{
+          "outlook": "enters",
+          "channel": "Print",
+          "budget": 1000.00,
+          "spend": 1000.00,
+          "replaces": [
+            "Radio"
+          ],
+          "rough": false
+        }
+      ]
+    }
+
+    """
+  with_tool(() => {
+    expect run_command("--budget 0 --json -", input: input) == CommandResult { stdout }
+  })
+}
+
+test "identical channels become worthwhile in the order that they are listed" with scenarios {
+  input = """
+    \{"budget": 25000, "channels": [
+      \{"name": "North", "min_buy": 10000,
+       "curve": \{"type": "points", "points": [[10000, 25000]]}},
+      \{"name": "South", "min_buy": 10000,
+       "curve": \{"type": "points", "points": [[10000, 25000]]}},
+      \{"name": "East", "min_buy": 10000,
+       "curve": \{"type": "points", "points": [[10000, 25000]]}},
+      \{"name": "West", "min_buy": 10000,
+       "curve": \{"type": "points", "points": [[10000, 25000]]}}]}
+    """
+  stdout = """
+    Channel      Spend     Return
+    North    10,000.00  25,000.00  at its minimum buy
+    South    10,000.00  25,000.00  at its minimum buy
+    East          0.00       0.00  dropped
+    West          0.00       0.00  dropped
+    Unspent   5,000.00
+    Total    25,000.00  50,000.00
+
+    Optimal, within the tolerance of 0.01%.
+    No split returns more than 50,000.00, so at most 0.00 (0%) is left to gain.
+
+    Dropped channel  Worthwhile at  Would get
+    East                 30,000.00  10,000.00
+    West                 40,000.00  10,000.00
+
+    """
+  with_tool(() => {
+    expect run_command("-", input: input) == CommandResult { stdout }
+  })
+}
+
 test "a stray cent doesn't make a channel worthwhile" with scenarios {
   input = """
     \{"budget": 40000, "channels": [
