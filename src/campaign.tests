@@ -27,43 +27,30 @@ test "a Hill curve's best spend is where its slope meets the hurdle" {
   expect concave.best_spend(500_000, 10_000) == 500_000
 }
 
-test "the best spend is the cheapest with the greatest surplus, of every cent" (seed: u64) {
+test "the best spend is the cheapest with the greatest surplus, of every cent or every multiple" (
+  seed: u64,
+) {
   var rng = random.new(seed)
-  scale = of_any_size(edit rng, 1_000)
-  for each_channel in varied_campaign(seed, scale).channels {
-    (curve, most) = (each_channel.curve, rng.below(scale + 1))
-    rate = rate_near(edit rng, curve, scale)
-    var cheapest = 0, greatest = 0
-    for spend in each_channel.min_buy..=most {
-      surplus = curve.response(spend) - rate * spend
-      if surplus > greatest {
-        cheapest = spend
-        greatest = surplus
-      }
-    }
-
-    expect each_channel.best_spend(most, rate) == cheapest
-    expect each_channel.falls_short(most, rate)
-      == (rate > 0 and most >= each_channel.min_buy and greatest == 0)
-  }
-}
-
-test "the best multiple is the cheapest with the greatest surplus, of every multiple" (seed: u64) {
-  var rng = random.new(seed)
-  scale = of_any_size(edit rng, 100_000)
-  step = 1 + scale / of_any_size(edit rng, 200)
+  is_in_cents = each(true, false)
+  scale = of_any_size(edit rng, if is_in_cents { 1_000 } else { 100_000 })
+  step = if is_in_cents { 1 } else { 1 + scale / of_any_size(edit rng, 200) }
   for each_channel in varied_campaign(seed, scale).channels {
     (curve, most) = (each_channel.curve, rng.below(scale + 1))
     rate = rate_near(edit rng, curve, scale)
     var cheapest = 0, greatest = 0
     for count in 1..=most / step {
-      surplus = curve.response(count * step) - rate * count * step
-      if count * step >= each_channel.min_buy and surplus > greatest {
-        cheapest = count * step
+      spend = count * step
+      surplus = curve.response(spend) - rate * spend
+      if spend >= each_channel.min_buy and surplus > greatest {
+        cheapest = spend
         greatest = surplus
       }
     }
 
     expect each_channel.best_spend(most, rate, step) == cheapest
+    if is_in_cents {
+      expect each_channel.falls_short(most, rate)
+        == (rate > 0 and most >= each_channel.min_buy and greatest == 0)
+    }
   }
 }

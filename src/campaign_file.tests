@@ -1,5 +1,5 @@
 import random
-import ./samples { file_for, named, of_any_size, varied_campaign, with_and_without_hurdle }
+import ./samples { any_campaign, file_for, named }
 
 const sample: [u8] = embed "../test/data/every_field.json"
 
@@ -19,8 +19,7 @@ test "a campaign is read with its curves, limits and groups" {
 // The proofs are about the campaign that's read, so a slip here would get past all of them.
 test "any campaign is read as it was written" (seed: u64) {
   var rng = random.new(seed)
-  campaign =
-    named(with_and_without_hurdle(varied_campaign(seed, of_any_size(edit rng, max_cents)), seed))
+  campaign = named(any_campaign(edit rng, seed))
   expect parse(file_for(campaign)) == campaign
 }
 

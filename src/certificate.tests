@@ -1,13 +1,9 @@
 import ./outline
-import ./samples { channel, points }
+import ./samples { lump }
 
 // Either channel returns 100 for its minimum buy of 10, and the budget can't buy both.
 fn two_lumps() -> Campaign {
-  Campaign {
-    budget: 15,
-    channels: [channel(points([(10, 100)]), min_buy: 10), channel(points([(10, 90)]), min_buy: 10)],
-    groups: [],
-  }
+  Campaign { budget: 15, channels: [lump(10, 100), lump(10, 90)], groups: [] }
 }
 
 fn priced_at(price: Int) -> Node { :leaf(Prices { scale: 1, budget: price, groups: [] }) }

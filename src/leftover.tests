@@ -1,8 +1,4 @@
-import ./samples { channel, group, points }
-
-fn lump(cost: Int, earned: Int, groups: [Size] = []) -> Channel {
-  channel(points([(cost, earned)]), cost, groups)
-}
+import ./samples { channel, group, lump, points }
 
 fn top_up_from_nothing(campaign: Campaign) -> List<Int>? {
   topped_up(campaign, Split.fit(campaign, List.filled(campaign.channels.size, 0)))

@@ -3,7 +3,8 @@ import ./amounts { max_cents, max_micros }
 import ./campaign { Channel }
 import ./curve { Shape }
 import ./samples {
-  channel, group, hill, most_for, of_any_size, varied_campaign, with_and_without_hurdle,
+  any_campaign, channel, group, hill, most_for, of_any_size, varied_campaign,
+  with_and_without_hurdle,
 }
 
 fn one_channel(edit rng: random.Rng, scale: Int) -> Campaign {
@@ -84,7 +85,7 @@ test "under maximums and group limits, an outline covers each of its segments, a
   seed: u64,
 ) {
   var rng = random.new(seed)
-  campaign = with_and_without_hurdle(varied_campaign(seed, of_any_size(edit rng, max_cents)), seed)
+  campaign = any_campaign(edit rng, seed)
   outlines = of_channels(campaign, any_error(edit rng))
   for i, highest in highest_spends(campaign) {
     (line, curve) = (outlines[i], campaign.channels[i].curve)
@@ -160,7 +161,7 @@ test "an outline covers the rounding errors in a large return that breaks even" 
 
 test "with a step, an outline covers every multiple that its channel can get" (seed: u64) {
   var rng = random.new(seed)
-  drawn = with_and_without_hurdle(varied_campaign(seed, of_any_size(edit rng, max_cents)), seed)
+  drawn = any_campaign(edit rng, seed)
   step = 1 + drawn.budget / of_any_size(edit rng, 3_000)
   outlines = of_channels(Campaign { ..drawn, step }, any_error(edit rng))
   for i, highest in highest_spends(drawn) {

@@ -3,9 +3,9 @@ import ./amounts { max_cents }
 import ./campaign { Channel, Group }
 import ./curve { Formula }
 import ./samples {
-  best_by_brute_force, channel, group, hill, keeps_the_rules, lopsided_campaign, most_for,
-  of_any_size, points, small_campaign, varied_campaign, varied_effort, surplus_of,
-  with_and_without_hurdle, with_hurdle, with_step, varied_curve,
+  any_campaign, best_by_brute_force, channel, group, hill, keeps_the_rules, lopsided_campaign,
+  most_for, of_any_size, points, small_campaign, surplus_of, varied_campaign, varied_curve,
+  varied_effort, with_and_without_hurdle, with_hurdle, with_step,
 }
 
 const usual = Effort { tolerance: 0.01, max_nodes: 100_000 }
@@ -165,7 +165,7 @@ test "unspent money couldn't earn any channel more, whether it's funded or dropp
 // Rule 6 rests on this, since the look for thresholds gives each search fewer nodes than a run has.
 test "a search that didn't run out gives the same split with more nodes" (seed: u64) {
   var rng = random.new(seed)
-  campaign = with_and_without_hurdle(varied_campaign(seed, of_any_size(edit rng, max_cents)), seed)
+  campaign = any_campaign(edit rng, seed)
   effort = Effort { ..varied_effort(edit rng), max_nodes: 200 }
   full = best(campaign, effort)
   for max_nodes in [1, max(full.node_count - 1, 1), full.node_count, 1 + rng.below(200)] {
@@ -289,7 +289,7 @@ test "a small channel is optimal beside a large rival with a little less surplus
 
 test "a rounded plan keeps the rules, the order of identical channels and the bound" (seed: u64) {
   var rng = random.new(seed)
-  drawn = with_and_without_hurdle(varied_campaign(seed, of_any_size(edit rng, max_cents)), seed)
+  drawn = any_campaign(edit rng, seed)
   effort = varied_effort(edit rng)
   step = of_any_size(edit rng, max(drawn.budget, 1))
   plan = best(Campaign { ..drawn, step }, effort)

@@ -2,15 +2,13 @@ import random
 import ./amounts { max_cents }
 import ./campaign { Channel }
 import ./samples {
-  channel, group, hill, keeps_the_rules, of_any_size, points, surplus_of, varied_campaign,
+  channel, group, hill, keeps_the_rules, lump, of_any_size, points, surplus_of, varied_campaign,
   with_and_without_hurdle,
 }
 
 fn to_tens(campaign: Campaign, spends: [Int]) -> List<Int> {
   rounded(campaign, Split.fit(campaign, spends), 10).spends
 }
-
-fn lump(cost: Int, earned: Int) -> Channel { channel(points([(cost, earned)]), cost) }
 
 test "a spend goes down to a multiple, which may be nothing" {
   channels = List.filled(3, channel(points([(100, 100)])))

@@ -23,6 +23,11 @@ pub fn channel(curve: Curve, min_buy: Int = 1, groups: [Size] = []) -> Channel {
   Channel { name: "channel", curve, min_buy, max_spend: max_cents, groups: copy groups }
 }
 
+// Returns a channel that earns all it can at its minimum buy.
+pub fn lump(cost: Int, earned: Int, groups: [Size] = []) -> Channel {
+  channel(points([(cost, earned)]), cost, groups)
+}
+
 pub fn group(limit: Int) -> Group { Group { name: "group", limit } }
 
 // Returns up to four channels, in groups that may overlap, with a budget of a few cents.
@@ -154,6 +159,11 @@ pub fn with_hurdle(take campaign: Campaign, seed: u64) -> Campaign {
 // A test that calls this runs once each way.
 pub fn with_and_without_hurdle(campaign: Campaign, seed: u64) -> Campaign {
   if each(false, true) { with_hurdle(campaign, seed) } else { campaign }
+}
+
+// Returns a varied campaign at any scale. A test that calls this runs with and without a hurdle.
+pub fn any_campaign(edit rng: random.Rng, seed: u64) -> Campaign {
+  with_and_without_hurdle(varied_campaign(seed, of_any_size(edit rng, max_cents)), seed)
 }
 
 // Has a campaign's spends rounded, to anything from a thousandth of its budget to all of it.

@@ -1,7 +1,7 @@
 import random
 import ./samples {
-  best_by_brute_force, channel, group, hill, of_any_size, points, small_campaign, varied_campaign,
-  varied_effort, with_and_without_hurdle, with_hurdle, most_for, surplus_of, with_step,
+  best_by_brute_force, channel, group, hill, lump, most_for, of_any_size, points, small_campaign,
+  surplus_of, varied_campaign, varied_effort, with_and_without_hurdle, with_hurdle, with_step,
 }
 
 const exact = Effort { tolerance: 0, max_nodes: 100_000 }
@@ -9,10 +9,6 @@ const usual = Effort { tolerance: 0.01, max_nodes: 100_000 }
 
 fn thresholds_of(campaign: Campaign, effort: Effort) -> List<Threshold> {
   find(campaign, plan.best(campaign, effort), default_horizon(campaign), effort)
-}
-
-fn lump(cost: Int, earned: Int, groups: [Size] = []) -> Channel {
-  channel(points([(cost, earned)]), cost, groups)
 }
 
 fn entering(index: Size, budget: Int, spend: Int, take replaces: List<Size> = []) -> Threshold {

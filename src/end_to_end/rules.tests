@@ -7,8 +7,8 @@ import ../campaign { Campaign }
 import ../main { rows_under, with_tool }
 import ../plan
 import ../samples {
-  best_by_brute_force, file_for, keeps_the_rules, named, of_any_size, surplus_of, varied_campaign,
-  varied_effort, with_and_without_hurdle, with_step,
+  any_campaign, best_by_brute_force, file_for, keeps_the_rules, named, of_any_size, surplus_of,
+  varied_campaign, varied_effort, with_and_without_hurdle, with_step,
 }
 import ../search { Effort }
 
@@ -92,7 +92,7 @@ test "what's printed at any scale keeps the rules, and a finer search doesn't be
   seed: u64,
 ) with scenarios {
   var rng = random.new(seed)
-  campaign = with_and_without_hurdle(varied_campaign(seed, of_any_size(edit rng, max_cents)), seed)
+  campaign = any_campaign(edit rng, seed)
   effort = varied_effort(edit rng)
   (finer, _) = plan.best_split(campaign, Effort { tolerance: 0.0001, max_nodes: 1_000 })
   with_tool(() => expect_true_reports(campaign, effort, Int(finer.surpluses(campaign).sum())))
@@ -101,7 +101,7 @@ test "what's printed at any scale keeps the rules, and a finer search doesn't be
 test "what's printed of a rounded split keeps the rules, and is true of its spends" (seed: u64)
     with scenarios {
   var rng = random.new(seed)
-  campaign = with_and_without_hurdle(varied_campaign(seed, of_any_size(edit rng, max_cents)), seed)
+  campaign = any_campaign(edit rng, seed)
   effort = varied_effort(edit rng)
   unrounded = plan.best(campaign, effort)
   with_tool(() => expect_true_reports(with_step(campaign, seed), effort, unrounded.surplus))
