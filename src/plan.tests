@@ -10,6 +10,23 @@ import ./samples {
 
 const usual = Effort { tolerance: 0.01, max_nodes: 100_000 }
 
+// A rule is seldom put to the test by one campaign, so each run draws several.
+fn for_drawn_plans(seed: u64, check: fn(Campaign, Plan)) {
+  var rng = random.new(seed)
+  for _ in 0..8 {
+    campaign = varied_campaign(u64(rng.below(1 << 60)), of_any_size(edit rng, max_cents))
+    check(campaign, best(campaign, varied_effort(edit rng)))
+  }
+}
+
+// The best split, and its bound
+
+test "one of two channels is funded properly, rather than both thinly" {
+  curve = hill(1_000_000_000, 100_000, 4.0)
+  campaign = Campaign { budget: 150_000, channels: [channel(curve), channel(curve)], groups: [] }
+  expect best(campaign, usual).split.spends.sorted() == [0, 150_000]
+}
+
 test "with no tolerance, curves of points get the very best split" (seed: u64) {
   campaign = with_and_without_hurdle(small_campaign(seed, has_formulas: false), seed)
   plan = best(campaign, Effort { ..usual, tolerance: 0 })
@@ -27,6 +44,23 @@ test "any curves get a split within the tolerance of the best" (seed: u64) {
   expect plan.is_optimal and (highest - plan.surplus) * 10_000 <= plan.total
 }
 
+test "amounts of any size are solved, to within rounding" (seed: u64) {
+  campaign = with_and_without_hurdle(lopsided_campaign(seed), seed)
+  plan = best(campaign, usual)
+  expect keeps_the_rules(campaign, plan.split.spends) and not plan.ran_out
+  expect plan.is_optimal or plan.gap() <= 8 * campaign.channels.size
+}
+
+test "the search doesn't chase a gap that's only rounding" {
+  // Each channel earns a millionth for a million, so no cut can close a gap of one millionth.
+  channels: List<Channel> = [
+    channel(points([(300_000_000, 3)])),
+    channel(points([(200_000_000, 2)])),
+  ]
+  plan = best(Campaign { budget: 450_000_000, channels, groups: [] }, usual)
+  expect plan.bound == 4 and plan.node_count == 1
+}
+
 test "a search that's cut short still has a true bound" (
   seed: u64,
   nodes: u8,
@@ -39,21 +73,20 @@ test "a search that's cut short still has a true bound" (
   expect plan.surplus <= best_by_brute_force(campaign) <= plan.bound
 }
 
-test "one of two channels is funded properly, rather than both thinly" {
-  curve = hill(1_000_000_000, 100_000, 4.0)
-  campaign = Campaign { budget: 150_000, channels: [channel(curve), channel(curve)], groups: [] }
-  expect best(campaign, usual).split.spends.sorted() == [0, 150_000]
+// Rule 6 rests on this, since the look for thresholds gives each search fewer nodes than a run has.
+test "a search that didn't run out gives the same split with more nodes" (seed: u64) {
+  var rng = random.new(seed)
+  campaign = any_campaign(edit rng, seed)
+  effort = Effort { ..varied_effort(edit rng), max_nodes: 200 }
+  full = best(campaign, effort)
+  for max_nodes in [1, max(full.node_count - 1, 1), full.node_count, 1 + rng.below(200)] {
+    (split, ran_out) = best_split(campaign, Effort { ..effort, max_nodes })
+    expect ran_out == (full.ran_out or max_nodes < full.node_count)
+    if not ran_out { expect split == full.split }
+  }
 }
 
-test "forty identical channels take only a few nodes" {
-  channels = List.filled(40, channel(hill(150_000_000_000, 5_000_000, 3.0), min_buy: 500_000))
-  plan =
-    best(Campaign { budget: 35_000_000, channels, groups: [] }, Effort { ..usual, max_nodes: 100 })
-  expect plan.is_optimal
-
-  // Six channels at 58,333 return 552,236, and five at 70,000 return 549,679.
-  expect plan.split.spends.count(spend => spend > 0) == 6
-}
+// Overlapping groups
 
 test "ten channels in a dozen overlapping groups get a tight bound" {
   limits_and_members: List<(Int, List<Size>)> = [
@@ -112,22 +145,7 @@ test "concave curves need no search, however many tie and however their groups c
   expect best(campaign, Effort { ..usual, max_nodes: 1 }).is_optimal
 }
 
-test "the search doesn't chase a gap that's only rounding" {
-  // Each channel earns a millionth for a million, so no cut can close a gap of one millionth.
-  channels: List<Channel> = [
-    channel(points([(300_000_000, 3)])),
-    channel(points([(200_000_000, 2)])),
-  ]
-  plan = best(Campaign { budget: 450_000_000, channels, groups: [] }, usual)
-  expect plan.bound == 4 and plan.node_count == 1
-}
-
-test "amounts of any size are solved, to within rounding" (seed: u64) {
-  campaign = with_and_without_hurdle(lopsided_campaign(seed), seed)
-  plan = best(campaign, usual)
-  expect keeps_the_rules(campaign, plan.split.spends) and not plan.ran_out
-  expect plan.is_optimal or plan.gap() <= 8 * campaign.channels.size
-}
+// Money that is left over, idle or stray
 
 test "money that the search leaves over funds a dropped channel that it's enough for" {
   // The second channel promises more for the last 1,000 than the third, but costs 1,100. The first
@@ -144,15 +162,6 @@ test "money that the search leaves over funds a dropped channel that it's enough
     == Split { spends: [1_000_000, 0, 0], unspent: 1_000 }
 }
 
-// A rule is seldom put to the test by one campaign, so each run draws several.
-fn for_drawn_plans(seed: u64, check: fn(Campaign, Plan)) {
-  var rng = random.new(seed)
-  for _ in 0..8 {
-    campaign = varied_campaign(u64(rng.below(1 << 60)), of_any_size(edit rng, max_cents))
-    check(campaign, best(campaign, varied_effort(edit rng)))
-  }
-}
-
 test "unspent money couldn't earn any channel more, whether it's funded or dropped" (seed: u64) {
   for_drawn_plans(seed, (campaign, plan) => {
     for i, each_channel in campaign.channels {
@@ -160,19 +169,6 @@ test "unspent money couldn't earn any channel more, whether it's funded or dropp
       expect each_channel.curve.response(most) <= plan.earnings[i]
     }
   })
-}
-
-// Rule 6 rests on this, since the look for thresholds gives each search fewer nodes than a run has.
-test "a search that didn't run out gives the same split with more nodes" (seed: u64) {
-  var rng = random.new(seed)
-  campaign = any_campaign(edit rng, seed)
-  effort = Effort { ..varied_effort(edit rng), max_nodes: 200 }
-  full = best(campaign, effort)
-  for max_nodes in [1, max(full.node_count - 1, 1), full.node_count, 1 + rng.below(200)] {
-    (split, ran_out) = best_split(campaign, Effort { ..effort, max_nodes })
-    expect ran_out == (full.ran_out or max_nodes < full.node_count)
-    if not ran_out { expect split == full.split }
-  }
 }
 
 test "no channel could earn as much for less" (seed: u64) {
@@ -185,6 +181,29 @@ test "no channel could earn as much for less" (seed: u64) {
   })
 }
 
+test "no channel's money would all earn more in another, rounded or not" (seed: u64) {
+  var rng = random.new(seed)
+  for _ in 0..8 {
+    next = u64(rng.below(1 << 60))
+    drawn = varied_campaign(next, of_any_size(edit rng, max_cents))
+    hurdled = if rng.below(2) == 0 { with_hurdle(drawn, next) } else { drawn }
+    campaign = if rng.below(2) == 0 { with_step(hurdled, next) } else { hurdled }
+    plan = best(campaign, varied_effort(edit rng))
+    for from, spend in plan.split.spends {
+      for to in 0..campaign.channels.size {
+        var moved = copy plan.split.spends
+        moved[from] = 0
+        moved[to] += spend
+        if not keeps_the_rules(campaign, moved) { continue }
+        expect List.filled_by(moved.size, i => surplus_of(campaign, i, moved[i])).sum()
+          <= plan.surplus + 2
+      }
+    }
+  }
+}
+
+// Identical channels
+
 test "among identical channels, those listed first get the most" (seed: u64) {
   for_drawn_plans(seed, (campaign, plan) => {
     for i, spend in plan.split.spends {
@@ -193,6 +212,59 @@ test "among identical channels, those listed first get the most" (seed: u64) {
       }
     }
   })
+}
+
+test "under a hurdle too, the first of identical channels get the most" (seed: u64) {
+  var rng = random.new(seed)
+  drawn = with_hurdle(varied_campaign(seed, of_any_size(edit rng, max_cents)), seed)
+  count = drawn.channels.size
+  doubled = Campaign { ..drawn, channels: drawn.channels + drawn.channels }
+  spends = best(doubled, varied_effort(edit rng)).split.spends
+  expect every i in 0..count { spends[i] >= spends[count + i] }
+}
+
+test "forty identical channels take only a few nodes" {
+  channels = List.filled(40, channel(hill(150_000_000_000, 5_000_000, 3.0), min_buy: 500_000))
+  plan =
+    best(Campaign { budget: 35_000_000, channels, groups: [] }, Effort { ..usual, max_nodes: 100 })
+  expect plan.is_optimal
+
+  // Six channels at 58,333 return 552,236, and five at 70,000 return 549,679.
+  expect plan.split.spends.count(spend => spend > 0) == 6
+}
+
+test "5,000 identical stores take only a few nodes" {
+  channels = List.filled(5_000, channel(hill(30_000_000_000, 1_000_000, 1.0), min_buy: 1_000_000))
+  plan = best(
+    Campaign { budget: 3_000_500_000, channels, groups: [] },
+    Effort { ..usual, max_nodes: 20 },
+  )
+  expect plan.is_optimal and not plan.ran_out and plan.total / 10_000 == 4_500_374_968
+}
+
+// A cut keeps a 32nd of its range from the ends, so up to 32 channels may still be taken singly.
+test "however many identical channels there are, of any kind, 400 nodes are enough" (seed: u64) {
+  var rng = random.new(seed)
+  count = 500 + rng.below(300)
+  size = 10_000 * of_any_size(edit rng, 10_000)
+
+  // Each returns at least 1,000, so that no gap is down to whole millionths.
+  curve = varied_curve(edit rng, size, 1_000_000_000 * of_any_size(edit rng, 1_000))
+  channels = List.filled(count, channel(curve, [1, size, 1 + rng.below(size)][rng.below(3)]))
+  campaign = with_and_without_hurdle(
+    Campaign { budget: rng.below(count * size), channels, groups: [] },
+    seed,
+  )
+  expect not best(campaign, Effort { ..usual, max_nodes: 400 }).ran_out
+}
+
+// Hurdles
+
+test "a hurdle of 0 gives the same plan as none" (seed: u64) {
+  var rng = random.new(seed)
+  campaign = varied_campaign(seed, of_any_size(edit rng, max_cents))
+  effort = varied_effort(edit rng)
+  expect best(Campaign { ..campaign, hurdle: 0 }, effort) == best(campaign, effort)
 }
 
 test "under a hurdle, funded channels beat it, and no other spend is better, down to the cent" (
@@ -212,22 +284,6 @@ test "under a hurdle, funded channels beat it, and no other spend is better, dow
       expect surplus_of(campaign, i, other) <= surplus - if other < spend { 1 } else { 0 }
     }
   }
-}
-
-test "under a hurdle too, the first of identical channels get the most" (seed: u64) {
-  var rng = random.new(seed)
-  drawn = with_hurdle(varied_campaign(seed, of_any_size(edit rng, max_cents)), seed)
-  count = drawn.channels.size
-  doubled = Campaign { ..drawn, channels: drawn.channels + drawn.channels }
-  spends = best(doubled, varied_effort(edit rng)).split.spends
-  expect every i in 0..count { spends[i] >= spends[count + i] }
-}
-
-test "a hurdle of 0 gives the same plan as none" (seed: u64) {
-  var rng = random.new(seed)
-  campaign = varied_campaign(seed, of_any_size(edit rng, max_cents))
-  effort = varied_effort(edit rng)
-  expect best(Campaign { ..campaign, hurdle: 0 }, effort) == best(campaign, effort)
 }
 
 test "the search goes on if polishing gives back the return that made its gap small enough" {
@@ -287,6 +343,8 @@ test "a small channel is optimal beside a large rival with a little less surplus
   expect plan.is_optimal and plan.split.spends == [0, 100_000]
 }
 
+// Rounding
+
 test "a rounded plan keeps the rules, the order of identical channels and the bound" (seed: u64) {
   var rng = random.new(seed)
   drawn = any_campaign(edit rng, seed)
@@ -312,13 +370,22 @@ fn coarsely_rounded(seed: u64) -> Campaign {
   Campaign { ..drawn, step: max(drawn.budget / (1 + rng.below(12)) - rng.below(2), 1) }
 }
 
-test "no split in the same multiples is better by more than the tolerance" (seed: u64) {
-  campaign = coarsely_rounded(seed)
-  highest = best_by_brute_force(campaign)
-  for tolerance in [Tolerance(0), 0.01, 3] {
-    plan = best(campaign, Effort { tolerance, max_nodes: 2_000 })
-    expect plan.ran_out
-      or i128(highest - plan.surplus) * 1_000_000 <= i128(plan.total) * tolerance.units
+test "simple rounding stands if it's optimal or as good, and is never better" (seed: u64) {
+  var rng = random.new(seed)
+  (coarse, effort) = (coarsely_rounded(seed), varied_effort(edit rng))
+  campaign = each(coarse, with_step(coarse, seed))
+  free = campaign.unrounded()
+  simple = rounded(free, best(free, effort).split, campaign.unit())
+  Totals { total, surplus } = totals_of(campaign, simple)
+  plan = best(campaign, effort)
+  expect plan.surplus >= surplus
+  if is_close_enough(plan.bound - surplus, total, effort.tolerance) {
+    expect plan.is_optimal and (plan.split == simple) == (rehomed(campaign, simple) is none)
+  }
+
+  // In a tie, it only gives back money that earns nothing.
+  if plan.surplus == surplus {
+    expect every i, spend in plan.split.spends { spend <= simple.spends[i] }
   }
 }
 
@@ -341,22 +408,13 @@ test "unless it's optimal, a rounded split has no money that a channel could do 
   }
 }
 
-test "simple rounding stands if it's optimal or as good, and is never better" (seed: u64) {
-  var rng = random.new(seed)
-  (coarse, effort) = (coarsely_rounded(seed), varied_effort(edit rng))
-  campaign = each(coarse, with_step(coarse, seed))
-  free = campaign.unrounded()
-  simple = rounded(free, best(free, effort).split, campaign.unit())
-  Totals { total, surplus } = totals_of(campaign, simple)
-  plan = best(campaign, effort)
-  expect plan.surplus >= surplus
-  if is_close_enough(plan.bound - surplus, total, effort.tolerance) {
-    expect plan.is_optimal and (plan.split == simple) == (rehomed(campaign, simple) is none)
-  }
-
-  // In a tie, it only gives back money that earns nothing.
-  if plan.surplus == surplus {
-    expect every i, spend in plan.split.spends { spend <= simple.spends[i] }
+test "no split in the same multiples is better by more than the tolerance" (seed: u64) {
+  campaign = coarsely_rounded(seed)
+  highest = best_by_brute_force(campaign)
+  for tolerance in [Tolerance(0), 0.01, 3] {
+    plan = best(campaign, Effort { tolerance, max_nodes: 2_000 })
+    expect plan.ran_out
+      or i128(highest - plan.surplus) * 1_000_000 <= i128(plan.total) * tolerance.units
   }
 }
 
@@ -378,50 +436,4 @@ test "searches that didn't run out give the same rounded split with more nodes" 
   if not ran_out {
     expect split == best(campaign, Effort { ..effort, max_nodes: 2_000 }).split
   }
-}
-
-test "no channel's money would all earn more in another, rounded or not" (seed: u64) {
-  var rng = random.new(seed)
-  for _ in 0..8 {
-    next = u64(rng.below(1 << 60))
-    drawn = varied_campaign(next, of_any_size(edit rng, max_cents))
-    hurdled = if rng.below(2) == 0 { with_hurdle(drawn, next) } else { drawn }
-    campaign = if rng.below(2) == 0 { with_step(hurdled, next) } else { hurdled }
-    plan = best(campaign, varied_effort(edit rng))
-    for from, spend in plan.split.spends {
-      for to in 0..campaign.channels.size {
-        var moved = copy plan.split.spends
-        moved[from] = 0
-        moved[to] += spend
-        if not keeps_the_rules(campaign, moved) { continue }
-        expect List.filled_by(moved.size, i => surplus_of(campaign, i, moved[i])).sum()
-          <= plan.surplus + 2
-      }
-    }
-  }
-}
-
-test "5,000 identical stores take only a few nodes" {
-  channels = List.filled(5_000, channel(hill(30_000_000_000, 1_000_000, 1.0), min_buy: 1_000_000))
-  plan = best(
-    Campaign { budget: 3_000_500_000, channels, groups: [] },
-    Effort { ..usual, max_nodes: 20 },
-  )
-  expect plan.is_optimal and not plan.ran_out and plan.total / 10_000 == 4_500_374_968
-}
-
-// A cut keeps a 32nd of its range from the ends, so up to 32 channels may still be taken singly.
-test "however many identical channels there are, of any kind, 400 nodes are enough" (seed: u64) {
-  var rng = random.new(seed)
-  count = 500 + rng.below(300)
-  size = 10_000 * of_any_size(edit rng, 10_000)
-
-  // Each returns at least 1,000, so that no gap is down to whole millionths.
-  curve = varied_curve(edit rng, size, 1_000_000_000 * of_any_size(edit rng, 1_000))
-  channels = List.filled(count, channel(curve, [1, size, 1 + rng.below(size)][rng.below(3)]))
-  campaign = with_and_without_hurdle(
-    Campaign { budget: rng.below(count * size), channels, groups: [] },
-    seed,
-  )
-  expect not best(campaign, Effort { ..usual, max_nodes: 400 }).ran_out
 }
