@@ -5,10 +5,13 @@ import math
 import os
 import random
 import subprocess
+import unittest
 from decimal import ROUND_HALF_UP, Decimal
 
+NO_LOOK = ("--up-to", "0")  # skips the look for worthwhile budgets
 
-def make_campaign(seed, channel_count, group_count):
+
+def make_campaign(seed, channel_count, group_count, hurdle=None):
     rng = random.Random(seed)
     channels = []
     for i in range(channel_count):
@@ -31,7 +34,8 @@ def make_campaign(seed, channel_count, group_count):
         members = [channel["name"] for channel in rng.sample(channels, channel_count // 4)]
         groups.append({"name": f"group {g}", "limit": 35_000 * len(members), "channels": members})
 
-    return {"budget": 30_000 * channel_count, "channels": channels, "groups": groups}
+    campaign = {"budget": 30_000 * channel_count, "channels": channels, "groups": groups}
+    return campaign if hurdle is None else campaign | {"hurdle": hurdle}
 
 
 def response(curve, spend):
@@ -115,14 +119,8 @@ def check_hurdle(campaign, report):
         assert abs(slope - float(row["marginal"])) < 0.000051, row
 
 
-def run(campaign, *options, tolerance="0.01", timeout=None):
-    done = subprocess.run(
-        [os.environ["PROGRAM"], "-", "--json", "--tolerance", tolerance, *options],
-        input=json.dumps(campaign), stdout=subprocess.PIPE, text=True, timeout=timeout,
-    )
-    report = json.loads(done.stdout, parse_float=Decimal)
-    spends = {row["name"]: row["spend"] for row in report["channels"]}
-
+def check_spends_and_returns(campaign, report, spends):
+    """The spends add up and keep to their limits, and the returns are theirs."""
     assert sum(spends.values()) + report["unspent"] == report["budget"] and report["unspent"] >= 0
     for channel, row in zip(campaign["channels"], report["channels"], strict=True):
         assert is_allowed(channel, row["spend"]), row
@@ -131,16 +129,42 @@ def run(campaign, *options, tolerance="0.01", timeout=None):
         assert sum(spends[name] for name in group["channels"]) == row["spend"] <= group["limit"], row
 
     assert sum(row["return"] for row in report["channels"]) == report["return"]
-    step = report.get("round")
-    assert all(spend % step == 0 for spend in spends.values()) if step else report["optimal"]
-    assert done.returncode == (0 if report["optimal"] else 1)
-    assert 0 <= report["bound"] - report.get("surplus", report["return"]) == report["gap"]
+    if "round" in report:
+        assert all(spend % report["round"] == 0 for spend in spends.values())
+
+
+def check_verdict(report, tolerance, exit_code):
+    """The gap decides the verdict and the exit code, and only a rounded split may not be optimal."""
+    assert report["optimal"] or "round" in report
+    assert exit_code == (0 if report["optimal"] else 1)
+    assert 0 <= report["bound"] - total_surplus(report) == report["gap"]
     assert report["optimal"] == (report["gap"] <= report["return"] * Decimal(tolerance) / 100)
-    check_unspent(campaign, spends, report["unspent"], step)
+
+
+def run_and_check_rules(campaign, *options, tolerance="0.01", timeout=None):
+    """Returns the report and each channel's spend, once they pass the checks that every run must."""
+    done = subprocess.run(
+        [os.environ["PROGRAM"], "-", "--json", "--tolerance", tolerance, *options],
+        input=json.dumps(campaign), stdout=subprocess.PIPE, text=True, timeout=timeout,
+    )
+    report = json.loads(done.stdout, parse_float=Decimal)
+    spends = {row["name"]: row["spend"] for row in report["channels"]}
+
+    check_spends_and_returns(campaign, report, spends)
+    check_verdict(report, tolerance, done.returncode)
+    check_unspent(campaign, spends, report["unspent"], report.get("round"))
     check_strays(campaign, spends)
     if "hurdle" in campaign:
         check_hurdle(campaign, report)
     return report, spends
+
+
+def total_surplus(report):
+    return report.get("surplus", report["return"])
+
+
+def entering_channels(report):
+    return [row for row in report["thresholds"] if row["outlook"] == "enters"]
 
 
 def best_on_a_grid(campaign, step):
@@ -158,98 +182,128 @@ def best_on_a_grid(campaign, step):
     return best[-1]
 
 
-# No split on a grid beats the bound.
-for seed in range(5):
-    for hurdle in [{}, {"hurdle": 0.8 + seed / 4}]:
-        campaign = make_campaign(seed, 12, 0) | hurdle
-        report, _ = run(campaign, "--up-to", "0")
-        assert best_on_a_grid(campaign, 500) <= float(report["bound"]) + 1e-4, seed
+class Splits(unittest.TestCase):
+    def test_no_split_on_a_grid_beats_the_bound(self):
+        for seed in range(5):
+            for hurdle in [None, 0.8 + seed / 4]:
+                with self.subTest(seed=seed, hurdle=hurdle):
+                    campaign = make_campaign(seed, 12, 0, hurdle)
+                    report, _ = run_and_check_rules(campaign, *NO_LOOK)
+                    assert best_on_a_grid(campaign, 500) <= float(report["bound"]) + 1e-4
 
-# No split in the same multiples beats a rounded one by more than the tolerance.
-for seed in range(5):
-    for hurdle in [{}, {"hurdle": 0.8 + seed / 4}]:
-        campaign = make_campaign(seed, 30, 0) | hurdle
-        for amount in [2_000, 15_000, 40_000]:
-            report, _ = run(campaign, "--up-to", "0", "--round", str(amount))
-            missed = best_on_a_grid(campaign, amount) - float(report.get("surplus", report["return"]))
-            assert "gave_up" not in report and missed <= float(report["return"]) / 10_000, seed
+    def test_large_campaigns_keep_the_rules(self):
+        run_and_check_rules(make_campaign(6, 150, 8))
+        run_and_check_rules(make_campaign(7, 5_000, 10), *NO_LOOK)
 
-# A run at each threshold funds its channel, and a run just below it doesn't.
-for tolerance, hurdle in [("0.001", {}), ("0.01", {}), ("2", {}), ("0.01", {"hurdle": 0.9})]:
-    campaign = make_campaign(5, 50, 6) | hurdle
-    report, _ = run(campaign, tolerance=tolerance)
-    entries = [row for row in report["thresholds"] if row["outlook"] == "enters"]
-    assert len(entries) >= 10
-    for entry in entries:
-        assert not entry["rough"]
-        budget = entry["budget"]
-        lower = budget - Decimal(10) ** (budget.adjusted() - 3)
-        _, at = run(campaign, "--up-to", "0", "--budget", str(budget), tolerance=tolerance)
-        _, below = run(campaign, "--up-to", "0", "--budget", str(lower), tolerance=tolerance)
-        assert at[entry["channel"]] == entry["spend"] > 0 == below[entry["channel"]], entry
+    def test_however_little_a_hurdle_leaves_funded_a_few_nodes_are_enough(self):
+        for hurdle in [0, 1, 2, 2.3, 1_000_000]:
+            with self.subTest(hurdle=hurdle):
+                run_and_check_rules(make_campaign(6, 150, 8, hurdle))
+                run_and_check_rules(make_campaign(7, 5_000, 10, hurdle), *NO_LOOK, "--max-nodes", "100")
 
-# Channels that can only be bought whole leave money over, most of all with a loose tolerance.
-for seed in range(20):
-    campaign = make_campaign(seed, 50, 3)
-    for channel in campaign["channels"]:
-        channel["max_spend"] = channel["min_buy"]
-    campaign["budget"] //= 3
-    run(campaign, "--up-to", "0", tolerance="5")
+    def test_money_that_fixed_prices_leave_over_could_buy_nothing_more(self):
+        for seed in range(20):
+            with self.subTest(seed=seed):
+                campaign = make_campaign(seed, 50, 3)
+                for channel in campaign["channels"]:
+                    channel["max_spend"] = channel["min_buy"]
+                campaign["budget"] //= 3
 
-run(make_campaign(6, 150, 8))
-run(make_campaign(7, 5_000, 10), "--up-to", "0")
+                # A loose tolerance leaves the most over.
+                run_and_check_rules(campaign, *NO_LOOK, tolerance="5")
 
-# However little a hurdle leaves funded, the split is optimal within a few nodes.
-for hurdle in [0, 1, 2, 2.3, 1_000_000]:
-    run(make_campaign(6, 150, 8) | {"hurdle": hurdle})
-    run(make_campaign(7, 5_000, 10) | {"hurdle": hurdle}, "--up-to", "0", "--max-nodes", "100")
+    def test_equally_good_channels_in_regions_media_and_products_need_no_search(self):
+        channels = [
+            {"name": f"channel {i}", "curve": {"type": "points", "points": [[1000, 2000]]},
+             "min_buy": 0, "max_spend": 1000}
+            for i in range(50 * 5 * 4)
+        ]
+        groups = [
+            {"name": f"{kind} {k}", "limit": 500 * len(channels) // count,
+             "channels": [channel["name"] for i, channel in enumerate(channels) if i // stride % count == k]}
+            for kind, stride, count in [("region", 1, 50), ("medium", 50, 5), ("product", 250, 4)]
+            for k in range(count)
+        ]
+        campaign = {"budget": 2_000_000, "channels": channels, "groups": groups}
+        report, _ = run_and_check_rules(campaign, "--max-nodes", "1")
+        assert report["bound"] == 1_000_000
 
-# Rounding leaves the bound alone, and a rounded run at each threshold funds its channel.
-for hurdle in [{}, {"hurdle": 0.9}]:
-    campaign = make_campaign(7, 5_000, 10) | hurdle
-    unrounded, _ = run(campaign, "--up-to", "0")
-    for amount in ["0.01", "2.5", "1000", "1000000000000"]:
-        report, _ = run(campaign, "--up-to", "0", "--round", amount)
-        assert report["round"] == Decimal(amount) and report["bound"] == unrounded["bound"]
+    def test_identical_stores_take_seconds_with_or_without_the_look(self):
+        curve = {"type": "hill", "saturation": 30_000, "half_spend": 10_000, "steepness": 1}
+        for count, budget, options in [(5_000, 30_005_000, NO_LOOK), (300, 1_805_000, ())]:
+            with self.subTest(count=count):
+                channels = [{"name": f"store {i}", "curve": curve, "min_buy": 10_000, "max_spend": 10**12}
+                            for i in range(count)]
+                campaign = {"budget": budget, "channels": channels, "groups": []}
 
-    campaign = make_campaign(5, 50, 6) | hurdle
-    report, _ = run(campaign, "--round", "1000")
-    entries = [row for row in report["thresholds"] if row["outlook"] == "enters"]
-    assert len(entries) >= 10
-    for entry in entries:
-        _, at = run(campaign, "--up-to", "0", "--round", "1000", "--budget", str(entry["budget"]))
-        assert at[entry["channel"]] == entry["spend"] > 0, entry
+                # The limit leaves room for a slow machine.
+                report, _ = run_and_check_rules(campaign, *options, timeout=40)
+                assert all(row["outlook"] == "enters" and not row["rough"] for row in report["thresholds"])
 
-# A buy at a fixed price that isn't a multiple is dropped, which frees billions of steps.
-campaign = make_campaign(7, 5_000, 10)
-price = campaign["budget"] - 1
-campaign["channels"].append({"name": "fixed", "min_buy": price, "max_spend": price,
-                             "curve": {"type": "points", "points": [[price, 9 * price]]}})
-for channel in campaign["channels"][:-1]:
-    channel["min_buy"] = 0
-report, spends = run(campaign, "--up-to", "0", "--round", "0.03")
-assert spends["fixed"] == 0 == report["unspent"]
 
-# Equally good channels tie at every step. Here each is in a region, a medium and a product.
-channels = [
-    {"name": f"channel {i}", "curve": {"type": "points", "points": [[1000, 2000]]},
-     "min_buy": 0, "max_spend": 1000}
-    for i in range(50 * 5 * 4)
-]
-groups = [
-    {"name": f"{kind} {k}", "limit": 500 * len(channels) // count,
-     "channels": [channel["name"] for i, channel in enumerate(channels) if i // step % count == k]}
-    for kind, step, count in [("region", 1, 50), ("medium", 50, 5), ("product", 250, 4)]
-    for k in range(count)
-]
-report, _ = run({"budget": 2_000_000, "channels": channels, "groups": groups}, "--max-nodes", "1")
-assert report["bound"] == 1_000_000
+class WorthwhileBudgets(unittest.TestCase):
+    def test_a_run_at_each_funds_its_channel_and_one_just_below_does_not(self):
+        for tolerance, hurdle in [("0.001", None), ("0.01", None), ("2", None), ("0.01", 0.9)]:
+            with self.subTest(tolerance=tolerance, hurdle=hurdle):
+                campaign = make_campaign(5, 50, 6, hurdle)
+                report, _ = run_and_check_rules(campaign, tolerance=tolerance)
+                entries = entering_channels(report)
+                assert len(entries) >= 10
+                for entry in entries:
+                    assert not entry["rough"], entry
+                    budget = entry["budget"]
+                    lower = budget - Decimal(10) ** (budget.adjusted() - 3)
+                    _, at = run_and_check_rules(
+                        campaign, *NO_LOOK, "--budget", str(budget), tolerance=tolerance)
+                    _, below = run_and_check_rules(
+                        campaign, *NO_LOOK, "--budget", str(lower), tolerance=tolerance)
+                    assert at[entry["channel"]] == entry["spend"] > 0 == below[entry["channel"]], entry
 
-# Identical stores take seconds, with or without their worthwhile budgets. The limit leaves room
-# for a slow machine.
-for count, budget, options in [(5_000, 30_005_000, ["--up-to", "0"]), (300, 1_805_000, [])]:
-    curve = {"type": "hill", "saturation": 30_000, "half_spend": 10_000, "steepness": 1}
-    channels = [{"name": f"store {i}", "curve": curve, "min_buy": 10_000, "max_spend": 10**12}
-                for i in range(count)]
-    report, _ = run({"budget": budget, "channels": channels, "groups": []}, *options, timeout=40)
-    assert all(row["outlook"] == "enters" and not row["rough"] for row in report["thresholds"])
+    def test_a_rounded_run_at_each_funds_its_channel(self):
+        for hurdle in [None, 0.9]:
+            with self.subTest(hurdle=hurdle):
+                campaign = make_campaign(5, 50, 6, hurdle)
+                report, _ = run_and_check_rules(campaign, "--round", "1000")
+                entries = entering_channels(report)
+                assert len(entries) >= 10
+                for entry in entries:
+                    _, at = run_and_check_rules(
+                        campaign, *NO_LOOK, "--round", "1000", "--budget", str(entry["budget"]))
+                    assert at[entry["channel"]] == entry["spend"] > 0, entry
+
+
+class Rounding(unittest.TestCase):
+    def test_no_split_in_the_same_multiples_is_better_by_more_than_the_tolerance(self):
+        for seed in range(5):
+            for hurdle in [None, 0.8 + seed / 4]:
+                campaign = make_campaign(seed, 30, 0, hurdle)
+                for amount in [2_000, 15_000, 40_000]:
+                    with self.subTest(seed=seed, hurdle=hurdle, amount=amount):
+                        report, _ = run_and_check_rules(campaign, *NO_LOOK, "--round", str(amount))
+                        missed = best_on_a_grid(campaign, amount) - float(total_surplus(report))
+                        assert "gave_up" not in report and missed <= float(report["return"]) / 10_000
+
+    def test_the_bound_is_that_of_the_unrounded_split(self):
+        for hurdle in [None, 0.9]:
+            with self.subTest(hurdle=hurdle):
+                campaign = make_campaign(7, 5_000, 10, hurdle)
+                unrounded, _ = run_and_check_rules(campaign, *NO_LOOK)
+                for amount in ["0.01", "2.5", "1000", "1000000000000"]:
+                    with self.subTest(amount=amount):
+                        report, _ = run_and_check_rules(campaign, *NO_LOOK, "--round", amount)
+                        assert report["round"] == Decimal(amount)
+                        assert report["bound"] == unrounded["bound"]
+
+    def test_the_billions_of_steps_that_a_dropped_fixed_price_frees_are_handed_out(self):
+        campaign = make_campaign(7, 5_000, 10)
+        for channel in campaign["channels"]:
+            channel["min_buy"] = 0
+        price = campaign["budget"] - 1  # This isn't a multiple of the amount.
+        campaign["channels"].append({"name": "fixed", "min_buy": price, "max_spend": price,
+                                     "curve": {"type": "points", "points": [[price, 9 * price]]}})
+        report, spends = run_and_check_rules(campaign, *NO_LOOK, "--round", "0.03")
+        assert spends["fixed"] == 0 == report["unspent"]
+
+
+if __name__ == "__main__":
+    unittest.main()
