@@ -43,7 +43,7 @@ pub fn Channel.is_identical_to(self, other: Channel) -> Bool {
 
 // Returns a multiple of `step` up to `most` with the greatest surplus. That's 0 if none has a
 // positive one.
-pub fn Channel.peak(self, most: Cents, rate: Rate, step: PositiveCents = 1) -> Cents {
+pub fn Channel.peak(self, most: Cents, rate: Rate, step: PositiveCents) -> Cents {
   claim result == 0 or (@min_buy <= result <= most and @curve.surplus(result, rate) > 0)
   claim result % step == 0
   claim every spend: Cents {
@@ -72,7 +72,7 @@ pub fn Channel.falls_short(self, most: Cents, rate: Rate) -> Bool {
 
 // Returns the least multiple of `step` up to `most` with the greatest surplus, so that money which
 // only breaks even is kept.
-pub fn Channel.best_spend(self, most: Cents, rate: Rate, step: PositiveCents = 1) -> Cents {
+pub fn Channel.best_spend(self, most: Cents, rate: Rate, step: PositiveCents) -> Cents {
   peak = @peak(most, rate, step)
   @least_spend_for(Int(@curve.surplus(peak, rate)), peak, rate, step)
 }
@@ -84,7 +84,7 @@ pub fn Channel.least_spend_for(
   target: Int,
   enough: Cents,
   rate: Rate,
-  step: PositiveCents = 1,
+  step: PositiveCents,
 ) -> Cents {
   require enough % step == 0
   claim result <= enough

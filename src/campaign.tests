@@ -2,7 +2,7 @@ import random
 import ./samples { channel, hill, of_any_size, points, rate_near, varied_campaign }
 
 fn best_spend_on_two_humps(min_buy: Int, most: Int, rate: Int) -> Int {
-  channel(points([(10, 40), (20, 40), (30, 80), (40, 90)]), min_buy).best_spend(most, rate)
+  channel(points([(10, 40), (20, 40), (30, 80), (40, 90)]), min_buy).best_spend(most, rate, step: 1)
 }
 
 test best_spend_on_two_humps {
@@ -23,8 +23,8 @@ test "a Hill curve's best spend is where its slope meets the hurdle" {
   // The slope is 4 / (1 + x / 10,000.00)², which is 1 at 10,000.00. The last cents before that add
   // less than a millionth.
   concave = channel(hill(40_000_000_000, 1_000_000, 1.0))
-  expect concave.best_spend(max_cents, 10_000) == 999_991
-  expect concave.best_spend(500_000, 10_000) == 500_000
+  expect concave.best_spend(max_cents, 10_000, step: 1) == 999_991
+  expect concave.best_spend(500_000, 10_000, step: 1) == 500_000
 }
 
 test "the best spend is the cheapest with the greatest surplus, of every cent or every multiple" (

@@ -44,13 +44,7 @@ pub fn Curve.surplus(self, spend: Cents, rate: Rate) -> i128 {
 
 // Returns a multiple of `step` from `low` to `high` with the greatest surplus, if any there has a
 // positive one.
-pub fn Curve.peak(
-  self,
-  low: PositiveCents,
-  high: Cents,
-  rate: Rate,
-  step: PositiveCents = 1,
-) -> Cents {
+pub fn Curve.peak(self, low: PositiveCents, high: Cents, rate: Rate, step: PositiveCents) -> Cents {
   require low <= high and low % step == 0 and high % step == 0
   claim low <= result <= high and result % step == 0
   claim every spend: Cents {
@@ -70,7 +64,7 @@ pub fn Curve.peak(
   }
 }
 
-// Says that there's a hurdle, and that no spend from `low` to `high` beats it.
+// Says that there's a hurdle, and that no spend from `low` to `high` beats it, down to the cent.
 pub fn Curve.falls_short(self, low: PositiveCents, high: Cents, rate: Rate) -> Bool {
   require low <= high
   claim if self is :points(_) and rate > 0 {
@@ -78,16 +72,16 @@ pub fn Curve.falls_short(self, low: PositiveCents, high: Cents, rate: Rate) -> B
   }
 
   if rate == 0 { return false }
-  peak = @peak(low, high, rate)
+  peak = @peak(low, high, rate, step: 1)
   :smooth(formula) = self else return @surplus(peak, rate) <= 0
 
   // If the peak all but breaks even, a rounding error could lift a spend near it over the hurdle.
-  for step in [-1, 1] {
+  for direction in [-1, 1] {
     var spend = Int(peak)
     while low <= spend <= high
         and formula.height(spend) * (1.0 + float_margin) >= F64(rate) * F64(spend) + 0.5 {
       if @surplus(spend, rate) > 0 { return false }
-      spend += step
+      spend += direction
     }
   }
 

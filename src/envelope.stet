@@ -13,7 +13,7 @@ pub fn Envelope.of_outline(
   min_buy: Cents,
   range: Range,
   rate: Rate,
-  step: PositiveCents = 1,
+  step: PositiveCents,
 ) -> Envelope {
   var points = List<Point>()
   if range.low == 0 { points.push(Point { spend: 0, height: 0 }) }

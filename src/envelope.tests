@@ -3,7 +3,7 @@ import ./samples { points, small_campaign }
 
 fn corners_of(min_buy: Int, low: Int, high: Int, rate: Int) -> Text {
   :points(s_curve) = points([(10, 5), (20, 60), (40, 80)]) else panic("it's made of points")
-  envelope = Envelope.of_outline(s_curve, min_buy, Range { low, high }, rate)
+  envelope = Envelope.of_outline(s_curve, min_buy, Range { low, high }, rate, step: 1)
   envelope.corners.map(corner => "{corner.spend}:{corner.height}").join(" ")
 }
 
@@ -25,7 +25,7 @@ test "an envelope's best corner pays at least as well as any spend" (seed: u64, 
   for i, line in outline.of_channels(campaign, 0.001) {
     channel = campaign.channels[i]
     high = campaign.reach(channel)
-    envelope = Envelope.of_outline(line, channel.min_buy, Range { low: 0, high }, 0)
+    envelope = Envelope.of_outline(line, channel.min_buy, Range { low: 0, high }, 0, step: 1)
     best = envelope.corners[envelope.best_corner(F64(price))]
     for spend in channel.min_buy..=high {
       expect best.height - price * best.spend >= channel.curve.response(spend) - price * spend

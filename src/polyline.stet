@@ -146,7 +146,7 @@ pub fn Polyline.peak_surplus(
   low: Cents,
   high: Cents,
   charge: Charge,
-  step: PositiveCents = 1,
+  step: PositiveCents,
 ) -> i128? {
   claim every spend: Int {
     every height: Int {

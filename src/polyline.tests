@@ -17,9 +17,9 @@ test "the peak surplus is at a corner or at an end of the range" {
   ])
 
   charge = Charge { price: 3, scale: 2 }
-  expect line.peak_surplus(0, 100, charge) == 2 * 20 - 3 * 5
-  expect line.peak_surplus(0, 3, charge) == 0
-  expect line.peak_surplus(8, 100, charge) == 2 * 20 - 3 * 8
-  expect line.peak_surplus(4, 4, charge) == 2 * 10 - 3 * 4
-  expect line.peak_surplus(5, 4, charge) is none
+  expect line.peak_surplus(0, 100, charge, step: 1) == 2 * 20 - 3 * 5
+  expect line.peak_surplus(0, 3, charge, step: 1) == 0
+  expect line.peak_surplus(8, 100, charge, step: 1) == 2 * 20 - 3 * 8
+  expect line.peak_surplus(4, 4, charge, step: 1) == 2 * 10 - 3 * 4
+  expect line.peak_surplus(5, 4, charge, step: 1) is none
 }

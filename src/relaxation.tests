@@ -10,7 +10,13 @@ fn solve_within(edit relaxation: Relaxation, campaign: Campaign, ranges: [Range]
   for i, range in ranges {
     relaxation.set_envelope(
       i,
-      Envelope.of_outline(outlines[i], campaign.channels[i].min_buy, range, campaign.rate()),
+      Envelope.of_outline(
+        outlines[i],
+        campaign.channels[i].min_buy,
+        range,
+        campaign.rate(),
+        step: 1,
+      ),
     )
   }
 

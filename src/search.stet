@@ -141,9 +141,9 @@ fn Search.ranges_of(self, node: Size, root_ranges: [Range]) -> List<Range> {
   }
 
   var ranges = copy root_ranges
-  for step in reverse path {
-    :fork(cut, _, _) = @nodes[step.parent] else panic("a parent is a fork")
-    cut.narrow(step.side, @campaign, edit ranges)
+  for origin in reverse path {
+    :fork(cut, _, _) = @nodes[origin.parent] else panic("a parent is a fork")
+    cut.narrow(origin.side, @campaign, edit ranges)
   }
 
   ranges

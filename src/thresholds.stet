@@ -1,7 +1,7 @@
 // Finds the budget at which each dropped channel would first be funded.
 //
 // A channel can come and go as the budget grows, so plain bisection could miss its first entry. The
-// scan climbs in steps of about 2%, and looks closer wherever the set of funded channels changes.
+// scan climbs about 2% at a time, and looks closer wherever the set of funded channels changes.
 import parallel
 import ./amounts { Cents, max_cents }
 import ./campaign { Campaign, Channel }
@@ -52,8 +52,8 @@ data Look { budget: Cents, spends: List<Int>, ran_out: Bool }
 const scan_digits = 3
 const entry_digits = 4
 
-// How many steps up are tried at once, to share them among the cores.
-const steps_per_round = 16
+// How many higher budgets are tried at once, to share them among the cores.
+const budgets_per_round = 16
 
 // Returns a budget with enough more in it to buy all that every channel could earn, or 99% for a
 // formula, which never stops rising. A channel that only beats the hurdle beyond that counts as far
@@ -64,9 +64,11 @@ pub fn default_horizon(campaign: Campaign) -> Cents {
     reach = unlimited.reach(channel)
     most = channel.curve.response(reach)
     target = if channel.curve is :points(_) { Int(most) } else { most - most / 100 }
-    enough = channel.least_spend_for(target, reach, rate: 0)
+
+    // Each part is found to the cent, and only then goes up to a multiple of the campaign's step.
+    enough = channel.least_spend_for(target, reach, rate: 0, step: 1)
     pays = channel.curve.surplus(enough, campaign.rate()) > 0
-    part = if pays { enough } else { max(enough, channel.peak(reach, campaign.rate())) }
+    part = if pays { enough } else { max(enough, channel.peak(reach, campaign.rate(), step: 1)) }
     i128(part.round_up(campaign.unit()))
   })
 
@@ -155,7 +157,7 @@ fn budgets_to_try(looks: [Look], sought: [Size], horizon: Cents) -> List<Cents> 
   }
 
   var top = looks[looks.size - 1].budget
-  for _ in 0..steps_per_round {
+  for _ in 0..budgets_per_round {
     if missing.is_empty() or top >= horizon { break }
     top = rounded_up(min(top + top / 64 + 1, max_cents))
     budgets.push(min(top, horizon))
