@@ -12,26 +12,30 @@ pub data Channel {
 
 pub data Group { name: Text, limit: Cents }
 
+// Every spend has to be a multiple of `step`, which is the amount of `--round`, or else a cent. A
+// user may also round to a cent, so only `is_rounded` says whether that option was given.
 pub data Campaign {
   budget: Cents,
   channels: List<Channel>,
   groups: List<Group>,
   hurdle: Hurdle? = none,
-  step: PositiveCents? = none,  // what every spend has to be a multiple of
-}
+  step: PositiveCents = 1,
+  is_rounded: Bool = false,
+} where is_rounded or step == 1
 
 // Only the reports tell a hurdle of 0 from none.
 pub fn Campaign.rate(self) -> Rate {
   if @hurdle is some(hurdle) { hurdle.units } else { 0 }
 }
 
-// Every spend is a multiple of this.
-pub fn Campaign.unit(self) -> PositiveCents { @step else 1 }
-
 // Returns as much of a limit as spends can add up to.
-pub fn Campaign.usable(self, limit: Cents) -> Cents { limit / @unit() * @unit() }
+pub fn Campaign.usable(self, limit: Cents) -> Cents { limit / @step * @step }
 
-pub fn Campaign.unrounded(self) -> Campaign { Campaign { ..self, step: none } }
+pub fn Campaign.rounded_to(take self, step: PositiveCents) -> Campaign {
+  Campaign { ..self, step, is_rounded: true }
+}
+
+pub fn Campaign.unrounded(self) -> Campaign { Campaign { ..self, step: 1, is_rounded: false } }
 
 // Says that two channels differ only in name.
 pub fn Channel.is_identical_to(self, other: Channel) -> Bool {
@@ -123,8 +127,7 @@ pub spec fn Campaign.allows(self, spends: [Int]) -> Bool {
     and every g in 0..@groups.size { @group_spend(g, spends) <= @groups[g].limit }
 }
 
-// Says that `spend` is a whole multiple of the step, if there is one.
-pub spec fn Campaign.is_on_step(self, spend: Int) -> Bool { spend % (@step else 1) == 0 }
+pub spec fn Campaign.is_on_step(self, spend: Int) -> Bool { spend % @step == 0 }
 
 // Says that `earnings` is what the channels' own curves return for `spends`.
 pub spec fn Campaign.earns(self, spends: [Int], earnings: [Int]) -> Bool {

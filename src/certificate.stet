@@ -29,7 +29,7 @@ pub fn full_ranges(campaign: Campaign) -> List<Range> {
 
   ranges = campaign.channels.map(channel => {
     (_, high) =
-      multiples_within(channel.min_buy, campaign.reach(channel), campaign.unit()) else (0, 0)
+      multiples_within(channel.min_buy, campaign.reach(channel), campaign.step) else (0, 0)
     Range { low: 0, high }
   })
 
@@ -75,7 +75,7 @@ pub fn Cut.narrow(self, side: Side, campaign: Campaign, edit ranges: List<Range>
       }
     }
     :above => {
-      low = max(@threshold + 1, min_buy).round_up(campaign.unit())
+      low = max(@threshold + 1, min_buy).round_up(campaign.step)
       ranges[@channel].low = low
       for twin in @twins {
         if twin < @channel { ranges[twin].low = low }
@@ -181,7 +181,7 @@ spec fn Cut.has_side(
     is_lowered = side == :below and i >= @channel and @involves(i)
     narrowed[i].low
         == (if is_raised {
-          max(@threshold + 1, min_buy).round_up(campaign.unit())
+          max(@threshold + 1, min_buy).round_up(campaign.step)
         } else {
           ranges[i].low
         })

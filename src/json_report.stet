@@ -60,7 +60,7 @@ pub fn text(campaign: Campaign, plan: Plan, effort: Effort, thresholds: [Thresho
   report = Report {
     budget: Money.units(campaign.budget),
     hurdle: campaign.hurdle,
-    round: campaign.step.map(step => Money.units(step)),
+    round: if campaign.is_rounded { Money.units(campaign.step) } else { none },
     unspent: Money.units(plan.split.unspent),
     total: Amount.units(plan.total),
     surplus: campaign.hurdle.map(_ => Amount.units(plan.surplus)),

@@ -42,7 +42,7 @@ pub fn topped_up(campaign: Campaign, split: Split) -> List<Int>? {
     most = raised(channel, spends[i], min(unspent, least_room(rooms, channel.groups)))
     if gain_from_moving(campaign, channel, spends[i], most) is none { continue }
 
-    extra = channel.best_spend(most, campaign.rate(), campaign.unit()) - spends[i]
+    extra = channel.best_spend(most, campaign.rate(), campaign.step) - spends[i]
     spends[i] += extra
     unspent -= extra
     use_room(edit rooms, channel.groups, extra)
@@ -75,7 +75,7 @@ fn possible_gain(campaign: Campaign, split: Split, rooms: [Int], i: Size) -> i12
 fn gain_from_moving(campaign: Campaign, channel: Channel, spend: Cents, most: Cents) -> i128? {
   rate = campaign.rate()
   surplus = channel.curve.surplus(spend, rate)
-  gain = channel.curve.surplus(channel.peak(most, rate, campaign.unit()), rate) - surplus
+  gain = channel.curve.surplus(channel.peak(most, rate, campaign.step), rate) - surplus
   if gain > 0 or (spend > 0 and surplus <= 0) { gain } else { none }
 }
 

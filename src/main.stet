@@ -82,7 +82,7 @@ fn main() -> u8 {
   var campaign = campaign_file.parse(source) catch e { return complain(:bad_input, e.message) }
   if options.budget is some(budget) { campaign.budget = budget.units }
   campaign.hurdle = options.hurdle else campaign.hurdle
-  if options.round is some(amount) { campaign.step = amount.units }
+  if options.round is some(amount) { campaign = campaign.rounded_to(amount.units) }
 
   best = plan.best(campaign, options.effort())
   print_report(campaign, best, options) catch e {

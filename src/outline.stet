@@ -19,7 +19,7 @@ pub fn of_channels(campaign: Campaign, error: F64) -> List<Polyline> {
   rate = campaign.rate()
   alone = campaign.channels.map(
     channel => channel.curve.surplus(
-      channel.peak(campaign.reach(channel), rate, campaign.unit()),
+      channel.peak(campaign.reach(channel), rate, campaign.step),
       rate,
     )
   )
@@ -60,8 +60,8 @@ fn of_channel(campaign: Campaign, channel: Channel, allowance: Allowance) -> Pol
   if channel.falls_short(reach, allowance.rate) { return breaking_even(allowance.rate) }
   match channel.curve {
     :points(line) => line
-    :smooth(formula) => if campaign.step is some(step) and allowance.would_list(reach / step) {
-      through_multiples(channel, reach, step)
+    :smooth(formula) => if campaign.is_rounded and allowance.would_list(reach / campaign.step) {
+      through_multiples(channel, reach, campaign.step)
     } else {
       of_formula(formula, channel.min_buy, reach, allowance)
     }
@@ -86,10 +86,10 @@ fn through_multiples(channel: Channel, reach: Cents, step: PositiveCents) -> Pol
 // Says that an outline overstates none of the spends that its channel might want.
 pub fn is_exact(outline: Polyline, campaign: Campaign, channel: Channel) -> Bool {
   if channel.curve is :points(_) { return true }
-  step = campaign.step else return false
+  if not campaign.is_rounded { return false }
   points = outline.points
   channel.falls_short(campaign.reach(channel), campaign.rate())
-    or every k in 2..points.size - 1 { points[k].spend - points[k - 1].spend == step }
+    or every k in 2..points.size - 1 { points[k].spend - points[k - 1].spend == campaign.step }
 }
 
 // Covers any curve that never beats the hurdle, and adds nothing to the bound. Even a millionth

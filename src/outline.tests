@@ -163,7 +163,7 @@ test "with a step, an outline covers every multiple that its channel can get" (s
   var rng = random.new(seed)
   drawn = any_campaign(edit rng, seed)
   step = 1 + drawn.budget / of_any_size(edit rng, 3_000)
-  outlines = of_channels(Campaign { ..drawn, step }, any_error(edit rng))
+  outlines = of_channels(drawn.rounded_to(step), any_error(edit rng))
   for i, highest in highest_spends(drawn) {
     for count in drawn.channels[i].min_buy.ceil_div(step)..=highest / step {
       expect outlines[i].at(count * step) >= drawn.channels[i].curve.response(count * step)

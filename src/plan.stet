@@ -1,5 +1,4 @@
 // The program's answer: a split, a bound on every other, and whether the two are close.
-import ./amounts { PositiveCents }
 import ./campaign { Campaign }
 import ./certificate { Certificate }
 import ./leftover { is_well_spent }
@@ -36,7 +35,7 @@ pub data Totals { total: Int, surplus: Int }
 
 pub fn best(campaign: Campaign, effort: Effort) -> Plan {
   claim result.split.is_valid_for(campaign)
-  claim if campaign.step is none { is_well_spent(campaign, result.split.spends) }
+  claim if not campaign.is_rounded { is_well_spent(campaign, result.split.spends) }
   claim has_no_strays(campaign, result.split.spends)
   claim result.total == result.earnings.sum() and result.earnings.size == campaign.channels.size
   claim every i in 0..campaign.channels.size {
@@ -87,7 +86,7 @@ pub fn best(campaign: Campaign, effort: Effort) -> Plan {
   }
 
   // Rule 10 of NOTES.md. For an optimal split, it follows from the bound.
-  claim if campaign.step is not none and not result.is_optimal and not result.gave_up {
+  claim if campaign.is_rounded and not result.is_optimal and not result.gave_up {
     every spends: List<Int> {
       every earnings: List<Int> {
         if is_possible(campaign, outlines_for(campaign, effort.tolerance), spends, earnings) {
@@ -99,7 +98,7 @@ pub fn best(campaign: Campaign, effort: Effort) -> Plan {
   }
 
   // With only curves of points, that too rests on nothing that's just tested.
-  claim if campaign.step is not none
+  claim if campaign.is_rounded
       and not result.gave_up
       and campaign.channels.all(channel => channel.curve is :points(_)) {
     every spends: List<Int> {
@@ -116,8 +115,8 @@ pub fn best(campaign: Campaign, effort: Effort) -> Plan {
   outlines = outlines_for(free, effort.tolerance)
   findings = search.run(free, outlines, effort)
   bound = findings.certificate.bound(free, outlines)
-  booking = if campaign.step is some(step) {
-    booked(campaign, step, findings, bound, effort)
+  booking = if campaign.is_rounded {
+    booked(campaign, findings, bound, effort)
   } else {
     // With no step, the search was of this very campaign.
     prove identical(free, campaign)
@@ -144,9 +143,9 @@ pub fn best(campaign: Campaign, effort: Effort) -> Plan {
     is_optimal,
     node_count: findings.certificate.nodes.size,
     ran_out: booking.ran_out,
-    unrounded: campaign.step.map(_ => totals_of(campaign, findings.split)),
+    unrounded: if campaign.is_rounded { totals_of(campaign, findings.split) } else { none },
     rounded_bound,
-    gave_up: campaign.step is not none
+    gave_up: campaign.is_rounded
       and not is_optimal
       and not is_close_enough((rounded_bound else bound) - surplus, total, effort.tolerance),
   }
@@ -160,24 +159,18 @@ pub fn best_split(campaign: Campaign, effort: Effort) -> (Split, Bool) {
   free = campaign.unrounded()
   outlines = outlines_for(free, effort.tolerance)
   findings = search.run(free, outlines, effort)
-  step = campaign.step else return (findings.split, findings.ran_out)
-  booking = booked(campaign, step, findings, findings.certificate.bound(free, outlines), effort)
+  if not campaign.is_rounded { return (findings.split, findings.ran_out) }
+  booking = booked(campaign, findings, findings.certificate.bound(free, outlines), effort)
   (booking.split, booking.ran_out)
 }
 
 // Rounds the split that was found. If that isn't optimal, the splits in multiples are searched for
 // a better one.
-fn booked(
-  campaign: Campaign,
-  step: PositiveCents,
-  found: Findings,
-  bound: Int,
-  effort: Effort,
-) -> Booking {
-  proved require campaign.step == step and found.split.is_valid_for(campaign.unrounded())
+fn booked(campaign: Campaign, found: Findings, bound: Int, effort: Effort) -> Booking {
+  proved require found.split.is_valid_for(campaign.unrounded())
   claim has_no_strays(campaign, result.split.spends)
 
-  simple = rounded(campaign.unrounded(), found.split, step)
+  simple = rounded(campaign, found.split)
   if totals_of(campaign, simple).are_close_to(bound, effort.tolerance) {
     split = if rehomed(campaign, simple) is some(spends) {
       settled(campaign, spends)

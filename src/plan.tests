@@ -350,7 +350,7 @@ test "a rounded plan keeps the rules, the order of identical channels and the bo
   drawn = any_campaign(edit rng, seed)
   effort = varied_effort(edit rng)
   step = of_any_size(edit rng, max(drawn.budget, 1))
-  plan = best(Campaign { ..drawn, step }, effort)
+  plan = best(drawn.rounded_to(step), effort)
   expect keeps_the_rules(drawn, plan.split.spends) and plan.bound == best(drawn, effort).bound
   for i, spend in plan.split.spends {
     expect spend % step == 0 and (spend == 0 or surplus_of(drawn, i, spend) > 0)
@@ -367,15 +367,14 @@ fn coarsely_rounded(seed: u64) -> Campaign {
   varied = varied_campaign(seed, of_any_size(edit rng, max_cents))
   with_level_stretches = small_campaign(seed, has_formulas: false)
   drawn = with_and_without_hurdle(each(varied, with_level_stretches), seed)
-  Campaign { ..drawn, step: max(drawn.budget / (1 + rng.below(12)) - rng.below(2), 1) }
+  drawn.rounded_to(max(drawn.budget / (1 + rng.below(12)) - rng.below(2), 1))
 }
 
 test "simple rounding stands if it's optimal or as good, and is never better" (seed: u64) {
   var rng = random.new(seed)
   (coarse, effort) = (coarsely_rounded(seed), varied_effort(edit rng))
   campaign = each(coarse, with_step(coarse, seed))
-  free = campaign.unrounded()
-  simple = rounded(free, best(free, effort).split, campaign.unit())
+  simple = rounded(campaign, best(campaign.unrounded(), effort).split)
   Totals { total, surplus } = totals_of(campaign, simple)
   plan = best(campaign, effort)
   expect plan.surplus >= surplus
@@ -398,9 +397,9 @@ test "unless it's optimal, a rounded split has no money that a channel could do 
   if plan.is_optimal { return }
 
   for i, spend in plan.split.spends {
-    for count in 0..spend / campaign.unit() {
+    for count in 0..spend / campaign.step {
       var trial = copy plan.split.spends
-      trial[i] = count * campaign.unit()
+      trial[i] = count * campaign.step
       if keeps_the_rules(campaign, trial) {
         expect surplus_of(campaign, i, trial[i]) < surplus_of(campaign, i, spend)
       }

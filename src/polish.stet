@@ -40,7 +40,7 @@ fn trimmed(campaign: Campaign, spends: [Int]) -> List<Int> {
   rate = campaign.rate()
   List.filled_by(spends.size, i => {
     channel = campaign.channels[i]
-    best = channel.best_spend(spends[i], rate, campaign.unit())
+    best = channel.best_spend(spends[i], rate, campaign.step)
 
     // Floating-point errors in a huge return can put a formula's peak below the spend's own
     // surplus.
@@ -87,11 +87,7 @@ fn climb(campaign: Campaign, spends: [Int]) -> List<Int> {
 // A funded channel stays at or above its minimum buy, and a dropped one stays dropped unless one
 // stride covers that.
 fn envelope_near(campaign: Campaign, channel: Channel, spend: Cents, stride: Cents) -> Envelope {
-  down = if spend == 0 {
-    0
-  } else {
-    max(spend - stride, channel.min_buy).round_up(campaign.unit())
-  }
+  down = if spend == 0 { 0 } else { max(spend - stride, channel.min_buy).round_up(campaign.step) }
 
   highest = campaign.usable(min(spend + stride, campaign.reach(channel)))
   up = if highest < channel.min_buy { spend } else { highest }

@@ -53,7 +53,7 @@ pub fn Prices.bound(self, campaign: Campaign, outlines: [Polyline], ranges: [Ran
     invariant every j in 0..i { is_peak(peaks[j], campaign, j, outlines[j], ranges[j], self) }
 
     charge = Charge { price: @price_for(campaign, i), scale: @scale }
-    peaks.push(channel_peak(channel, outlines[i], ranges[i], charge, campaign.unit()))
+    peaks.push(channel_peak(channel, outlines[i], ranges[i], charge, campaign.step))
   }
 
   total = peaks.sum() + @value_of_limits(campaign)

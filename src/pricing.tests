@@ -22,7 +22,7 @@ test "the right prices give a tight bound, and others a looser one" {
   expect Prices { scale: 10, budget: 0, groups: [20] }.bound(hurdled, outlines, ranges) == 10
 
   // In multiples of 4 cents, only 12 of the budget can be used, and 4 of the group's limit.
-  in_fours = Campaign { ..campaign, step: 4 }
+  in_fours = campaign.rounded_to(4)
   expect Prices { scale: 10, budget: 20, groups: [30] }.bound(in_fours, outlines, ranges) == 36
 }
 

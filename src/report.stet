@@ -20,8 +20,7 @@ data Ceilings { bound: Figure, gap: Figure, share: Percent? }
 pub fn of_plan(campaign: Campaign, plan: Plan, effort: Effort) -> Text {
   var sections: List<Text> = [allocations(campaign, plan)]
   if campaign.groups.size > 0 { sections.push(groups(campaign, plan)) }
-  notice = campaign.step.map(step => "Spends are rounded to multiples of {money(step)}.\n") else ""
-  sections.push(notice + verdict(campaign, plan, effort))
+  sections.push(rounding_notice(campaign) + verdict(campaign, plan, effort))
   sections.join("\n")
 }
 
@@ -74,6 +73,11 @@ fn groups(campaign: Campaign, plan: Plan) -> Text {
   }
 
   unicode.format_table(rows, [:left, :right, :right])
+}
+
+fn rounding_notice(campaign: Campaign) -> Text {
+  if not campaign.is_rounded { return "" }
+  "Spends are rounded to multiples of {money(campaign.step)}.\n"
 }
 
 fn verdict(campaign: Campaign, plan: Plan, effort: Effort) -> Text {

@@ -116,7 +116,7 @@ test "billions that just break even leave a gap that's put down to rounding" {
 // Returns the reason for the gap when a spend that earned `unrounded` was rounded to nothing.
 fn reason_after_rounding(unrounded: Int, ran_out: Bool) -> Text {
   channels: List<Channel> = [channel(points([(100, 10_100)]))]
-  campaign = Campaign { budget: 100, channels, groups: [], step: 100_000 }
+  campaign = Campaign { budget: 100, channels, groups: [] }.rounded_to(100_000)
   effort = Effort { tolerance: 1, max_nodes: 1 }
   totals = Totals { total: unrounded, surplus: unrounded }
   report = of_plan(campaign, Plan { ..best(campaign, effort), unrounded: totals, ran_out }, effort)
@@ -133,7 +133,7 @@ test reason_after_rounding {
 
 test "the outlines' error is excused even if rounding leaves no return" {
   channels = List.filled(2, channel(hill(20_000_000_000, 3_000_000, 1.0)))
-  campaign = Campaign { budget: 5_000_000, channels, groups: [], step: 9_000_000 }
+  campaign = Campaign { budget: 5_000_000, channels, groups: [] }.rounded_to(9_000_000)
   effort = Effort { tolerance: 0, max_nodes: 1_000 }
   plan = best(campaign, effort)
   expect plan.total == 0 and plan.unrounded is some(found) and plan.bound - found.surplus > 16

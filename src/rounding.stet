@@ -1,46 +1,41 @@
-// Rounds a split's spends to whole multiples of a step, so that they can be booked.
-import ./amounts { Cents, PositiveCents, max_cents, max_micros }
+// Rounds a split's spends to whole multiples of the campaign's step, so that they can be booked.
+import ./amounts { Cents, max_cents, max_micros }
 import ./campaign { Campaign }
 import ./split { Split, least_room, use_room }
 
 // A split on its way to being rounded. `rooms` has what's left of each group's limit.
-type Draft { campaign: read Campaign, step: PositiveCents, split: Split, rooms: List<Int> }
+type Draft { campaign: read Campaign, split: Split, rooms: List<Int> }
 
 // Says that `spend` is nothing, or a multiple that covers the minimum buy and beats the hurdle.
-pub spec fn is_bookable(campaign: Campaign, i: Int, spend: Int, step: PositiveCents) -> Bool {
+pub spec fn is_bookable(campaign: Campaign, i: Int, spend: Int) -> Bool {
   channel = campaign.channels.get(i) else return false
   spend == 0
-    or (spend % step == 0
+    or (campaign.is_on_step(spend)
       and channel.min_buy <= spend <= max_cents
       and channel.curve.response(spend) > campaign.rate() * spend)
 }
 
-pub fn rounded(campaign: Campaign, split: Split, step: PositiveCents) -> Split {
-  proved require campaign.step is none and split.is_valid_for(campaign)
+// `split` keeps all of the campaign's rules but its step.
+pub fn rounded(campaign: Campaign, split: Split) -> Split {
+  proved require split.is_valid_for(campaign.unrounded())
   claim result.is_valid_for(campaign)
-  claim every i in 0..campaign.channels.size { is_bookable(campaign, i, result.spends[i], step) }
+  claim every i in 0..campaign.channels.size { is_bookable(campaign, i, result.spends[i]) }
 
   // No channel loses a whole step, unless the multiple below its spend would break a rule.
   claim every i, spend in split.spends {
-    if is_bookable(campaign, i, spend / step * step, step) { result.spends[i] > spend - step }
-  }
-
-  var draft = Draft { campaign, step, split, rooms: split.rooms(campaign) }
-  for i, spend in split.spends {
-    invariant every j in 0..i {
-      draft.split.spends[j] == rounded_down(campaign, j, split.spends[j], step)
+    if is_bookable(campaign, i, spend / campaign.step * campaign.step) {
+      result.spends[i] > spend - campaign.step
     }
-
-    invariant every j in i..split.spends.size { draft.split.spends[j] == split.spends[j] }
-
-    draft.set(i, rounded_down(campaign, i, spend, step))
   }
+
+  var draft = Draft { campaign, split, rooms: split.rooms(campaign) }
+  for i, spend in split.spends { draft.set(i, rounded_down(campaign, i, spend)) }
 
   spec floors = draft.split.spends
 
   // A spend that can't go down goes up instead, if there's room.
-  for i in stranded(campaign, split.spends, step) {
-    above = multiple_above(split.spends[i], step)
+  for i in stranded(campaign, split.spends) {
+    above = multiple_above(campaign, split.spends[i])
     if above <= draft.most_for(i) { draft.raise(i, above) }
   }
 
@@ -54,8 +49,7 @@ pub fn rounded(campaign: Campaign, split: Split, step: PositiveCents) -> Split {
 }
 
 spec fn Draft.is_sound(self) -> Bool {
-  @campaign.step is none
-    and @split.is_valid_for(@campaign)
+  @split.is_valid_for(@campaign)
     and @rooms.size == @campaign.groups.size
     and every g in 0..@rooms.size {
       @campaign.group_spend(g, @split.spends) + @rooms[g] == @campaign.groups[g].limit
@@ -65,29 +59,33 @@ spec fn Draft.is_sound(self) -> Bool {
 // Says that each spend is as it was, or has risen to one that can be booked.
 spec fn Draft.has_grown_from(self, before: [Int]) -> Bool {
   before.size == @split.spends.size and every i, spend in @split.spends {
-    spend == before[i] or (spend > before[i] and is_bookable(@campaign, i, spend, @step))
+    spend == before[i] or (spend > before[i] and is_bookable(@campaign, i, spend))
   }
 }
 
 // Returns the multiple at or below `spend`, or 0 if that's under the minimum buy or doesn't pay.
-fn rounded_down(campaign: Campaign, i: Size, spend: Cents, step: PositiveCents) -> Cents {
-  claim is_bookable(campaign, i, result, step) and result <= spend
-  claim if is_bookable(campaign, i, spend / step * step, step) { result > spend - step }
+fn rounded_down(campaign: Campaign, i: Size, spend: Cents) -> Cents {
+  claim is_bookable(campaign, i, result) and result <= spend
+  claim if is_bookable(campaign, i, spend / campaign.step * campaign.step) {
+    result > spend - campaign.step
+  }
 
-  (channel, multiple) = (campaign.channels[i], spend / step * step)
+  (channel, multiple) = (campaign.channels[i], campaign.usable(spend))
   pays = multiple >= channel.min_buy and channel.curve.surplus(multiple, campaign.rate()) > 0
   if pays { multiple } else { 0 }
 }
 
-fn multiple_above(spend: Cents, step: PositiveCents) -> Int { (spend / step + 1) * step }
+fn multiple_above(campaign: Campaign, spend: Cents) -> Int {
+  campaign.usable(spend) + campaign.step
+}
 
 // Returns the channels that can't have the multiple below their spends. The one with the greatest
 // surplus at the multiple above comes first.
-fn stranded(campaign: Campaign, spends: [Int], step: PositiveCents) -> List<Size> {
+fn stranded(campaign: Campaign, spends: [Int]) -> List<Size> {
   var ranked = List<(i128, Size)>()
   for i, spend in spends {
-    above = Cents.of(multiple_above(spend, step)) else continue
-    if spend >= step and rounded_down(campaign, i, spend, step) == 0 {
+    above = Cents.of(multiple_above(campaign, spend)) else continue
+    if spend >= campaign.step and rounded_down(campaign, i, spend) == 0 {
       ranked.push((-campaign.channels[i].curve.surplus(above, campaign.rate()), i))
     }
   }
@@ -121,8 +119,8 @@ fn Draft.hand_out(edit self) {
 fn Draft.wishes(self, gain: Int) -> List<Cents> {
   List.filled_by(@split.spends.size, i => {
     (channel, spend) = (@campaign.channels[i], @split.spends[i])
-    if spend + @step < channel.min_buy { return 0 }
-    channel.curve.step_up(spend, @most_for(i), @step, gain, @campaign.rate())
+    if spend + @campaign.step < channel.min_buy { return 0 }
+    channel.curve.step_up(spend, @most_for(i), @campaign.step, gain, @campaign.rate())
   })
 }
 
@@ -149,7 +147,7 @@ fn Draft.raise(edit self, i: Size, wish: Cents) {
   proved require @is_sound()
   claim @is_sound() and @has_grown_from(old @split.spends)
 
-  spend = rounded_down(@campaign, i, min(wish, @most_for(i)), @step)
+  spend = rounded_down(@campaign, i, min(wish, @most_for(i)))
   if spend > @split.spends[i] { @set(i, spend) }
 }
 

@@ -7,7 +7,7 @@ import ./samples {
 }
 
 fn to_tens(campaign: Campaign, spends: [Int]) -> List<Int> {
-  rounded(campaign, Split.fit(campaign, spends), 10).spends
+  rounded(campaign.rounded_to(10), Split.fit(campaign, spends)).spends
 }
 
 test "a spend goes down to a multiple, which may be nothing" {
@@ -60,7 +60,7 @@ test "the trillions of steps that a dropped channel frees are handed out" {
   ]
 
   campaign = Campaign { budget: max_cents, channels, groups: [] }
-  expect rounded(campaign, Split.fit(campaign, [max_cents - 1, 0, 0]), 2).spends
+  expect rounded(campaign.rounded_to(2), Split.fit(campaign, [max_cents - 1, 0, 0])).spends
     == [0, max_cents / 4 * 3, max_cents / 4]
 }
 
@@ -111,6 +111,7 @@ test "any split is rounded as it would be a step at a time" (seed: u64) {
     }))
 
     step = max(scale / of_any_size(edit rng, 1_000), 1)
-    expect rounded(campaign, split, step).spends == rounded_slowly(campaign, split.spends, step)
+    expect rounded(campaign.rounded_to(step), split).spends
+      == rounded_slowly(campaign, split.spends, step)
   }
 }

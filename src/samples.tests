@@ -169,12 +169,12 @@ pub fn any_campaign(edit rng: random.Rng, seed: u64) -> Campaign {
 // Has a campaign's spends rounded, to anything from a thousandth of its budget to all of it.
 pub fn with_step(campaign: Campaign, seed: u64) -> Campaign {
   var rng = random.new(seed ^ 1)
-  Campaign { ..campaign, step: max(campaign.budget / of_any_size(edit rng, 1_000), 1) }
+  campaign.rounded_to(max(campaign.budget / of_any_size(edit rng, 1_000), 1))
 }
 
 // A test that calls this runs unrounded, and with spends in multiples of two cents and of three.
 pub fn with_and_without_step(campaign: Campaign) -> Campaign {
-  Campaign { ..campaign, step: each(none, 2, 3) }
+  each(campaign, campaign.rounded_to(2), campaign.rounded_to(3))
 }
 
 // Names the channels c0, c1 and so on, and the groups g0, g1 and so on.
@@ -275,7 +275,7 @@ pub fn keeps_the_rules(campaign: Campaign, spends: [Int]) -> Bool {
   for i, spend in spends {
     each_channel = campaign.channels[i]
     if spend != 0 and not (each_channel.min_buy <= spend <= each_channel.max_spend) { return false }
-    if spend % (campaign.step else 1) != 0 { return false }
+    if spend % campaign.step != 0 { return false }
     for g in each_channel.groups { group_totals[g] += spend }
   }
 
@@ -300,7 +300,7 @@ fn best_after(campaign: Campaign, spends: [Int]) -> Int {
   if spends.size == campaign.channels.size { return 0 }
 
   var best = 0
-  step = campaign.step else 1
+  step = campaign.step
   for count in 0..=(campaign.budget - spends.sum()) / step {
     spend = count * step
     longer = copy spends + [spend]

@@ -108,7 +108,7 @@ fn Search.adopt(edit self, split: Split) {
 // spends one by one, which is only worth it if the outlines are exact, and either an exact answer
 // is wanted or the spends are rounded.
 fn ignored_shortfall(campaign: Campaign, outlines: [Polyline], tolerance: Tolerance) -> F64 {
-  is_exact = (tolerance == 0 or campaign.step is not none)
+  is_exact = (tolerance == 0 or campaign.is_rounded)
     and every i, channel in campaign.channels { outline.is_exact(outlines[i], campaign, channel) }
   if is_exact { 0.001 } else { 2.0 }
 }
@@ -182,7 +182,7 @@ fn Search.update_envelopes(edit self, ranges: [Range]) {
         @campaign.channels[i].min_buy,
         range,
         @campaign.rate(),
-        @campaign.unit(),
+        @campaign.step,
       ),
     )
   }
@@ -202,7 +202,7 @@ fn Search.choose_cut(self, ranges: [Range], positions: [Position], spends: [Int]
   }
 
   worst = try chosen
-  threshold = threshold_near(positions[worst].whole_spend(), ranges[worst], @campaign.unit())
+  threshold = threshold_near(positions[worst].whole_spend(), ranges[worst], @campaign.step)
 
   // Among its twins, the cut falls on the first after as many as are already above the threshold.
   alike = List

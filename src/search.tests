@@ -4,7 +4,7 @@ test "in multiples of a step, the search finds the very best split, and shows th
   seed: u64,
 ) {
   drawn = with_and_without_hurdle(small_campaign(seed, has_formulas: true), seed)
-  campaign = Campaign { ..drawn, step: each(1, 2, 3, 7) }
+  campaign = drawn.rounded_to(each(1, 2, 3, 7))
   outlines = outline.of_channels(campaign, 5e-7)
   findings = run(campaign, outlines, Effort { tolerance: 0, max_nodes: 100_000 })
   highest = best_by_brute_force(campaign)

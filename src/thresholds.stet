@@ -69,7 +69,7 @@ pub fn default_horizon(campaign: Campaign) -> Cents {
     enough = channel.least_spend_for(target, reach, rate: 0, step: 1)
     pays = channel.curve.surplus(enough, campaign.rate()) > 0
     part = if pays { enough } else { max(enough, channel.peak(reach, campaign.rate(), step: 1)) }
-    i128(part.round_up(campaign.unit()))
+    i128(part.round_up(campaign.step))
   })
 
   rounded_up(Int(min(campaign.budget + extra, max_cents)))

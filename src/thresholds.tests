@@ -129,8 +129,7 @@ test "by default the look goes far enough to earn all that points can, and 99% o
 
   campaign = Campaign { budget: 100, channels, groups: [group(1_000)] }
   expect default_horizon(campaign) == 100 + 10_000 + 2_000 + 1_000 + 9_900
-  expect default_horizon(Campaign { ..campaign, step: 3_000 })
-    == 100 + 12_000 + 3_000 + 3_000 + 12_000
+  expect default_horizon(campaign.rounded_to(3_000)) == 100 + 12_000 + 3_000 + 3_000 + 12_000
 }
 
 test "the scan reaches the largest budget" {
@@ -196,7 +195,7 @@ fn previous_round_budget(budget: Int) -> Int {
 
 test "with rounding, a channel is worthwhile only once the budget covers a multiple for it" {
   channels: List<Channel> = [lump(250, 900), Channel { ..lump(50, 5), max_spend: 99 }]
-  campaign = Campaign { budget: 260, channels, groups: [], step: 100 }
+  campaign = Campaign { budget: 260, channels, groups: [] }.rounded_to(100)
   expect thresholds_of(campaign, exact)
     == [entering(0, 300, 300), Threshold { channel: 1, outlook: :not_up_to(660) }]
 }
@@ -213,7 +212,8 @@ test "with curves of points, no budget beyond the look's end does better, rounde
     .filter(each_channel => each_channel.curve is :points(_))
     .map(each_channel => Channel { ..each_channel, groups: [] })
   step = of_any_size(edit rng, 2 * scale)
-  campaign = Campaign { ..drawn, channels, groups: [], step: each(none, step) }
+  unrounded = Campaign { ..drawn, channels, groups: [] }
+  campaign = each(unrounded, unrounded.rounded_to(step))
   effort = Effort { ..exact, max_nodes: 500 }
   at_end = plan.best(Campaign { ..campaign, budget: default_horizon(campaign) }, effort)
   expect at_end.surplus == plan.best(Campaign { ..campaign, budget: max_cents }, effort).surplus

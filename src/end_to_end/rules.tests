@@ -37,7 +37,7 @@ PrintedSpend is Json { earned as "return" }
 fn expect_true_reports(campaign: Campaign, effort: Effort, reachable: Int) {
   input = file_for(named(campaign))
   command = "- --tolerance {effort.tolerance} --max-nodes {effort.max_nodes} --up-to 0"
-    + (campaign.step.map(step => " --round {Money.units(step)}") else "")
+    + if campaign.is_rounded { " --round {Money.units(campaign.step)}" } else { "" }
   as_json = run_command("{command} --json", input: input)
   printed = json.decode<Printed>(as_json.stdout) catch e { panic("{e}") }
   spends = printed.channels.map(row => Int(row.spend.units))
@@ -47,7 +47,7 @@ fn expect_true_reports(campaign: Campaign, effort: Effort, reachable: Int) {
   has_hurdle = campaign.hurdle is not none
   var total = 0, surplus = 0, by_group = campaign.groups.map(_ => 0)
   for i, each_channel in campaign.channels {
-    expect spends[i] % (campaign.step else 1) == 0
+    expect spends[i] % campaign.step == 0
     expect printed.channels[i].earned == Amount.units(each_channel.curve.response(spends[i]))
     total += each_channel.curve.response(spends[i])
     kept = Int(surplus_of(campaign, i, spends[i]))
