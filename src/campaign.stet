@@ -2,12 +2,15 @@
 import ./amounts { Cents, Hurdle, PositiveCents, Rate, max_cents, multiples_within }
 import ./curve { Curve }
 
+// Positions in the campaign's groups. They rise, so no spend is counted twice in a group.
+pub type GroupPositions = List<Size> where every k in 1..it.size { it[k - 1] < it[k] }
+
 pub data Channel {
   name: Text,
   curve: Curve,
   min_buy: PositiveCents,  // A channel with no minimum has one of a cent.
   max_spend: Cents,
-  groups: List<Size>,  // positions in the campaign's groups
+  groups: GroupPositions,
 }
 
 pub data Group { name: Text, limit: Cents }

@@ -35,13 +35,16 @@ pub fn parse(source: [u8]) -> Campaign {
   _ = positions_by_name(entry.groups.map(group => group.name), "groups")
 
   var channels = entry.channels.map(read_channel)
+  var memberships = channels.map(_ => List<Size>())
   for position, group in entry.groups {
     for name in group.channels {
       member = channel_positions.get(unicode.name_key(name))
         else fail invalid("group", group.name, "there's no channel named {json.quote(name)}")
-      channels[member].groups.push_unique(position)
+      memberships[member].push_unique(position)
     }
   }
+
+  for i, groups in take memberships { channels[i].groups = groups }
 
   if channels.sum(channel => i128(channel.curve.response(max_cents))) > max_micros {
     fail Invalid { message: "the channels could return more than a trillion, so use a larger unit" }

@@ -2,6 +2,7 @@
 import json { Json, RawJson }
 import ./amounts { Hurdle, Money }
 import ./campaign { Campaign }
+import ./ledger { Ledger }
 import ./plan { Plan }
 import ./ratios
 import ./search { Effort, Tolerance }
@@ -56,7 +57,7 @@ ChannelRow is Json { earned as "return" }
 ThresholdRow is Json { tag = :member("outlook") }
 
 pub fn text(campaign: Campaign, plan: Plan, effort: Effort, thresholds: [Threshold]) -> Text {
-  group_spends = plan.split.group_spends(campaign)
+  ledger = Ledger.of(campaign, plan.split.spends)
   report = Report {
     budget: Money.units(campaign.budget),
     hurdle: campaign.hurdle,
@@ -73,7 +74,7 @@ pub fn text(campaign: Campaign, plan: Plan, effort: Effort, thresholds: [Thresho
     channels: List.filled_by(campaign.channels.size, i => channel_row(campaign, plan, i)),
     groups: List.filled_by(campaign.groups.size, g => GroupRow {
       name: campaign.groups[g].name,
-      spend: Money.units(group_spends[g]),
+      spend: Money.units(ledger.spent_in(g)),
       limit: Money.units(campaign.groups[g].limit),
     }),
     thresholds: thresholds.map(threshold => threshold_row(campaign, threshold)),

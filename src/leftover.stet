@@ -1,8 +1,9 @@
 // Spends money that's left over. A search that stops within its tolerance can leave enough to fund
 // a dropped channel, and so can trimming the spends that add nothing to the surplus.
 import ./amounts { Cents, max_cents }
-import ./campaign { Campaign, Channel }
-import ./split { Split, least_room, use_room }
+import ./campaign { Campaign }
+import ./ledger { Ledger }
+import ./split { Split }
 
 // Says that every funded channel beats the hurdle, and that no channel, funded or dropped, could
 // raise its surplus while the others keep their spends.
@@ -31,56 +32,29 @@ pub fn topped_up(campaign: Campaign, split: Split) -> List<Int>? {
   proved require split.is_valid_for(campaign)
   claim if result is none { is_well_spent(campaign, split.spends) }
 
-  var rooms = split.rooms(campaign)
-  gains = List.filled_by(split.spends.size, i => possible_gain(campaign, split, rooms, i))
+  var ledger = Ledger.of(campaign, split.spends)
+  gains = List.filled_by(split.spends.size, i => possible_gain(ledger, i))
   if gains.all(gain => gain is none) { return none }
 
-  var spends = copy split.spends, unspent = Int(split.unspent)
   movers = List.filled_by(gains.size, i => i).filter_map(i => (-(try gains[i]), i))
   for (_, i) in movers.sorted() {
-    channel = campaign.channels[i]
-    most = raised(channel, spends[i], min(unspent, least_room(rooms, channel.groups)))
-    if gain_from_moving(campaign, channel, spends[i], most) is none { continue }
-
-    extra = channel.best_spend(most, campaign.rate(), campaign.step) - spends[i]
-    spends[i] += extra
-    unspent -= extra
-    use_room(edit rooms, channel.groups, extra)
+    if possible_gain(ledger, i) is none { continue }  // An earlier one took the money.
+    best = campaign.channels[i].best_spend(ledger.most_for(i), campaign.rate(), campaign.step)
+    ledger.set(i, best)
   }
 
-  spends
+  ledger.spends
 }
 
-// Returns what a channel would gain if it could take any unspent money that its limits allow.
-fn possible_gain(campaign: Campaign, split: Split, rooms: [Int], i: Size) -> i128? {
-  proved require split.is_valid_for(campaign) and rooms.size == campaign.groups.size
-  proved require every g in 0..rooms.size {
-    campaign.group_spend(g, split.spends) + rooms[g] == campaign.groups[g].limit
-  }
+// Returns what a channel would gain at its best spend while the others keep theirs, or none if it
+// should stay as it is. One that only breaks even gains 0 by giving its money back.
+fn possible_gain(ledger: Ledger, i: Size) -> i128? {
+  claim if result is none { is_settled(ledger.campaign, ledger.spends, i) }
 
-  claim if result is none { is_settled(campaign, split.spends, i) }
-
-  (channel, spend) = (campaign.channels[i], split.spends[i])
-  most = raised(channel, spend, min(split.unspent, least_room(rooms, channel.groups)))
-
-  // No allowed spend is higher, so none beats the peak.
-  prove every other: Cents {
-    if campaign.allows(split.spends.with_item_at(i, other)) { other <= most }
-  }
-
-  gain_from_moving(campaign, channel, spend, most)
-}
-
-// Returns none if the channel should stay at `spend`. One that only breaks even gains 0 by moving.
-fn gain_from_moving(campaign: Campaign, channel: Channel, spend: Cents, most: Cents) -> i128? {
-  rate = campaign.rate()
+  (campaign, spend) = (ledger.campaign, ledger.spends[i])
+  (channel, rate) = (campaign.channels[i], campaign.rate())
+  peak = channel.peak(ledger.most_for(i), rate, campaign.step)
   surplus = channel.curve.surplus(spend, rate)
-  gain = channel.curve.surplus(channel.peak(most, rate, campaign.step), rate) - surplus
+  gain = channel.curve.surplus(peak, rate) - surplus
   if gain > 0 or (spend > 0 and surplus <= 0) { gain } else { none }
-}
-
-// Returns the most that a channel can get by adding up to `spare` to its spend.
-fn raised(channel: Channel, spend: Cents, spare: Int) -> Cents {
-  most = min(spend + spare, channel.max_spend)
-  if most >= channel.min_buy { most } else { spend }
 }

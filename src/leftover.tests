@@ -1,3 +1,4 @@
+import ./campaign { Channel }
 import ./samples { channel, group, lump, points }
 
 fn top_up_from_nothing(campaign: Campaign) -> List<Int>? {

@@ -2,6 +2,7 @@
 import unicode { Align }
 import ./amounts { Cents, Money }
 import ./campaign { Campaign, Channel }
+import ./ledger { Ledger }
 import ./plan { Plan, Totals }
 import ./ratios
 import ./search { Effort, Tolerance, is_close_enough }
@@ -65,8 +66,9 @@ fn note(channel: Channel, spend: Cents) -> List<Text> {
 
 fn groups(campaign: Campaign, plan: Plan) -> Text {
   var rows: List<List<Text>> = [["Group", "Spend", "Limit"]]
-  for g, spend in plan.split.group_spends(campaign) {
-    group = campaign.groups[g]
+  ledger = Ledger.of(campaign, plan.split.spends)
+  for g, group in campaign.groups {
+    spend = ledger.spent_in(g)
     var row: List<Text> = [group.name, money(spend), money(group.limit)]
     if spend == group.limit { row.push("at its limit") }
     rows.push(row)

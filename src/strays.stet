@@ -2,21 +2,16 @@
 // can hide that, but the channel then seems worth funding when it isn't.
 import ./amounts { max_cents }
 import ./campaign { Campaign }
+import ./ledger { Ledger }
 import ./polyline { Point }
-import ./split { Split, use_room }
+import ./split { Split }
 
 // A gain of this many millionths can come from rounding the three returns that a move changes.
 const rounding_gain = 2
 
-// A split whose strays are being moved. `rooms` has what's left of each group's limit, and `probes`
-// has the last point that was worked out on each curve.
-type Draft {
-  campaign: read Campaign,
-  spends: List<Int>,
-  earnings: List<Int>,
-  rooms: List<Int>,
-  probes: List<Point>,
-}
+// A split whose strays are being moved. `probes` has the last point that was worked out on each
+// curve.
+type Rehoming { ledger: Ledger, earnings: List<Int>, probes: List<Point> }
 
 // Rule 11 of NOTES.md.
 pub spec fn has_no_strays(campaign: Campaign, spends: [Int]) -> Bool {
@@ -48,11 +43,9 @@ pub fn rehomed(campaign: Campaign, split: Split) -> List<Int>? {
   proved require split.is_valid_for(campaign)
   claim if result is none { has_no_strays(campaign, split.spends) }
 
-  var draft = Draft {
-    campaign,
-    spends: split.spends,
+  var rehoming = Rehoming {
+    ledger: Ledger.of(campaign, split.spends),
     earnings: split.responses(campaign),
-    rooms: split.rooms(campaign),
     probes: campaign.channels.map(_ => Point { spend: 0, height: 0 }),
   }
 
@@ -60,50 +53,49 @@ pub fn rehomed(campaign: Campaign, split: Split) -> List<Int>? {
   order = List.filled_by(split.spends.size, i => Size(i)).sorted_by(i => -split.spends[i])
   var has_moved = false
   for k, from in order {
-    invariant has_moved or (draft.spends == split.spends and draft.is_sound())
+    invariant has_moved or (rehoming.ledger.spends == split.spends and rehoming.is_sound())
     invariant has_moved or every j in 0..k { stays(campaign, split.spends, order[j]) }
 
-    if draft.better_home(from) is some(to) {
-      draft.move(from, to)
+    if rehoming.better_home(from) is some(to) {
+      rehoming.move(from, to)
       has_moved = true
     }
   }
 
-  if has_moved { draft.spends } else { none }
+  if has_moved { rehoming.ledger.spends } else { none }
 }
 
-spec fn Draft.is_sound(self) -> Bool {
-  @campaign.earns(@spends, @earnings)
-    and @probes.size == @spends.size
+spec fn Rehoming.is_sound(self) -> Bool {
+  @ledger.campaign.earns(@ledger.spends, @earnings)
+    and @probes.size == @ledger.spends.size
     and every i, probe in @probes {
-      probe.height == @campaign.channels[i].curve.response(probe.spend)
-    }
-    and @rooms.size == @campaign.groups.size
-    and every g in 0..@rooms.size {
-      @campaign.group_spend(g, @spends) + @rooms[g] == @campaign.groups[g].limit
+      probe.height == @ledger.campaign.channels[i].curve.response(probe.spend)
     }
 }
 
 // Returns the channel that would earn the most with all of `from`'s money, if that's more.
-fn Draft.better_home(edit self, from: Size) -> Size? {
+fn Rehoming.better_home(edit self, from: Size) -> Size? {
   claim if (old self).is_sound() { @is_sound() }
-  claim if (old self).is_sound() and result is none { stays(@campaign, @spends, from) }
+  claim if (old self).is_sound() and result is none {
+    stays(@ledger.campaign, @ledger.spends, from)
+  }
 
-  amount = @spends[from]
+  amount = @ledger.spends[from]
   if amount == 0 { return none }
 
   var home: Size? = none, to_beat = @earnings[from] + rounding_gain
-  for to, taker in @campaign.channels {
+  for to, taker in @ledger.campaign.channels {
     invariant if (old self).is_sound() and home is none {
-      to_beat == @earnings[from] + rounding_gain
-        and every j in 0..to { not is_better_home(@campaign, @spends, from, j) }
+      to_beat == @earnings[from] + rounding_gain and every j in 0..to {
+        not is_better_home(@ledger.campaign, @ledger.spends, from, j)
+      }
     }
 
     // A curve never falls, so a probe further up it rules out most pairs without working it out.
-    both = @spends[to] + amount
+    both = @ledger.spends[to] + amount
     if both <= @probes[to].spend and @probes[to].height - @earnings[to] <= to_beat { continue }
     if to == from or not (taker.min_buy <= both <= taker.max_spend) { continue }
-    if not @groups_allow(from, to) { continue }
+    if not groups_allow(@ledger, from, to) { continue }
 
     height = taker.curve.response(both)
     @probes[to] = Point { spend: both, height }
@@ -116,30 +108,28 @@ fn Draft.better_home(edit self, from: Size) -> Size? {
   home
 }
 
-// A group that has both channels needs no room.
-fn Draft.groups_allow(self, from: Size, to: Size) -> Bool {
-  require from < @spends.size and to < @spends.size
-  spec emptied = @spends.with_item_at(from, 0)
-  spec both = @spends[from] + @spends[to]
-  claim if @is_sound() and from != to and not result {
-    not @campaign.allows(emptied.with_item_at(to, both))
-  }
+// Says that `to`'s groups can take all of `from`'s money. One that has both channels needs no room.
+fn groups_allow(ledger: Ledger, from: Size, to: Size) -> Bool {
+  require from < ledger.spends.size and to < ledger.spends.size
+  spec emptied = ledger.spends.with_item_at(from, 0)
+  spec both = ledger.spends[from] + ledger.spends[to]
+  claim if from != to and not result { not ledger.campaign.allows(emptied.with_item_at(to, both)) }
 
-  (giver, taker) = (@campaign.channels[from], @campaign.channels[to])
-  full = taker.groups.first_where(g => @rooms[g] < @spends[from] and not giver.groups.has(g))
+  (campaign, amount) = (ledger.campaign, ledger.spends[from])
+  (giver, taker) = (campaign.channels[from], campaign.channels[to])
+  full = taker.groups.first_where(g => ledger.room_in(g) < amount and not giver.groups.has(g))
     else return true
 
   // A move is two changes, and only the second counts in that group.
-  proof @campaign.changes_one_spend(full, @spends, from, 0)
-  proof @campaign.changes_one_spend(full, emptied, to, both)
+  proof campaign.changes_one_spend(full, ledger.spends, from, 0)
+  proof campaign.changes_one_spend(full, emptied, to, both)
   false
 }
 
-fn Draft.move(edit self, from: Size, to: Size) {
-  amount = @spends[from]
+fn Rehoming.move(edit self, from: Size, to: Size) {
+  amount = @ledger.spends[from]
   for (i, extra) in [(from, -amount), (to, amount)] {
-    @spends[i] += extra
-    @earnings[i] = @campaign.channels[i].curve.response(@spends[i])
-    use_room(edit @rooms, @campaign.channels[i].groups, extra)
+    @ledger.set(i, @ledger.spends[i] + extra)
+    @earnings[i] = @ledger.campaign.channels[i].curve.response(@ledger.spends[i])
   }
 }
