@@ -17,7 +17,7 @@ data Report {
   hurdle: Hurdle?,
   round: Money?,
   unspent: Money,
-  total: Amount,
+  total_return: Amount,
   surplus: Amount?,
   bound: Amount,
   gap: Amount,
@@ -52,7 +52,7 @@ data EntersRow { channel: Text, budget: Money, spend: Money, replaces: List<Text
 data NoneFoundRow { channel: Text, up_to: Money, rough: Bool }
 data NeverRow { channel: Text }
 
-Report is Json { total as "return" }
+Report is Json { total_return as "return" }
 ChannelRow is Json { earned as "return" }
 ThresholdRow is Json { tag = :member("outlook") }
 
@@ -63,7 +63,7 @@ pub fn text(campaign: Campaign, plan: Plan, effort: Effort, thresholds: [Thresho
     hurdle: campaign.hurdle,
     round: if campaign.is_rounded { Money.units(campaign.step) } else { none },
     unspent: Money.units(plan.split.unspent),
-    total: Amount.units(plan.total),
+    total_return: Amount.units(plan.total_return),
     surplus: campaign.hurdle.map(_ => Amount.units(plan.surplus)),
     bound: Amount.units(plan.bound),
     gap: Amount.units(plan.gap()),

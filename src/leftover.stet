@@ -1,5 +1,6 @@
-// Spends money that's left over. A search that stops within its tolerance can leave enough to fund
-// a dropped channel, and so can trimming the spends that add nothing to the surplus.
+// Spends money that's left over, and takes money back from a channel that does better with less or
+// only breaks even. A search that stops within its tolerance can leave enough to fund a dropped
+// channel, and so can trimming the spends that add nothing to the surplus.
 import ./amounts { Cents, max_cents }
 import ./campaign { Campaign }
 import ./ledger { Ledger }
@@ -9,10 +10,10 @@ import ./split { Split }
 // raise its surplus while the others keep their spends.
 pub spec fn is_well_spent(campaign: Campaign, spends: [Int]) -> Bool {
   spends.size == campaign.channels.size
-    and every i in 0..spends.size { is_settled(campaign, spends, i) }
+    and every i in 0..spends.size { is_at_its_best(campaign, spends, i) }
 }
 
-spec fn is_settled(campaign: Campaign, spends: [Int], i: Int) -> Bool {
+spec fn is_at_its_best(campaign: Campaign, spends: [Int], i: Int) -> Bool {
   if not (0 <= i < min(spends.size, campaign.channels.size) and 0 <= spends[i] <= max_cents) {
     return false
   }
@@ -49,7 +50,7 @@ pub fn topped_up(campaign: Campaign, split: Split) -> List<Int>? {
 // Returns what a channel would gain at its best spend while the others keep theirs, or none if it
 // should stay as it is. One that only breaks even gains 0 by giving its money back.
 fn possible_gain(ledger: Ledger, i: Size) -> i128? {
-  claim if result is none { is_settled(ledger.campaign, ledger.spends, i) }
+  claim if result is none { is_at_its_best(ledger.campaign, ledger.spends, i) }
 
   (campaign, spend) = (ledger.campaign, ledger.spends[i])
   (channel, rate) = (campaign.channels[i], campaign.rate())

@@ -68,7 +68,9 @@ fn of_channel(campaign: Campaign, channel: Channel, allowance: Allowance) -> Pol
   }
 }
 
-// Says that so many points aren't far more than an outline would need anyway.
+// Says that so many points aren't far more than an outline would need anyway. A chord's error falls
+// with the square of its width, so that's about 1 / √share points. Being exact is worth up to four
+// times as many, which is 800 at the default tolerance.
 fn Allowance.would_list(self, count: Int) -> Bool { F64(count) <= 4.0 / @share.sqrt() }
 
 // This is exact at every spend that the channel can get, so the search can close the whole gap.

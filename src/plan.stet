@@ -16,7 +16,7 @@ import ./strays { has_no_strays, rehomed }
 pub data Plan {
   split: Split,
   earnings: List<Int>,
-  total: Int,
+  total_return: Int,
   surplus: Int,
   bound: Int,
   is_optimal: Bool,
@@ -31,13 +31,14 @@ pub data Plan {
 // The split to book. It has a certificate if it took a search of its own, in multiples of the step.
 data Booking { split: Split, ran_out: Bool, certificate: Certificate? = none }
 
-pub data Totals { total: Int, surplus: Int }
+pub data Totals { total_return: Int, surplus: Int }
 
 pub fn best(campaign: Campaign, effort: Effort) -> Plan {
   claim result.split.is_valid_for(campaign)
   claim if not campaign.is_rounded { is_well_spent(campaign, result.split.spends) }
   claim has_no_strays(campaign, result.split.spends)
-  claim result.total == result.earnings.sum() and result.earnings.size == campaign.channels.size
+  claim result.total_return == result.earnings.sum()
+    and result.earnings.size == campaign.channels.size
   claim every i in 0..campaign.channels.size {
     result.earnings[i] == campaign.channels[i].curve.response(result.split.spends[i])
   }
@@ -59,7 +60,8 @@ pub fn best(campaign: Campaign, effort: Effort) -> Plan {
 
   // The tolerance's units are ten-thousandths of a percent.
   claim result.is_optimal
-    == ((result.bound - result.surplus) * 100 * 10_000 <= effort.tolerance.units * result.total)
+    == ((result.bound - result.surplus) * 100 * 10_000
+      <= effort.tolerance.units * result.total_return)
 
   // The bound is that of all splits, rounded or not.
   spec unrounded = campaign.unrounded()
@@ -91,7 +93,7 @@ pub fn best(campaign: Campaign, effort: Effort) -> Plan {
       every earnings: List<Int> {
         if is_possible(campaign, outlines_for(campaign, effort.tolerance), spends, earnings) {
           (campaign.surplus(spends, earnings) - result.surplus) * 100 * 10_000
-            <= effort.tolerance.units * result.total
+            <= effort.tolerance.units * result.total_return
         }
       }
     }
@@ -105,7 +107,7 @@ pub fn best(campaign: Campaign, effort: Effort) -> Plan {
       every earnings: List<Int> {
         if campaign.allows(spends) and campaign.earns(spends, earnings) {
           (campaign.surplus(spends, earnings) - result.surplus) * 100 * 10_000
-            <= effort.tolerance.units * result.total
+            <= effort.tolerance.units * result.total_return
         }
       }
     }
@@ -137,7 +139,7 @@ pub fn best(campaign: Campaign, effort: Effort) -> Plan {
   Plan {
     split,
     earnings,
-    total,
+    total_return: total,
     surplus,
     bound,
     is_optimal,
@@ -193,11 +195,14 @@ fn booked(campaign: Campaign, found: Findings, bound: Int, effort: Effort) -> Bo
 }
 
 fn totals_of(campaign: Campaign, split: Split) -> Totals {
-  Totals { total: split.responses(campaign).sum(), surplus: Int(split.surpluses(campaign).sum()) }
+  Totals {
+    total_return: split.responses(campaign).sum(),
+    surplus: Int(split.surpluses(campaign).sum()),
+  }
 }
 
 fn Totals.are_close_to(self, bound: Int, tolerance: Tolerance) -> Bool {
-  is_close_enough(bound - @surplus, @total, tolerance)
+  is_close_enough(bound - @surplus, @total_return, tolerance)
 }
 
 pub fn Plan.gap(self) -> Int { @bound - @surplus }

@@ -41,7 +41,7 @@ test "any curves get a split within the tolerance of the best" (seed: u64) {
   highest = best_by_brute_force(campaign)
   expect keeps_the_rules(campaign, plan.split.spends)
   expect plan.surplus <= highest <= plan.bound
-  expect plan.is_optimal and (highest - plan.surplus) * 10_000 <= plan.total
+  expect plan.is_optimal and (highest - plan.surplus) * 10_000 <= plan.total_return
 }
 
 test "amounts of any size are solved, to within rounding" (seed: u64) {
@@ -111,7 +111,7 @@ test "ten channels in a dozen overlapping groups get a tight bound" {
 
   groups = limits_and_members.map(((limit, _)) => group(limit))
   plan = best(Campaign { budget: 2_000_000, channels, groups }, usual)
-  expect plan.total / 10_000 == 1_836_837 and plan.is_optimal
+  expect plan.total_return / 10_000 == 1_836_837 and plan.is_optimal
 }
 
 test "equally good channels, limited by region, medium and product, are split without a search" {
@@ -239,7 +239,7 @@ test "5,000 identical stores take only a few nodes" {
     Campaign { budget: 3_000_500_000, channels, groups: [] },
     Effort { ..usual, max_nodes: 20 },
   )
-  expect plan.is_optimal and not plan.ran_out and plan.total / 10_000 == 4_500_374_968
+  expect plan.is_optimal and not plan.ran_out and plan.total_return / 10_000 == 4_500_374_968
 }
 
 // A cut keeps a 32nd of its range from the ends, so up to 32 channels may still be taken singly.
@@ -375,7 +375,7 @@ test "simple rounding stands if it's optimal or as good, and is never better" (s
   (coarse, effort) = (coarsely_rounded(seed), varied_effort(edit rng))
   campaign = each(coarse, with_step(coarse, seed))
   simple = rounded(campaign, best(campaign.unrounded(), effort).split)
-  Totals { total, surplus } = totals_of(campaign, simple)
+  Totals { total_return: total, surplus } = totals_of(campaign, simple)
   plan = best(campaign, effort)
   expect plan.surplus >= surplus
   if is_close_enough(plan.bound - surplus, total, effort.tolerance) {
@@ -413,7 +413,7 @@ test "no split in the same multiples is better by more than the tolerance" (seed
   for tolerance in [Tolerance(0), 0.01, 3] {
     plan = best(campaign, Effort { tolerance, max_nodes: 2_000 })
     expect plan.ran_out
-      or i128(highest - plan.surplus) * 1_000_000 <= i128(plan.total) * tolerance.units
+      or i128(highest - plan.surplus) * 1_000_000 <= i128(plan.total_return) * tolerance.units
   }
 }
 
@@ -424,7 +424,8 @@ test "a search in multiples that's cut short says so, if it may have missed a be
   (campaign, effort) = (coarsely_rounded(seed), varied_effort(edit rng))
   plan = best(campaign, effort)
   missed = best_by_brute_force(campaign) - plan.surplus
-  expect plan.gave_up or i128(missed) * 1_000_000 <= i128(plan.total) * effort.tolerance.units
+  expect plan.gave_up
+    or i128(missed) * 1_000_000 <= i128(plan.total_return) * effort.tolerance.units
 }
 
 // Rule 6 rests on this too.

@@ -23,13 +23,13 @@ pub fn settled(campaign: Campaign, spends: [Int]) -> Split {
   claim has_no_strays(campaign, result.spends)
 
   // The second round seldom finds anything to move.
-  var wishes = trimmed(campaign, spends), previous_total: i128 = -1
+  var wishes = trimmed(campaign, spends), previous_surplus: i128 = -1
   loop {
     favor_earlier_twins(campaign.channels, edit wishes)
     split = Split.fit(campaign, wishes)
-    total = split.surpluses(campaign).sum()
-    if total <= previous_total { panic("moving money didn't raise the surplus") }
-    previous_total = total
+    surplus = split.surpluses(campaign).sum()
+    if surplus <= previous_surplus { panic("moving money didn't raise the surplus") }
+    previous_surplus = surplus
     wishes =
       topped_up(campaign, split) else trimmed(campaign, rehomed(campaign, split) else return split)
   }
@@ -65,17 +65,17 @@ fn favor_earlier_twins(channels: [Channel], edit spends: List<Int>) {
 // Lets every channel move up or down by a stride at once, with ever smaller strides.
 fn climb(campaign: Campaign, spends: [Int]) -> List<Int> {
   var best = Split.fit(campaign, spends), relaxation = Relaxation.new(campaign)
-  var best_total = best.surpluses(campaign).sum(), stride = campaign.usable(campaign.budget)
+  var best_surplus = best.surpluses(campaign).sum(), stride = campaign.usable(campaign.budget)
   while stride > 0 {
     for i, channel in campaign.channels {
       relaxation.set_envelope(i, envelope_near(campaign, channel, best.spends[i], stride))
     }
 
     candidate = Split.fit(campaign, relaxation.solve().whole_spends())
-    total = candidate.surpluses(campaign).sum()
-    if total > best_total {
+    surplus = candidate.surpluses(campaign).sum()
+    if surplus > best_surplus {
       best = candidate
-      best_total = total
+      best_surplus = surplus
     }
 
     stride = campaign.usable(stride / 2)

@@ -56,18 +56,18 @@ pub fn Prices.bound(self, campaign: Campaign, outlines: [Polyline], ranges: [Ran
     peaks.push(channel_peak(channel, outlines[i], ranges[i], charge, campaign.step))
   }
 
-  total = peaks.sum() + @value_of_limits(campaign)
+  scaled_bound = peaks.sum() + @value_of_limits(campaign)
   prove every spends: List<Int> {
     every earnings: List<Int> {
       if is_possible(campaign, outlines, spends, earnings) and is_within(ranges, spends) {
-        @scale * campaign.surplus(spends, earnings) <= total
+        @scale * campaign.surplus(spends, earnings) <= scaled_bound
       }
     }
   } by {
     weak_duality(campaign, outlines, ranges, self, peaks, spends, earnings)
   }
 
-  Int(max(total, 0) / @scale)
+  Int(max(scaled_bound, 0) / @scale)
 }
 
 // If the low ends of the ranges already break a limit, returns prices that show it: they make that

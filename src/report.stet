@@ -28,7 +28,7 @@ pub fn of_plan(campaign: Campaign, plan: Plan, effort: Effort) -> Text {
 fn allocations(campaign: Campaign, plan: Plan) -> Text {
   has_hurdle = campaign.hurdle is not none
   var headings: List<Text> = ["Channel", "Spend", "Return"]
-  var totals: List<Text> = ["Total", money(campaign.budget), nearest(plan.total, plan)]
+  var totals: List<Text> = ["Total", money(campaign.budget), nearest(plan.total_return, plan)]
   if has_hurdle {
     headings += ["Surplus", "Average", "Marginal"]
     totals.push(nearest(plan.surplus, plan))
@@ -103,18 +103,18 @@ fn verdict(campaign: Campaign, plan: Plan, effort: Effort) -> Text {
 
 // The search isn't blamed for what rounding its spends cost.
 fn cause_of_gap(campaign: Campaign, plan: Plan, tolerance: Tolerance) -> Text {
-  found = plan.unrounded else Totals { total: plan.total, surplus: plan.surplus }
-  excused = if plan.ran_out { 0 } else { rounding_error(campaign, found.total) }
-  is_rounding = is_close_enough(plan.bound - found.surplus - excused, found.total, tolerance)
+  found = plan.unrounded else Totals { total_return: plan.total_return, surplus: plan.surplus }
+  excused = if plan.ran_out { 0 } else { rounding_error(campaign, found.total_return) }
+  is_rounding = is_close_enough(plan.bound - found.surplus - excused, found.total_return, tolerance)
 
   // The search in multiples has the same errors, but has to own up even to those.
   rounded_gap = (plan.rounded_bound else plan.bound) - plan.surplus
-  unexplained = rounded_gap - rounding_error(campaign, plan.total)
+  unexplained = rounded_gap - rounding_error(campaign, plan.total_return)
   if is_rounding and not plan.gave_up {
     "the rest of the gap is rounding"
   } else if plan.ran_out {
     "the search reached --max-nodes"
-  } else if is_rounding and is_close_enough(unexplained, plan.total, tolerance) {
+  } else if is_rounding and is_close_enough(unexplained, plan.total_return, tolerance) {
     "the search gave up, as the rest of the gap is rounding"
   } else {
     "the search got stuck"
@@ -134,18 +134,18 @@ fn rounding_error(campaign: Campaign, total: Int) -> Int {
 
 // These are rounded up, so that they're still true as printed.
 fn ceilings(plan: Plan) -> Ceilings {
-  require 0 <= plan.surplus <= min(plan.total, plan.bound)
+  require 0 <= plan.surplus <= min(plan.total_return, plan.bound)
   spec gap = plan.bound - plan.surplus
   claim plan.bound <= result.bound.micros() < plan.bound + 10_000
   claim gap <= result.gap.micros() < gap + 10_000
 
   // A percentage's units are ten-thousandths.
   claim if result.share is some(share) {
-    (share.units - 1) * plan.total < gap * 100 * 10_000 <= share.units * plan.total
+    (share.units - 1) * plan.total_return < gap * 100 * 10_000 <= share.units * plan.total_return
   }
 
   // A gap too large to state as a percentage is clear enough without one.
-  share_units = plan.gap().mul_div(1_000_000, plan.total, :up)
+  share_units = plan.gap().mul_div(1_000_000, plan.total_return, :up)
   Ceilings {
     bound: figure(plan.bound, plan, :up),
     gap: figure(plan.gap(), plan, :up),
@@ -192,7 +192,7 @@ fn nearest(micros: Int, plan: Plan) -> Text { figure(micros, plan, :half_up).tex
 
 // Small returns, such as shares of an audience, keep all six places.
 fn figure(micros: Int, plan: Plan, rounding: Round) -> Figure {
-  if plan.total < 1_000_000_000 { return :exact(Amount.units(micros)) }
+  if plan.total_return < 1_000_000_000 { return :exact(Amount.units(micros)) }
   hundredths = micros.mul_div(1, 10_000, rounding) else panic("a quotient is smaller")
   :rounded(Hundredths.units(hundredths))
 }

@@ -8,7 +8,7 @@ fn report_on(total: Int, bound: Int, ran_out: Bool = true) -> Text {
   plan = Plan {
     split: Split { spends: [100], unspent: 0 },
     earnings: [total],
-    total,
+    total_return: total,
     surplus: total,
     bound,
     is_optimal: false,
@@ -82,7 +82,7 @@ test "under a hurdle, the bound is of the surplus, and the gap's percentage is o
   plan = Plan {
     split: Split { spends: [100], unspent: 0 },
     earnings: [2_000_005_000],
-    total: 2_000_005_000,
+    total_return: 2_000_005_000,
     surplus: 5_000,
     bound: 20_005_001,
     is_optimal: false,
@@ -90,7 +90,7 @@ test "under a hurdle, the bound is of the surplus, and the gap's percentage is o
     ran_out: true,
   }
 
-  channels: List<Channel> = [channel(points([(100, plan.total)]))]
+  channels: List<Channel> = [channel(points([(100, plan.total_return)]))]
   campaign = Campaign { budget: 100, channels, groups: [], hurdle: 2_000 }
   expect of_plan(campaign, plan, Effort { tolerance: 0, max_nodes: 1 }) == """
     Channel  Spend    Return  Surplus     Average    Marginal
@@ -118,7 +118,7 @@ fn reason_after_rounding(unrounded: Int, ran_out: Bool) -> Text {
   channels: List<Channel> = [channel(points([(100, 10_100)]))]
   campaign = Campaign { budget: 100, channels, groups: [] }.rounded_to(100_000)
   effort = Effort { tolerance: 1, max_nodes: 1 }
-  totals = Totals { total: unrounded, surplus: unrounded }
+  totals = Totals { total_return: unrounded, surplus: unrounded }
   report = of_plan(campaign, Plan { ..best(campaign, effort), unrounded: totals, ran_out }, effort)
   expect report.contains("\n\nSpends are rounded to multiples of 1,000.00.\nNot shown")
   between(report, "the tolerance of 1%: ", ".\n")
@@ -136,6 +136,8 @@ test "the outlines' error is excused even if rounding leaves no return" {
   campaign = Campaign { budget: 5_000_000, channels, groups: [] }.rounded_to(9_000_000)
   effort = Effort { tolerance: 0, max_nodes: 1_000 }
   plan = best(campaign, effort)
-  expect plan.total == 0 and plan.unrounded is some(found) and plan.bound - found.surplus > 16
+  expect plan.total_return == 0
+    and plan.unrounded is some(found)
+    and plan.bound - found.surplus > 16
   expect of_plan(campaign, plan, effort).contains("the rest of the gap is rounding")
 }

@@ -37,12 +37,12 @@ type Search {
   origins: List<Origin?> = [],
   leads: Heap<Lead> = Heap(),
   best_spends: List<Int>,
-  best_total: Int = 0,  // their return
+  best_return: Int = 0,
   best_surplus: Int = 0,
 }
 
-pub fn is_close_enough(gap: Int, total: Int, tolerance: Tolerance) -> Bool {
-  i128(gap) * 1_000_000 <= i128(total) * tolerance.units
+pub fn is_close_enough(gap: Int, total_return: Int, tolerance: Tolerance) -> Bool {
+  i128(gap) * 1_000_000 <= i128(total_return) * tolerance.units
 }
 
 // If there's a split to `start` from, it's only replaced by a better one.
@@ -92,7 +92,7 @@ pub fn run(
 }
 
 fn Search.is_close_to(self, lead: Lead, tolerance: Tolerance) -> Bool {
-  is_close_enough(lead.estimate - @best_surplus, @best_total, tolerance)
+  is_close_enough(lead.estimate - @best_surplus, @best_return, tolerance)
 }
 
 // Makes a split the best so far, without any channels that fall short of the hurdle in it.
@@ -101,7 +101,7 @@ fn Search.adopt(edit self, split: Split) {
   @best_spends =
     List.filled_by(surpluses.size, i => if surpluses[i] < 0 { 0 } else { split.spends[i] })
   @best_surplus = Int(surpluses.sum(surplus => max(surplus, 0)))
-  @best_total = @best_surplus + @campaign.rate() * @best_spends.sum()
+  @best_return = @best_surplus + @campaign.rate() * @best_spends.sum()
 }
 
 // Rounding to millionths can by itself leave a shortfall of up to 2. Closing that means trying
