@@ -69,7 +69,7 @@ pub fn text(campaign: Campaign, plan: Plan, effort: Effort, thresholds: [Thresho
     gap: Amount.units(plan.gap()),
     tolerance_percent: effort.tolerance,
     optimal: plan.is_optimal,
-    gave_up: if plan.gave_up { true } else { none },
+    gave_up: if plan.may_miss_better_multiples { true } else { none },
     nodes: plan.node_count,
     channels: List.filled_by(campaign.channels.size, i => channel_row(campaign, plan, i)),
     groups: List.filled_by(campaign.groups.size, g => GroupRow {

@@ -21,15 +21,15 @@ pub data Plan {
   bound: Int,
   is_optimal: Bool,
   node_count: Size,
-  ran_out: Bool,
+  hit_node_limit: Bool,
   unrounded: Totals? = none,   // what the search reached, if its spends were then rounded
   rounded_bound: Int? = none,  // on the splits in the same multiples, if those were searched too
   // Some split in the same multiples may be better by more than the tolerance.
-  gave_up: Bool = false,
+  may_miss_better_multiples: Bool = false,
 }
 
 // The split to book. It has a certificate if it took a search of its own, in multiples of the step.
-data Booking { split: Split, ran_out: Bool, certificate: Certificate? = none }
+data Booking { split: Split, hit_node_limit: Bool, certificate: Certificate? = none }
 
 pub data Totals { total_return: Int, surplus: Int }
 
@@ -56,7 +56,7 @@ pub fn best(campaign: Campaign, effort: Effort) -> Plan {
   claim every spend in result.split.spends { campaign.is_on_step(spend) }
 
   // The look for worthwhile budgets calls `best_split`, and relies on getting what a run would.
-  claim best_split(campaign, effort) == (result.split, result.ran_out)
+  claim best_split(campaign, effort) == (result.split, result.hit_node_limit)
 
   // The tolerance's units are ten-thousandths of a percent.
   claim result.is_optimal
@@ -88,7 +88,7 @@ pub fn best(campaign: Campaign, effort: Effort) -> Plan {
   }
 
   // Rule 10 of NOTES.md. For an optimal split, it follows from the bound.
-  claim if campaign.is_rounded and not result.is_optimal and not result.gave_up {
+  claim if campaign.is_rounded and not result.is_optimal and not result.may_miss_better_multiples {
     every spends: List<Int> {
       every earnings: List<Int> {
         if is_possible(campaign, outlines_for(campaign, effort.tolerance), spends, earnings) {
@@ -101,7 +101,7 @@ pub fn best(campaign: Campaign, effort: Effort) -> Plan {
 
   // With only curves of points, that too rests on nothing that's just tested.
   claim if campaign.is_rounded
-      and not result.gave_up
+      and not result.may_miss_better_multiples
       and campaign.channels.all(channel => channel.curve is :points(_)) {
     every spends: List<Int> {
       every earnings: List<Int> {
@@ -123,7 +123,7 @@ pub fn best(campaign: Campaign, effort: Effort) -> Plan {
     // With no step, the search was of this very campaign.
     prove identical(free, campaign)
     prove has_no_strays(campaign, findings.split.spends)
-    Booking { split: findings.split, ran_out: findings.ran_out }
+    Booking { split: findings.split, hit_node_limit: findings.hit_node_limit }
   }
 
   split = booking.split
@@ -144,10 +144,10 @@ pub fn best(campaign: Campaign, effort: Effort) -> Plan {
     bound,
     is_optimal,
     node_count: findings.certificate.nodes.size,
-    ran_out: booking.ran_out,
+    hit_node_limit: booking.hit_node_limit,
     unrounded: if campaign.is_rounded { totals_of(campaign, findings.split) } else { none },
     rounded_bound,
-    gave_up: campaign.is_rounded
+    may_miss_better_multiples: campaign.is_rounded
       and not is_optimal
       and not is_close_enough((rounded_bound else bound) - surplus, total, effort.tolerance),
   }
@@ -161,9 +161,9 @@ pub fn best_split(campaign: Campaign, effort: Effort) -> (Split, Bool) {
   free = campaign.unrounded()
   outlines = outlines_for(free, effort.tolerance)
   findings = search.run(free, outlines, effort)
-  if not campaign.is_rounded { return (findings.split, findings.ran_out) }
+  if not campaign.is_rounded { return (findings.split, findings.hit_node_limit) }
   booking = booked(campaign, findings, findings.certificate.bound(free, outlines), effort)
-  (booking.split, booking.ran_out)
+  (booking.split, booking.hit_node_limit)
 }
 
 // Rounds the split that was found. If that isn't optimal, the splits in multiples are searched for
@@ -182,14 +182,14 @@ fn booked(campaign: Campaign, found: Findings, bound: Int, effort: Effort) -> Bo
 
     // Settling can give back some of the return that the tolerance is a share of.
     if totals_of(campaign, split).are_close_to(bound, effort.tolerance) {
-      return Booking { split, ran_out: found.ran_out }
+      return Booking { split, hit_node_limit: found.hit_node_limit }
     }
   }
 
   better = search.run(campaign, outlines_for(campaign, effort.tolerance), effort, start: simple)
   Booking {
     split: better.split,
-    ran_out: found.ran_out or better.ran_out,
+    hit_node_limit: found.hit_node_limit or better.hit_node_limit,
     certificate: better.certificate,
   }
 }

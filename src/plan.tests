@@ -47,7 +47,7 @@ test "any curves get a split within the tolerance of the best" (seed: u64) {
 test "amounts of any size are solved, to within rounding" (seed: u64) {
   campaign = with_and_without_hurdle(lopsided_campaign(seed), seed)
   plan = best(campaign, usual)
-  expect keeps_the_rules(campaign, plan.split.spends) and not plan.ran_out
+  expect keeps_the_rules(campaign, plan.split.spends) and not plan.hit_node_limit
   expect plan.is_optimal or plan.gap() <= 8 * campaign.channels.size
 }
 
@@ -80,9 +80,9 @@ test "a search that didn't run out gives the same split with more nodes" (seed: 
   effort = Effort { ..varied_effort(edit rng), max_nodes: 200 }
   full = best(campaign, effort)
   for max_nodes in [1, max(full.node_count - 1, 1), full.node_count, 1 + rng.below(200)] {
-    (split, ran_out) = best_split(campaign, Effort { ..effort, max_nodes })
-    expect ran_out == (full.ran_out or max_nodes < full.node_count)
-    if not ran_out { expect split == full.split }
+    (split, hit_node_limit) = best_split(campaign, Effort { ..effort, max_nodes })
+    expect hit_node_limit == (full.hit_node_limit or max_nodes < full.node_count)
+    if not hit_node_limit { expect split == full.split }
   }
 }
 
@@ -239,7 +239,7 @@ test "5,000 identical stores take only a few nodes" {
     Campaign { budget: 3_000_500_000, channels, groups: [] },
     Effort { ..usual, max_nodes: 20 },
   )
-  expect plan.is_optimal and not plan.ran_out and plan.total_return / 10_000 == 4_500_374_968
+  expect plan.is_optimal and not plan.hit_node_limit and plan.total_return / 10_000 == 4_500_374_968
 }
 
 // A cut keeps a 32nd of its range from the ends, so up to 32 channels may still be taken singly.
@@ -255,7 +255,7 @@ test "however many identical channels there are, of any kind, 400 nodes are enou
     Campaign { budget: rng.below(count * size), channels, groups: [] },
     seed,
   )
-  expect not best(campaign, Effort { ..usual, max_nodes: 400 }).ran_out
+  expect not best(campaign, Effort { ..usual, max_nodes: 400 }).hit_node_limit
 }
 
 // Hurdles
@@ -412,7 +412,7 @@ test "no split in the same multiples is better by more than the tolerance" (seed
   highest = best_by_brute_force(campaign)
   for tolerance in [Tolerance(0), 0.01, 3] {
     plan = best(campaign, Effort { tolerance, max_nodes: 2_000 })
-    expect plan.ran_out
+    expect plan.hit_node_limit
       or i128(highest - plan.surplus) * 1_000_000 <= i128(plan.total_return) * tolerance.units
   }
 }
@@ -424,7 +424,7 @@ test "a search in multiples that's cut short says so, if it may have missed a be
   (campaign, effort) = (coarsely_rounded(seed), varied_effort(edit rng))
   plan = best(campaign, effort)
   missed = best_by_brute_force(campaign) - plan.surplus
-  expect plan.gave_up
+  expect plan.may_miss_better_multiples
     or i128(missed) * 1_000_000 <= i128(plan.total_return) * effort.tolerance.units
 }
 
@@ -432,8 +432,8 @@ test "a search in multiples that's cut short says so, if it may have missed a be
 test "searches that didn't run out give the same rounded split with more nodes" (seed: u64) {
   var rng = random.new(seed)
   (campaign, effort) = (coarsely_rounded(seed), varied_effort(edit rng))
-  (split, ran_out) = best_split(campaign, effort)
-  if not ran_out {
+  (split, hit_node_limit) = best_split(campaign, effort)
+  if not hit_node_limit {
     expect split == best(campaign, Effort { ..effort, max_nodes: 2_000 }).split
   }
 }

@@ -104,15 +104,15 @@ fn verdict(campaign: Campaign, plan: Plan, effort: Effort) -> Text {
 // The search isn't blamed for what rounding its spends cost.
 fn cause_of_gap(campaign: Campaign, plan: Plan, tolerance: Tolerance) -> Text {
   found = plan.unrounded else Totals { total_return: plan.total_return, surplus: plan.surplus }
-  excused = if plan.ran_out { 0 } else { rounding_error(campaign, found.total_return) }
+  excused = if plan.hit_node_limit { 0 } else { rounding_error(campaign, found.total_return) }
   is_rounding = is_close_enough(plan.bound - found.surplus - excused, found.total_return, tolerance)
 
   // The search in multiples has the same errors, but has to own up even to those.
   rounded_gap = (plan.rounded_bound else plan.bound) - plan.surplus
   unexplained = rounded_gap - rounding_error(campaign, plan.total_return)
-  if is_rounding and not plan.gave_up {
+  if is_rounding and not plan.may_miss_better_multiples {
     "the rest of the gap is rounding"
-  } else if plan.ran_out {
+  } else if plan.hit_node_limit {
     "the search reached --max-nodes"
   } else if is_rounding and is_close_enough(unexplained, plan.total_return, tolerance) {
     "the search gave up, as the rest of the gap is rounding"

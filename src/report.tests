@@ -4,7 +4,7 @@ import ./samples { channel, hill, points }
 import ./split { Split }
 
 // Returns the report on one channel that earns `total`. Both amounts are in millionths.
-fn report_on(total: Int, bound: Int, ran_out: Bool = true) -> Text {
+fn report_on(total: Int, bound: Int, hit_node_limit: Bool = true) -> Text {
   plan = Plan {
     split: Split { spends: [100], unspent: 0 },
     earnings: [total],
@@ -13,7 +13,7 @@ fn report_on(total: Int, bound: Int, ran_out: Bool = true) -> Text {
     bound,
     is_optimal: false,
     node_count: 1,
-    ran_out,
+    hit_node_limit,
   }
 
   campaign = Campaign { budget: 100, channels: [channel(points([(100, total)]))], groups: [] }
@@ -66,7 +66,7 @@ test shown_returns {
 }
 
 fn reason_for_gap(total: Int, bound: Int) -> Text {
-  between(report_on(total, bound, ran_out: false), "the tolerance of 0%: ", ".\n")
+  between(report_on(total, bound, hit_node_limit: false), "the tolerance of 0%: ", ".\n")
 }
 
 // Rounding can leave a few millionths for each channel, and a millionth of the return.
@@ -87,7 +87,7 @@ test "under a hurdle, the bound is of the surplus, and the gap's percentage is o
     bound: 20_005_001,
     is_optimal: false,
     node_count: 1,
-    ran_out: true,
+    hit_node_limit: true,
   }
 
   channels: List<Channel> = [channel(points([(100, plan.total_return)]))]
@@ -114,12 +114,13 @@ test "billions that just break even leave a gap that's put down to rounding" {
 }
 
 // Returns the reason for the gap when a spend that earned `unrounded` was rounded to nothing.
-fn reason_after_rounding(unrounded: Int, ran_out: Bool) -> Text {
+fn reason_after_rounding(unrounded: Int, hit_node_limit: Bool) -> Text {
   channels: List<Channel> = [channel(points([(100, 10_100)]))]
   campaign = Campaign { budget: 100, channels, groups: [] }.rounded_to(100_000)
   effort = Effort { tolerance: 1, max_nodes: 1 }
   totals = Totals { total_return: unrounded, surplus: unrounded }
-  report = of_plan(campaign, Plan { ..best(campaign, effort), unrounded: totals, ran_out }, effort)
+  report =
+    of_plan(campaign, Plan { ..best(campaign, effort), unrounded: totals, hit_node_limit }, effort)
   expect report.contains("\n\nSpends are rounded to multiples of 1,000.00.\nNot shown")
   between(report, "the tolerance of 1%: ", ".\n")
 }

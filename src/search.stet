@@ -17,8 +17,8 @@ pub type Tolerance = Decimal(4) where 0 <= it <= 100
 pub type NodeCount = Int where it >= 1
 pub data Effort { tolerance: Tolerance, max_nodes: NodeCount }
 
-// `ran_out` says that the search stopped at `max_nodes`, with work left to do.
-pub data Findings { split: Split, certificate: Certificate, ran_out: Bool }
+// `hit_node_limit` says that the search stopped at `max_nodes`, with work left to do.
+pub data Findings { split: Split, certificate: Certificate, hit_node_limit: Bool }
 
 // A leaf that may hold a better split, the relaxation's estimate of its surplus, and where to cut
 // it. It has no cut if the envelopes already meet the outlines at the relaxation's split.
@@ -68,7 +68,7 @@ pub fn run(
 
   root_ranges = full_ranges(campaign)
   search.add_leaf(root_ranges, none)
-  var ran_out = false
+  var hit_node_limit = false
   while search.leads.pop(is_more_promising) is some(lead) {
     if search.is_close_to(lead, effort.tolerance) {
       // Polishing can give back money, and with it some of the return that the tolerance is a share
@@ -76,19 +76,19 @@ pub fn run(
       split = polished(campaign, search.best_spends)
       search.adopt(split)
       if search.is_close_to(lead, effort.tolerance) {
-        return Findings { split, certificate: Certificate { nodes: search.nodes }, ran_out }
+        return Findings { split, certificate: Certificate { nodes: search.nodes }, hit_node_limit }
       }
     }
 
     cut = lead.cut else break  // The outlines allow no lower bound than this one.
-    ran_out = search.nodes.size + 2 > effort.max_nodes
-    if ran_out { break }
+    hit_node_limit = search.nodes.size + 2 > effort.max_nodes
+    if hit_node_limit { break }
 
     search.branch(lead.node, cut, root_ranges)
   }
 
   split = polished(campaign, search.best_spends)
-  Findings { split, certificate: Certificate { nodes: search.nodes }, ran_out }
+  Findings { split, certificate: Certificate { nodes: search.nodes }, hit_node_limit }
 }
 
 fn Search.is_close_to(self, lead: Lead, tolerance: Tolerance) -> Bool {

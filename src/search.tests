@@ -8,7 +8,7 @@ test "in multiples of a step, the search finds the very best split, and shows th
   outlines = outline.of_channels(campaign, 5e-7)
   findings = run(campaign, outlines, Effort { tolerance: 0, max_nodes: 100_000 })
   highest = best_by_brute_force(campaign)
-  expect keeps_the_rules(campaign, findings.split.spends) and not findings.ran_out
+  expect keeps_the_rules(campaign, findings.split.spends) and not findings.hit_node_limit
   expect findings.split.surpluses(campaign).sum() == highest
   expect findings.certificate.bound(campaign, outlines) == highest
 }

@@ -27,8 +27,11 @@ pub spec fn Threshold.is_true_of(self, campaign: Campaign, effort: Effort) -> Bo
   unlimited = Campaign { ..campaign, budget: max_cents }
   match @outlook {
     :enters(entry) => {
-      (split, ran_out) = plan.best_split(Campaign { ..campaign, budget: entry.budget }, effort)
-      entry.spend > 0 and split.spends.get(@channel) == entry.spend and (@is_rough or not ran_out)
+      (split, hit_node_limit) =
+        plan.best_split(Campaign { ..campaign, budget: entry.budget }, effort)
+      entry.spend > 0
+        and split.spends.get(@channel) == entry.spend
+        and (@is_rough or not hit_node_limit)
     }
     :not_up_to(_) => true  // The scan may have stepped over a budget that funds it.
     :unaffordable => every spend in 1..=max_cents { not unlimited.could_afford(channel, spend) }
@@ -46,7 +49,7 @@ pub spec fn Threshold.is_true_of(self, campaign: Campaign, effort: Effort) -> Bo
 }
 
 // The best split that was found at one budget.
-data Look { budget: Cents, spends: List<Int>, ran_out: Bool }
+data Look { budget: Cents, spends: List<Int>, hit_node_limit: Bool }
 
 // Significant digits of the budgets that are tried: anywhere, and where a channel first enters.
 const scan_digits = 3
@@ -107,7 +110,11 @@ pub fn find(
   }
 
   var looks: List<Look> = [
-    Look { budget: campaign.budget, spends: current.split.spends, ran_out: current.ran_out },
+    Look {
+      budget: campaign.budget,
+      spends: current.split.spends,
+      hit_node_limit: current.hit_node_limit,
+    },
   ]
   loop {
     invariant every look in looks {
@@ -136,8 +143,8 @@ fn obstacle(unlimited: Campaign, channel: Channel) -> Outlook? {
 }
 
 fn look_at(campaign: Campaign, budget: Cents, effort: Effort) -> Look {
-  (split, ran_out) = plan.best_split(Campaign { ..campaign, budget }, effort)
-  Look { budget, spends: split.spends, ran_out }
+  (split, hit_node_limit) = plan.best_split(Campaign { ..campaign, budget }, effort)
+  Look { budget, spends: split.spends, hit_node_limit }
 }
 
 // `looks` is in order of budget.
@@ -167,9 +174,9 @@ fn budgets_to_try(looks: [Look], sought: [Size], horizon: Cents) -> List<Cents> 
 }
 
 spec fn Look.is_from(self, campaign: Campaign, effort: Effort) -> Bool {
-  (split, ran_out) = plan.best_split(Campaign { ..campaign, budget: @budget }, effort)
+  (split, hit_node_limit) = plan.best_split(Campaign { ..campaign, budget: @budget }, effort)
   @spends == split.spends
-    and @ran_out == ran_out
+    and @hit_node_limit == hit_node_limit
     and every spend in @spends { campaign.is_on_step(spend) }
 }
 
@@ -179,7 +186,7 @@ fn threshold_of(channel: Size, looks: [Look]) -> Threshold {
   k = looks.find_where(look => look.spends[channel] > 0) else return Threshold {
     channel,
     outlook: :not_up_to(looks[looks.size - 1].budget),
-    is_rough: looks.any(look => look.ran_out),
+    is_rough: looks.any(look => look.hit_node_limit),
   }
 
   (before, after) = (looks[k - 1], looks[k])
@@ -191,7 +198,7 @@ fn threshold_of(channel: Size, looks: [Look]) -> Threshold {
   Threshold {
     channel,
     outlook: :enters(Entry { budget: after.budget, spend: after.spends[channel], replaces }),
-    is_rough: looks[..k + 1].any(look => look.ran_out),
+    is_rough: looks[..k + 1].any(look => look.hit_node_limit),
   }
 }
 
