@@ -63,12 +63,12 @@ pub fn text(campaign: Campaign, plan: Plan, effort: Effort, thresholds: [Thresho
     hurdle: campaign.hurdle,
     round: if campaign.is_rounded { Money.units(campaign.step) } else { none },
     unspent: Money.units(plan.split.unspent),
-    total_return: Amount.units(plan.total_return),
-    surplus: campaign.hurdle.map(_ => Amount.units(plan.surplus)),
-    bound: Amount.units(plan.bound),
-    gap: Amount.units(plan.gap()),
+    total_return: Amount.units(plan.score.total_return),
+    surplus: campaign.hurdle.map(_ => Amount.units(plan.score.surplus)),
+    bound: Amount.units(plan.score.bound),
+    gap: Amount.units(plan.score.gap()),
     tolerance_percent: effort.tolerance,
-    optimal: plan.is_optimal,
+    optimal: plan.is_optimal(),
     gave_up: if plan.may_miss_better_multiples { true } else { none },
     nodes: plan.node_count,
     channels: List.filled_by(campaign.channels.size, i => channel_row(campaign, plan, i)),

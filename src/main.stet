@@ -89,5 +89,5 @@ fn main() -> u8 {
     return complain(:lost_output, "the output is incomplete: {e}")
   }
 
-  if best.is_optimal { Outcome.optimal.exit_code } else { Outcome.not_optimal.exit_code }
+  if best.is_optimal() { Outcome.optimal.exit_code } else { Outcome.not_optimal.exit_code }
 }

@@ -7,43 +7,38 @@ import ./polish { settled }
 import ./polyline { Polyline }
 import ./pricing { is_possible }
 import ./rounding { rounded }
-import ./search { Effort, Findings, Tolerance, is_close_enough }
+import ./search { Effort, Findings, Tolerance }
 import ./split { Split }
 import ./strays { has_no_strays, rehomed }
+import ./verdict { Progress, Score, Verdict, cause_of_gap }
 
-// `earnings` has each channel's return, and `total` is their sum. The bound is on `surplus`, which
-// is the total less the hurdle times all that's spent.
 pub data Plan {
   split: Split,
-  earnings: List<Int>,
-  total_return: Int,
-  surplus: Int,
-  bound: Int,
-  is_optimal: Bool,
-  node_count: Size,
-  hit_node_limit: Bool,
-  unrounded: Totals? = none,   // what the search reached, if its spends were then rounded
-  rounded_bound: Int? = none,  // on the splits in the same multiples, if those were searched too
-  // Some split in the same multiples may be better by more than the tolerance.
-  may_miss_better_multiples: Bool = false,
+  earnings: List<Int>,  // each channel's return
+  score: Score,         // against the bound on all splits, rounded or not
+  verdict: Verdict,
+  node_count: Size,      // of the first search
+  hit_node_limit: Bool,  // in either search
+  // It isn't ruled out that a split in the same multiples is better by more than the tolerance.
+  may_miss_better_multiples: Bool,
 }
+
+pub fn Plan.is_optimal(self) -> Bool { @verdict == :optimal }
 
 // The split to book. It has a certificate if it took a search of its own, in multiples of the step.
 data Booking { split: Split, hit_node_limit: Bool, certificate: Certificate? = none }
-
-pub data Totals { total_return: Int, surplus: Int }
 
 pub fn best(campaign: Campaign, effort: Effort) -> Plan {
   claim result.split.is_valid_for(campaign)
   claim if not campaign.is_rounded { is_well_spent(campaign, result.split.spends) }
   claim has_no_strays(campaign, result.split.spends)
-  claim result.total_return == result.earnings.sum()
+  claim result.score.total_return == result.earnings.sum()
     and result.earnings.size == campaign.channels.size
   claim every i in 0..campaign.channels.size {
     result.earnings[i] == campaign.channels[i].curve.response(result.split.spends[i])
   }
 
-  claim result.surplus == campaign.surplus(result.split.spends, result.earnings)
+  claim result.score.surplus == campaign.surplus(result.split.spends, result.earnings)
 
   // Rule 7 of NOTES.md. A hurdle's units are ten-thousandths, and a spend's are hundredths.
   claim every i in 0..campaign.channels.size {
@@ -59,9 +54,9 @@ pub fn best(campaign: Campaign, effort: Effort) -> Plan {
   claim best_split(campaign, effort) == (result.split, result.hit_node_limit)
 
   // The tolerance's units are ten-thousandths of a percent.
-  claim result.is_optimal
-    == ((result.bound - result.surplus) * 100 * 10_000
-      <= effort.tolerance.units * result.total_return)
+  claim result.is_optimal()
+    == ((result.score.bound - result.score.surplus) * 100 * 10_000
+      <= effort.tolerance.units * result.score.total_return)
 
   // The bound is that of all splits, rounded or not.
   spec unrounded = campaign.unrounded()
@@ -71,7 +66,7 @@ pub fn best(campaign: Campaign, effort: Effort) -> Plan {
   claim every spends: List<Int> {
     every earnings: List<Int> {
       if is_possible(unrounded, outlines_for(unrounded, effort.tolerance), spends, earnings) {
-        campaign.surplus(spends, earnings) <= result.bound
+        campaign.surplus(spends, earnings) <= result.score.bound
       }
     }
   }
@@ -81,19 +76,21 @@ pub fn best(campaign: Campaign, effort: Effort) -> Plan {
     every spends: List<Int> {
       every earnings: List<Int> {
         if unrounded.allows(spends) and campaign.earns(spends, earnings) {
-          campaign.surplus(spends, earnings) <= result.bound
+          campaign.surplus(spends, earnings) <= result.score.bound
         }
       }
     }
   }
 
   // Rule 10 of NOTES.md. For an optimal split, it follows from the bound.
-  claim if campaign.is_rounded and not result.is_optimal and not result.may_miss_better_multiples {
+  claim if campaign.is_rounded
+      and not result.is_optimal()
+      and not result.may_miss_better_multiples {
     every spends: List<Int> {
       every earnings: List<Int> {
         if is_possible(campaign, outlines_for(campaign, effort.tolerance), spends, earnings) {
-          (campaign.surplus(spends, earnings) - result.surplus) * 100 * 10_000
-            <= effort.tolerance.units * result.total_return
+          (campaign.surplus(spends, earnings) - result.score.surplus) * 100 * 10_000
+            <= effort.tolerance.units * result.score.total_return
         }
       }
     }
@@ -106,8 +103,8 @@ pub fn best(campaign: Campaign, effort: Effort) -> Plan {
     every spends: List<Int> {
       every earnings: List<Int> {
         if campaign.allows(spends) and campaign.earns(spends, earnings) {
-          (campaign.surplus(spends, earnings) - result.surplus) * 100 * 10_000
-            <= effort.tolerance.units * result.total_return
+          (campaign.surplus(spends, earnings) - result.score.surplus) * 100 * 10_000
+            <= effort.tolerance.units * result.score.total_return
         }
       }
     }
@@ -127,29 +124,33 @@ pub fn best(campaign: Campaign, effort: Effort) -> Plan {
   }
 
   split = booking.split
-  earnings = split.responses(campaign)
-  total = earnings.sum()
-  surplus = total - campaign.rate() * split.spends.sum()
-  rounded_bound = booking.certificate.map(
+  score = Score.of(campaign, split, bound)
+  bound_on_multiples = booking.certificate.map(
     certificate => certificate.bound(campaign, outlines_for(campaign, effort.tolerance))
   )
-  if min(bound, rounded_bound else bound) < surplus { panic("an outline is below its curve") }
+  among_multiples = Score { ..score, bound: bound_on_multiples else bound }
+  if min(score.gap(), among_multiples.gap()) < 0 { panic("an outline is below its curve") }
 
-  is_optimal = is_close_enough(bound - surplus, total, effort.tolerance)
+  first = Score.of(campaign, findings.split, bound).progress(campaign, effort.tolerance)
+  second: Progress = if campaign.is_rounded {
+    among_multiples.progress(campaign, effort.tolerance)
+  } else {
+    :closed
+  }
+
+  is_optimal = score.is_within(effort.tolerance)
   Plan {
     split,
-    earnings,
-    total_return: total,
-    surplus,
-    bound,
-    is_optimal,
+    earnings: split.responses(campaign),
+    score,
+    verdict: if is_optimal {
+      :optimal
+    } else {
+      cause_of_gap(first, second, booking.hit_node_limit)
+    },
     node_count: findings.certificate.nodes.size,
     hit_node_limit: booking.hit_node_limit,
-    unrounded: if campaign.is_rounded { totals_of(campaign, findings.split) } else { none },
-    rounded_bound,
-    may_miss_better_multiples: campaign.is_rounded
-      and not is_optimal
-      and not is_close_enough((rounded_bound else bound) - surplus, total, effort.tolerance),
+    may_miss_better_multiples: not is_optimal and second != :closed,
   }
 }
 
@@ -173,7 +174,7 @@ fn booked(campaign: Campaign, found: Findings, bound: Int, effort: Effort) -> Bo
   claim has_no_strays(campaign, result.split.spends)
 
   simple = rounded(campaign, found.split)
-  if totals_of(campaign, simple).are_close_to(bound, effort.tolerance) {
+  if Score.of(campaign, simple, bound).is_within(effort.tolerance) {
     split = if rehomed(campaign, simple) is some(spends) {
       settled(campaign, spends)
     } else {
@@ -181,7 +182,7 @@ fn booked(campaign: Campaign, found: Findings, bound: Int, effort: Effort) -> Bo
     }
 
     // Settling can give back some of the return that the tolerance is a share of.
-    if totals_of(campaign, split).are_close_to(bound, effort.tolerance) {
+    if Score.of(campaign, split, bound).is_within(effort.tolerance) {
       return Booking { split, hit_node_limit: found.hit_node_limit }
     }
   }
@@ -193,19 +194,6 @@ fn booked(campaign: Campaign, found: Findings, bound: Int, effort: Effort) -> Bo
     certificate: better.certificate,
   }
 }
-
-fn totals_of(campaign: Campaign, split: Split) -> Totals {
-  Totals {
-    total_return: split.responses(campaign).sum(),
-    surplus: Int(split.surpluses(campaign).sum()),
-  }
-}
-
-fn Totals.are_close_to(self, bound: Int, tolerance: Tolerance) -> Bool {
-  is_close_enough(bound - @surplus, @total_return, tolerance)
-}
-
-pub fn Plan.gap(self) -> Int { @bound - @surplus }
 
 // The outlines' error takes up at most half of the tolerance, so the search can close the rest.
 // Finer ones than the lower limit would be too long, and coarser ones than the upper save no time.

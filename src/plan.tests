@@ -31,8 +31,8 @@ test "with no tolerance, curves of points get the very best split" (seed: u64) {
   campaign = with_and_without_hurdle(small_campaign(seed, has_formulas: false), seed)
   plan = best(campaign, Effort { ..usual, tolerance: 0 })
   expect keeps_the_rules(campaign, plan.split.spends)
-  expect plan.surplus == best_by_brute_force(campaign)
-  expect plan.bound == plan.surplus and plan.is_optimal
+  expect plan.score.surplus == best_by_brute_force(campaign)
+  expect plan.score.bound == plan.score.surplus and plan.is_optimal()
 }
 
 test "any curves get a split within the tolerance of the best" (seed: u64) {
@@ -40,15 +40,15 @@ test "any curves get a split within the tolerance of the best" (seed: u64) {
   plan = best(campaign, usual)
   highest = best_by_brute_force(campaign)
   expect keeps_the_rules(campaign, plan.split.spends)
-  expect plan.surplus <= highest <= plan.bound
-  expect plan.is_optimal and (highest - plan.surplus) * 10_000 <= plan.total_return
+  expect plan.score.surplus <= highest <= plan.score.bound
+  expect plan.is_optimal() and (highest - plan.score.surplus) * 10_000 <= plan.score.total_return
 }
 
 test "amounts of any size are solved, to within rounding" (seed: u64) {
   campaign = with_and_without_hurdle(lopsided_campaign(seed), seed)
   plan = best(campaign, usual)
   expect keeps_the_rules(campaign, plan.split.spends) and not plan.hit_node_limit
-  expect plan.is_optimal or plan.gap() <= 8 * campaign.channels.size
+  expect plan.is_optimal() or plan.score.gap() <= 8 * campaign.channels.size
 }
 
 test "the search doesn't chase a gap that's only rounding" {
@@ -58,7 +58,7 @@ test "the search doesn't chase a gap that's only rounding" {
     channel(points([(200_000_000, 2)])),
   ]
   plan = best(Campaign { budget: 450_000_000, channels, groups: [] }, usual)
-  expect plan.bound == 4 and plan.node_count == 1
+  expect plan.score.bound == 4 and plan.node_count == 1
 }
 
 test "a search that's cut short still has a true bound" (
@@ -70,7 +70,7 @@ test "a search that's cut short still has a true bound" (
   max_nodes = 1 + Int(nodes % 6)
   plan = best(campaign, Effort { tolerance, max_nodes })
   expect plan.node_count <= max_nodes
-  expect plan.surplus <= best_by_brute_force(campaign) <= plan.bound
+  expect plan.score.surplus <= best_by_brute_force(campaign) <= plan.score.bound
 }
 
 // Rule 6 rests on this, since the look for thresholds gives each search fewer nodes than a run has.
@@ -111,7 +111,7 @@ test "ten channels in a dozen overlapping groups get a tight bound" {
 
   groups = limits_and_members.map(((limit, _)) => group(limit))
   plan = best(Campaign { budget: 2_000_000, channels, groups }, usual)
-  expect plan.total_return / 10_000 == 1_836_837 and plan.is_optimal
+  expect plan.score.total_return / 10_000 == 1_836_837 and plan.is_optimal()
 }
 
 test "equally good channels, limited by region, medium and product, are split without a search" {
@@ -123,7 +123,7 @@ test "equally good channels, limited by region, medium and product, are split wi
   // The limits allow 500.00 for each channel, which earns twice that.
   groups = [10, 5, 4].flat_map(count => List.filled(count, group(200 / count * 50_000)))
   plan = best(Campaign { budget: 200_000_000, channels, groups }, Effort { ..usual, max_nodes: 1 })
-  expect plan.is_optimal and plan.bound == 200 * 1_000_000_000
+  expect plan.is_optimal() and plan.score.bound == 200 * 1_000_000_000
 }
 
 // Concave curves are their own envelopes, so there's nothing to cut.
@@ -142,7 +142,7 @@ test "concave curves need no search, however many tie and however their groups c
   }
 
   campaign = Campaign { budget: channels.size * 2_000_000 * (4 + rng.below(5)), channels, groups }
-  expect best(campaign, Effort { ..usual, max_nodes: 1 }).is_optimal
+  expect best(campaign, Effort { ..usual, max_nodes: 1 }).is_optimal()
 }
 
 // Money that is left over, idle or stray
@@ -196,7 +196,7 @@ test "no channel's money would all earn more in another, rounded or not" (seed: 
         moved[to] += spend
         if not keeps_the_rules(campaign, moved) { continue }
         expect List.filled_by(moved.size, i => surplus_of(campaign, i, moved[i])).sum()
-          <= plan.surplus + 2
+          <= plan.score.surplus + 2
       }
     }
   }
@@ -227,7 +227,7 @@ test "forty identical channels take only a few nodes" {
   channels = List.filled(40, channel(hill(150_000_000_000, 5_000_000, 3.0), min_buy: 500_000))
   plan =
     best(Campaign { budget: 35_000_000, channels, groups: [] }, Effort { ..usual, max_nodes: 100 })
-  expect plan.is_optimal
+  expect plan.is_optimal()
 
   // Six channels at 58,333 return 552,236, and five at 70,000 return 549,679.
   expect plan.split.spends.count(spend => spend > 0) == 6
@@ -239,7 +239,9 @@ test "5,000 identical stores take only a few nodes" {
     Campaign { budget: 3_000_500_000, channels, groups: [] },
     Effort { ..usual, max_nodes: 20 },
   )
-  expect plan.is_optimal and not plan.hit_node_limit and plan.total_return / 10_000 == 4_500_374_968
+  expect plan.is_optimal()
+    and not plan.hit_node_limit
+    and plan.score.total_return / 10_000 == 4_500_374_968
 }
 
 // A cut keeps a 32nd of its range from the ends, so up to 32 channels may still be taken singly.
@@ -296,7 +298,7 @@ test "the search goes on if polishing gives back the return that made its gap sm
 
   campaign = Campaign { budget: 100, channels, groups: [], hurdle: 0.1 }
   plan = best(campaign, Effort { ..usual, tolerance: 0.5 })
-  expect plan.is_optimal and plan.split.spends == [0, 0, 70]
+  expect plan.is_optimal() and plan.split.spends == [0, 0, 70]
 }
 
 // None of these returns more than 2.5 for each 1.00, and each returns just that somewhere.
@@ -322,14 +324,14 @@ test "if no channel beats the hurdle, spending nothing is optimal" {
   }
 
   plan = best(campaign, Effort { tolerance: each(0, 0.01, 100), max_nodes: 1 })
-  expect plan.split.unspent == max_cents and plan.bound == 0 and plan.is_optimal
+  expect plan.split.unspent == max_cents and plan.score.bound == 0 and plan.is_optimal()
 }
 
 test "a tiny channel is optimal beside huge ones that only break even" {
   channels = breaking_even_at_best(2_000_000_000) + [channel(hill(1_000_000, 10, 2.0))]
   plan = best(Campaign { budget: max_cents, channels, groups: [], hurdle: 2.5 }, usual)
-  expect plan.split.spends.sum() == plan.split.spends[5] and plan.surplus > 0
-  expect plan.is_optimal and plan.node_count == 1
+  expect plan.split.spends.sum() == plan.split.spends[5] and plan.score.surplus > 0
+  expect plan.is_optimal() and plan.node_count == 1
 }
 
 test "a small channel is optimal beside a large rival with a little less surplus" {
@@ -340,7 +342,7 @@ test "a small channel is optimal beside a large rival with a little less surplus
   ]
 
   plan = best(Campaign { budget: 2_050_000, channels, groups: [], hurdle: 2.5 }, usual)
-  expect plan.is_optimal and plan.split.spends == [0, 100_000]
+  expect plan.is_optimal() and plan.split.spends == [0, 100_000]
 }
 
 // Rounding
@@ -351,7 +353,8 @@ test "a rounded plan keeps the rules, the order of identical channels and the bo
   effort = varied_effort(edit rng)
   step = of_any_size(edit rng, max(drawn.budget, 1))
   plan = best(drawn.rounded_to(step), effort)
-  expect keeps_the_rules(drawn, plan.split.spends) and plan.bound == best(drawn, effort).bound
+  expect keeps_the_rules(drawn, plan.split.spends)
+    and plan.score.bound == best(drawn, effort).score.bound
   for i, spend in plan.split.spends {
     expect spend % step == 0 and (spend == 0 or surplus_of(drawn, i, spend) > 0)
     for j in 0..i {
@@ -375,15 +378,15 @@ test "simple rounding stands if it's optimal or as good, and is never better" (s
   (coarse, effort) = (coarsely_rounded(seed), varied_effort(edit rng))
   campaign = each(coarse, with_step(coarse, seed))
   simple = rounded(campaign, best(campaign.unrounded(), effort).split)
-  Totals { total_return: total, surplus } = totals_of(campaign, simple)
   plan = best(campaign, effort)
-  expect plan.surplus >= surplus
-  if is_close_enough(plan.bound - surplus, total, effort.tolerance) {
-    expect plan.is_optimal and (plan.split == simple) == (rehomed(campaign, simple) is none)
+  score = Score.of(campaign, simple, plan.score.bound)
+  expect plan.score.surplus >= score.surplus
+  if score.is_within(effort.tolerance) {
+    expect plan.is_optimal() and (plan.split == simple) == (rehomed(campaign, simple) is none)
   }
 
   // In a tie, it only gives back money that earns nothing.
-  if plan.surplus == surplus {
+  if plan.score.surplus == score.surplus {
     expect every i, spend in plan.split.spends { spend <= simple.spends[i] }
   }
 }
@@ -394,7 +397,7 @@ test "unless it's optimal, a rounded split has no money that a channel could do 
   var rng = random.new(seed)
   campaign = coarsely_rounded(seed)
   plan = best(campaign, varied_effort(edit rng))
-  if plan.is_optimal { return }
+  if plan.is_optimal() { return }
 
   for i, spend in plan.split.spends {
     for count in 0..spend / campaign.step {
@@ -413,7 +416,8 @@ test "no split in the same multiples is better by more than the tolerance" (seed
   for tolerance in [Tolerance(0), 0.01, 3] {
     plan = best(campaign, Effort { tolerance, max_nodes: 2_000 })
     expect plan.hit_node_limit
-      or i128(highest - plan.surplus) * 1_000_000 <= i128(plan.total_return) * tolerance.units
+      or i128(highest - plan.score.surplus) * 1_000_000
+        <= i128(plan.score.total_return) * tolerance.units
   }
 }
 
@@ -423,9 +427,9 @@ test "a search in multiples that's cut short says so, if it may have missed a be
   var rng = random.new(seed)
   (campaign, effort) = (coarsely_rounded(seed), varied_effort(edit rng))
   plan = best(campaign, effort)
-  missed = best_by_brute_force(campaign) - plan.surplus
+  missed = best_by_brute_force(campaign) - plan.score.surplus
   expect plan.may_miss_better_multiples
-    or i128(missed) * 1_000_000 <= i128(plan.total_return) * effort.tolerance.units
+    or i128(missed) * 1_000_000 <= i128(plan.score.total_return) * effort.tolerance.units
 }
 
 // Rule 6 rests on this too.

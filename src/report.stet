@@ -3,10 +3,11 @@ import unicode { Align }
 import ./amounts { Cents, Money }
 import ./campaign { Campaign, Channel }
 import ./ledger { Ledger }
-import ./plan { Plan, Totals }
+import ./plan { Plan }
 import ./ratios
-import ./search { Effort, Tolerance, is_close_enough }
+import ./search { Effort, Tolerance }
 import ./thresholds { Threshold }
+import ./verdict { Score, Verdict }
 
 type Amount = Decimal(6)
 type Hundredths = Decimal(2)
@@ -21,25 +22,29 @@ data Ceilings { bound: Figure, gap: Figure, share: Percent? }
 pub fn of_plan(campaign: Campaign, plan: Plan, effort: Effort) -> Text {
   var sections: List<Text> = [allocations(campaign, plan)]
   if campaign.groups.size > 0 { sections.push(groups(campaign, plan)) }
-  sections.push(rounding_notice(campaign) + verdict(campaign, plan, effort))
+  sections.push(
+    rounding_notice(campaign)
+      + status(plan.verdict, effort.tolerance)
+      + bound_and_gap(campaign, plan.score)
+  )
   sections.join("\n")
 }
 
 fn allocations(campaign: Campaign, plan: Plan) -> Text {
-  has_hurdle = campaign.hurdle is not none
+  (score, has_hurdle) = (plan.score, campaign.hurdle is not none)
   var headings: List<Text> = ["Channel", "Spend", "Return"]
-  var totals: List<Text> = ["Total", money(campaign.budget), nearest(plan.total_return, plan)]
+  var totals: List<Text> = ["Total", money(campaign.budget), nearest(score.total_return, score)]
   if has_hurdle {
     headings += ["Surplus", "Average", "Marginal"]
-    totals.push(nearest(plan.surplus, plan))
+    totals.push(nearest(score.surplus, score))
   }
 
   var rows: List<List<Text>> = [headings]
   for i, channel in campaign.channels {
     spend = plan.split.spends[i]
-    var row: List<Text> = [channel.name, money(spend), nearest(plan.earnings[i], plan)]
+    var row: List<Text> = [channel.name, money(spend), nearest(plan.earnings[i], score)]
     if has_hurdle {
-      row.push(nearest(Int(channel.curve.surplus(spend, campaign.rate())), plan))
+      row.push(nearest(Int(channel.curve.surplus(spend, campaign.rate())), score))
       row += ratio_cells(channel, spend)
     }
 
@@ -82,15 +87,21 @@ fn rounding_notice(campaign: Campaign) -> Text {
   "Spends are rounded to multiples of {money(campaign.step)}.\n"
 }
 
-fn verdict(campaign: Campaign, plan: Plan, effort: Effort) -> Text {
-  tolerance = "the tolerance of {effort.tolerance.text().without_trailing_zeros()}%"
-  status = if plan.is_optimal {
-    "Optimal, within {tolerance}."
-  } else {
-    "Not shown to be within {tolerance}: {cause_of_gap(campaign, plan, effort.tolerance)}."
+fn status(verdict: Verdict, tolerance: Tolerance) -> Text {
+  limit = "the tolerance of {tolerance.text().without_trailing_zeros()}%"
+  cause = match verdict {
+    :optimal => return "Optimal, within {limit}.\n"
+    :rounding => "the rest of the gap is rounding"
+    :gave_up_on_rounding => "the search gave up, as the rest of the gap is rounding"
+    :node_limit => "the search reached --max-nodes"
+    :stuck => "the search got stuck"
   }
 
-  Ceilings { bound, gap, share } = ceilings(plan)
+  "Not shown to be within {limit}: {cause}.\n"
+}
+
+fn bound_and_gap(campaign: Campaign, score: Score) -> Text {
+  Ceilings { bound, gap, share } = ceilings(score)
   aside = share.map(percent => " ({percent.text().without_trailing_zeros()}%)") else ""
   ceiling = if campaign.hurdle is some(hurdle) {
     "At a hurdle of {hurdle.text().without_trailing_zeros().with_commas()}, no split has a surplus above"
@@ -98,57 +109,26 @@ fn verdict(campaign: Campaign, plan: Plan, effort: Effort) -> Text {
     "No split returns more than"
   }
 
-  "{status}\n{ceiling} {bound.text()}, so at most {gap.text()}{aside} is left to gain.\n"
-}
-
-// The search isn't blamed for what rounding its spends cost.
-fn cause_of_gap(campaign: Campaign, plan: Plan, tolerance: Tolerance) -> Text {
-  found = plan.unrounded else Totals { total_return: plan.total_return, surplus: plan.surplus }
-  excused = if plan.hit_node_limit { 0 } else { rounding_error(campaign, found.total_return) }
-  is_rounding = is_close_enough(plan.bound - found.surplus - excused, found.total_return, tolerance)
-
-  // The search in multiples has the same errors, but has to own up even to those.
-  rounded_gap = (plan.rounded_bound else plan.bound) - plan.surplus
-  unexplained = rounded_gap - rounding_error(campaign, plan.total_return)
-  if is_rounding and not plan.may_miss_better_multiples {
-    "the rest of the gap is rounding"
-  } else if plan.hit_node_limit {
-    "the search reached --max-nodes"
-  } else if is_rounding and is_close_enough(unexplained, plan.total_return, tolerance) {
-    "the search gave up, as the rest of the gap is rounding"
-  } else {
-    "the search got stuck"
-  }
-}
-
-// Returns the most that whole millionths, the outlines and floating point can add to a gap.
-fn rounding_error(campaign: Campaign, total: Int) -> Int {
-  // A return that breaks even has its floating-point error, though it's no part of the total.
-  at_stake = campaign.channels.sum(channel => {
-    reach = campaign.reach(channel)
-    min(i128(campaign.rate()) * reach, channel.curve.response(reach))
-  })
-
-  8 * campaign.channels.size + total / 1_000_000 + Int(at_stake / 100_000_000_000)
+  "{ceiling} {bound.text()}, so at most {gap.text()}{aside} is left to gain.\n"
 }
 
 // These are rounded up, so that they're still true as printed.
-fn ceilings(plan: Plan) -> Ceilings {
-  require 0 <= plan.surplus <= min(plan.total_return, plan.bound)
-  spec gap = plan.bound - plan.surplus
-  claim plan.bound <= result.bound.micros() < plan.bound + 10_000
+fn ceilings(score: Score) -> Ceilings {
+  require 0 <= score.surplus <= min(score.total_return, score.bound)
+  spec gap = score.bound - score.surplus
+  claim score.bound <= result.bound.micros() < score.bound + 10_000
   claim gap <= result.gap.micros() < gap + 10_000
 
   // A percentage's units are ten-thousandths.
   claim if result.share is some(share) {
-    (share.units - 1) * plan.total_return < gap * 100 * 10_000 <= share.units * plan.total_return
+    (share.units - 1) * score.total_return < gap * 100 * 10_000 <= share.units * score.total_return
   }
 
   // A gap too large to state as a percentage is clear enough without one.
-  share_units = plan.gap().mul_div(1_000_000, plan.total_return, :up)
+  share_units = score.gap().mul_div(1_000_000, score.total_return, :up)
   Ceilings {
-    bound: figure(plan.bound, plan, :up),
-    gap: figure(plan.gap(), plan, :up),
+    bound: figure(score.bound, score, :up),
+    gap: figure(score.gap(), score, :up),
     share: share_units.map(units => Percent.units(units)),
   }
 }
@@ -188,11 +168,11 @@ fn threshold_row(campaign: Campaign, threshold: Threshold) -> List<Text> {
 
 fn money(cents: Cents) -> Text { Money.units(cents).text().with_commas() }
 
-fn nearest(micros: Int, plan: Plan) -> Text { figure(micros, plan, :half_up).text() }
+fn nearest(micros: Int, score: Score) -> Text { figure(micros, score, :half_up).text() }
 
 // Small returns, such as shares of an audience, keep all six places.
-fn figure(micros: Int, plan: Plan, rounding: Round) -> Figure {
-  if plan.total_return < 1_000_000_000 { return :exact(Amount.units(micros)) }
+fn figure(micros: Int, score: Score, rounding: Round) -> Figure {
+  if score.total_return < 1_000_000_000 { return :exact(Amount.units(micros)) }
   hundredths = micros.mul_div(1, 10_000, rounding) else panic("a quotient is smaller")
   :rounded(Hundredths.units(hundredths))
 }

@@ -2,21 +2,26 @@ import ./amounts { Micros }
 import ./plan { best }
 import ./samples { channel, hill, points }
 import ./split { Split }
+import ./verdict { Score, cause_of_gap }
+
+// Returns the plan of a search that spent 1.00 on the only channel, and didn't close its gap.
+fn unfinished_plan(campaign: Campaign, score: Score, hit_node_limit: Bool) -> Plan {
+  Plan {
+    split: Split { spends: [100], unspent: 0 },
+    earnings: [score.total_return],
+    score,
+    verdict: cause_of_gap(score.progress(campaign, 0), :closed, hit_node_limit),
+    node_count: 1,
+    hit_node_limit,
+    may_miss_better_multiples: false,
+  }
+}
 
 // Returns the report on one channel that earns `total`. Both amounts are in millionths.
 fn report_on(total: Int, bound: Int, hit_node_limit: Bool = true) -> Text {
-  plan = Plan {
-    split: Split { spends: [100], unspent: 0 },
-    earnings: [total],
-    total_return: total,
-    surplus: total,
-    bound,
-    is_optimal: false,
-    node_count: 1,
-    hit_node_limit,
-  }
-
   campaign = Campaign { budget: 100, channels: [channel(points([(100, total)]))], groups: [] }
+  score = Score { total_return: total, surplus: total, bound }
+  plan = unfinished_plan(campaign, score, hit_node_limit)
   of_plan(campaign, plan, Effort { tolerance: 0, max_nodes: 1 })
 }
 
@@ -79,19 +84,10 @@ test reason_for_gap {
 }
 
 test "under a hurdle, the bound is of the surplus, and the gap's percentage is of the return" {
-  plan = Plan {
-    split: Split { spends: [100], unspent: 0 },
-    earnings: [2_000_005_000],
-    total_return: 2_000_005_000,
-    surplus: 5_000,
-    bound: 20_005_001,
-    is_optimal: false,
-    node_count: 1,
-    hit_node_limit: true,
-  }
-
-  channels: List<Channel> = [channel(points([(100, plan.total_return)]))]
+  score = Score { total_return: 2_000_005_000, surplus: 5_000, bound: 20_005_001 }
+  channels: List<Channel> = [channel(points([(100, score.total_return)]))]
   campaign = Campaign { budget: 100, channels, groups: [], hurdle: 2_000 }
+  plan = unfinished_plan(campaign, score, hit_node_limit: true)
   expect of_plan(campaign, plan, Effort { tolerance: 0, max_nodes: 1 }) == """
     Channel  Spend    Return  Surplus     Average    Marginal
     channel   1.00  2,000.01     0.01  2,000.0050  2,000.0050
@@ -118,9 +114,11 @@ fn reason_after_rounding(unrounded: Int, hit_node_limit: Bool) -> Text {
   channels: List<Channel> = [channel(points([(100, 10_100)]))]
   campaign = Campaign { budget: 100, channels, groups: [] }.rounded_to(100_000)
   effort = Effort { tolerance: 1, max_nodes: 1 }
-  totals = Totals { total_return: unrounded, surplus: unrounded }
-  report =
-    of_plan(campaign, Plan { ..best(campaign, effort), unrounded: totals, hit_node_limit }, effort)
+  plan = best(campaign, effort)
+  before = Score { ..plan.score, total_return: unrounded, surplus: unrounded }
+  cause = cause_of_gap(before.progress(campaign, effort.tolerance), :closed, hit_node_limit)
+  report = of_plan(campaign, Plan { ..plan, verdict: cause }, effort)
+  expect plan.verdict == :rounding and not plan.may_miss_better_multiples
   expect report.contains("\n\nSpends are rounded to multiples of 1,000.00.\nNot shown")
   between(report, "the tolerance of 1%: ", ".\n")
 }
@@ -137,8 +135,7 @@ test "the outlines' error is excused even if rounding leaves no return" {
   campaign = Campaign { budget: 5_000_000, channels, groups: [] }.rounded_to(9_000_000)
   effort = Effort { tolerance: 0, max_nodes: 1_000 }
   plan = best(campaign, effort)
-  expect plan.total_return == 0
-    and plan.unrounded is some(found)
-    and plan.bound - found.surplus > 16
+  expect plan.score.total_return == 0
+  expect plan.score.bound - best(campaign.unrounded(), effort).score.surplus > 16
   expect of_plan(campaign, plan, effort).contains("the rest of the gap is rounding")
 }

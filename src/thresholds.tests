@@ -216,5 +216,6 @@ test "with curves of points, no budget beyond the look's end does better, rounde
   campaign = each(unrounded, unrounded.rounded_to(step))
   effort = Effort { ..exact, max_nodes: 500 }
   at_end = plan.best(Campaign { ..campaign, budget: default_horizon(campaign) }, effort)
-  expect at_end.surplus == plan.best(Campaign { ..campaign, budget: max_cents }, effort).surplus
+  expect at_end.score.surplus
+    == plan.best(Campaign { ..campaign, budget: max_cents }, effort).score.surplus
 }

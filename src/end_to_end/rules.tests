@@ -104,7 +104,7 @@ test "what's printed of a rounded split keeps the rules, and is true of its spen
   campaign = any_campaign(edit rng, seed)
   effort = varied_effort(edit rng)
   unrounded = plan.best(campaign, effort)
-  with_tool(() => expect_true_reports(with_step(campaign, seed), effort, unrounded.surplus))
+  with_tool(() => expect_true_reports(with_step(campaign, seed), effort, unrounded.score.surplus))
 }
 
 // Rule 6 of NOTES.md, as a user would try it.
