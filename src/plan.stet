@@ -1,6 +1,5 @@
 // The program's answer: a split, a bound on every other, and whether the two are close.
 import ./campaign { Campaign }
-import ./certificate { Certificate }
 import ./leftover { is_well_spent }
 import ./outline
 import ./polish { settled }
@@ -25,8 +24,14 @@ pub data Plan {
 
 pub fn Plan.is_optimal(self) -> Bool { @verdict == :optimal }
 
-// The split to book. It has a certificate if it took a search of its own, in multiples of the step.
-data Booking { split: Split, hit_node_limit: Bool, certificate: Certificate? = none }
+// The split to show, and the searches behind it. The first is of all splits. The second is of those
+// in multiples, and is only made if simple rounding isn't optimal.
+data Outcome {
+  split: Split,
+  first: Findings,
+  first_bound: Int? = none,  // if it's been worked out already, to judge the rounding
+  second: Findings? = none,
+}
 
 pub fn best(campaign: Campaign, effort: Effort) -> Plan {
   claim result.split.is_valid_for(campaign)
@@ -110,89 +115,71 @@ pub fn best(campaign: Campaign, effort: Effort) -> Plan {
     }
   }
 
-  free = campaign.unrounded()
-  outlines = outlines_for(free, effort.tolerance)
-  findings = search.run(free, outlines, effort)
-  bound = findings.certificate.bound(free, outlines)
-  booking = if campaign.is_rounded {
-    booked(campaign, findings, bound, effort)
-  } else {
-    // With no step, the search was of this very campaign.
-    prove identical(free, campaign)
-    prove has_no_strays(campaign, findings.split.spends)
-    Booking { split: findings.split, hit_node_limit: findings.hit_node_limit }
-  }
+  outcome = solve(campaign, effort)
+  bound = outcome.first_bound else outcome.first.bound(campaign.unrounded())
+  bound_on_multiples = outcome.second.map(second => second.bound(campaign)) else bound
+  score = Score.of(campaign, outcome.split, bound)
+  if min(bound, bound_on_multiples) < score.surplus { panic("an outline is below its curve") }
 
-  split = booking.split
-  score = Score.of(campaign, split, bound)
-  bound_on_multiples = booking.certificate.map(
-    certificate => certificate.bound(campaign, outlines_for(campaign, effort.tolerance))
-  )
-  among_multiples = Score { ..score, bound: bound_on_multiples else bound }
-  if min(score.gap(), among_multiples.gap()) < 0 { panic("an outline is below its curve") }
-
-  first = Score.of(campaign, findings.split, bound).progress(campaign, effort.tolerance)
+  // Each search is judged by its own split and its own bound.
+  first = Score.of(campaign, outcome.first.split, bound).progress(campaign, effort.tolerance)
   second: Progress = if campaign.is_rounded {
-    among_multiples.progress(campaign, effort.tolerance)
+    Score { ..score, bound: bound_on_multiples }.progress(campaign, effort.tolerance)
   } else {
     :closed
   }
 
-  is_optimal = score.is_within(effort.tolerance)
+  (is_optimal, hit_node_limit) = (score.is_within(effort.tolerance), outcome.hit_node_limit())
   Plan {
-    split,
-    earnings: split.responses(campaign),
+    split: outcome.split,
+    earnings: outcome.split.responses(campaign),
     score,
-    verdict: if is_optimal {
-      :optimal
-    } else {
-      cause_of_gap(first, second, booking.hit_node_limit)
-    },
-    node_count: findings.certificate.nodes.size,
-    hit_node_limit: booking.hit_node_limit,
+    verdict: if is_optimal { :optimal } else { cause_of_gap(first, second, hit_node_limit) },
+    node_count: outcome.first.certificate.nodes.size,
+    hit_node_limit,
     may_miss_better_multiples: not is_optimal and second != :closed,
   }
 }
 
 // Returns the split that `best` would, without the cost of a bound that it doesn't depend on, and
-// whether a search ran out.
+// whether a search hit its node limit.
 pub fn best_split(campaign: Campaign, effort: Effort) -> (Split, Bool) {
   claim every spend in result.0.spends { campaign.is_on_step(spend) }
 
-  free = campaign.unrounded()
-  outlines = outlines_for(free, effort.tolerance)
-  findings = search.run(free, outlines, effort)
-  if not campaign.is_rounded { return (findings.split, findings.hit_node_limit) }
-  booking = booked(campaign, findings, findings.certificate.bound(free, outlines), effort)
-  (booking.split, booking.hit_node_limit)
+  outcome = solve(campaign, effort)
+  (outcome.split, outcome.hit_node_limit())
 }
 
-// Rounds the split that was found. If that isn't optimal, the splits in multiples are searched for
-// a better one.
-fn booked(campaign: Campaign, found: Findings, bound: Int, effort: Effort) -> Booking {
-  proved require found.split.is_valid_for(campaign.unrounded())
-  claim has_no_strays(campaign, result.split.spends)
+fn solve(campaign: Campaign, effort: Effort) -> Outcome {
+  unrounded = campaign.unrounded()
+  first = search.run(unrounded, outlines_for(unrounded, effort.tolerance), effort)
+  if not campaign.is_rounded { return Outcome { split: first.split, first } }
 
-  simple = rounded(campaign, found.split)
-  if Score.of(campaign, simple, bound).is_within(effort.tolerance) {
-    split = if rehomed(campaign, simple) is some(spends) {
-      settled(campaign, spends)
-    } else {
-      simple
-    }
-
-    // Settling can give back some of the return that the tolerance is a share of.
-    if Score.of(campaign, split, bound).is_within(effort.tolerance) {
-      return Booking { split, hit_node_limit: found.hit_node_limit }
-    }
+  first_bound = first.bound(unrounded)
+  simple = rounded(campaign, first.split)
+  if kept_if_optimal(campaign, simple, first_bound, effort.tolerance) is some(split) {
+    return Outcome { split, first, first_bound }
   }
 
-  better = search.run(campaign, outlines_for(campaign, effort.tolerance), effort, start: simple)
-  Booking {
-    split: better.split,
-    hit_node_limit: found.hit_node_limit or better.hit_node_limit,
-    certificate: better.certificate,
-  }
+  second = search.run(campaign, outlines_for(campaign, effort.tolerance), effort, start: simple)
+  Outcome { split: second.split, first, first_bound, second }
+}
+
+fn Outcome.hit_node_limit(self) -> Bool {
+  @first.hit_node_limit or (@second is some(second) and second.hit_node_limit)
+}
+
+// Returns a simple rounding with its strays moved, if it's optimal both before and after that.
+fn kept_if_optimal(campaign: Campaign, simple: Split, bound: Int, tolerance: Tolerance) -> Split? {
+  proved require simple.is_valid_for(campaign)
+  claim if result is some(split) { has_no_strays(campaign, split.spends) }
+
+  if not Score.of(campaign, simple, bound).is_within(tolerance) { return none }
+  spends = rehomed(campaign, simple) else return simple
+
+  // Settling can give back some of the return that the tolerance is a share of.
+  split = settled(campaign, spends)
+  if Score.of(campaign, split, bound).is_within(tolerance) { split } else { none }
 }
 
 // The outlines' error takes up at most half of the tolerance, so the search can close the rest.

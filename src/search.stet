@@ -18,7 +18,15 @@ pub type NodeCount = Int where it >= 1
 pub data Effort { tolerance: Tolerance, max_nodes: NodeCount }
 
 // `hit_node_limit` says that the search stopped at `max_nodes`, with work left to do.
-pub data Findings { split: Split, certificate: Certificate, hit_node_limit: Bool }
+pub data Findings {
+  split: Split,
+  certificate: Certificate,
+  outlines: List<Polyline>,  // those that the certificate was made for
+  hit_node_limit: Bool,
+}
+
+// Returns a bound on every split of the campaign that was searched. That visits every node again.
+pub fn Findings.bound(self, campaign: Campaign) -> Int { @certificate.bound(campaign, @outlines) }
 
 // A leaf that may hold a better split, the relaxation's estimate of its surplus, and where to cut
 // it. It has no cut if the envelopes already meet the outlines at the relaxation's split.
@@ -48,7 +56,7 @@ pub fn is_close_enough(gap: Int, total_return: Int, tolerance: Tolerance) -> Boo
 // If there's a split to `start` from, it's only replaced by a better one.
 pub fn run(
   campaign: Campaign,
-  outlines: [Polyline],
+  take outlines: List<Polyline>,
   effort: Effort,
   start: Split? = none,
 ) -> Findings {
@@ -76,7 +84,8 @@ pub fn run(
       split = polished(campaign, search.best_spends)
       search.adopt(split)
       if search.is_close_to(lead, effort.tolerance) {
-        return Findings { split, certificate: Certificate { nodes: search.nodes }, hit_node_limit }
+        certificate = Certificate { nodes: search.nodes }
+        return Findings { split, certificate, outlines, hit_node_limit }
       }
     }
 
@@ -88,7 +97,7 @@ pub fn run(
   }
 
   split = polished(campaign, search.best_spends)
-  Findings { split, certificate: Certificate { nodes: search.nodes }, hit_node_limit }
+  Findings { split, certificate: Certificate { nodes: search.nodes }, outlines, hit_node_limit }
 }
 
 fn Search.is_close_to(self, lead: Lead, tolerance: Tolerance) -> Bool {
