@@ -33,87 +33,48 @@ data Outcome {
   second: Findings? = none,
 }
 
+// The rules that its claims name are those of NOTES.md.
 pub fn best(campaign: Campaign, effort: Effort) -> Plan {
+  // Rules 1 to 3 and 8.
   claim result.split.is_valid_for(campaign)
-  claim if not campaign.is_rounded { is_well_spent(campaign, result.split.spends) }
-  claim has_no_strays(campaign, result.split.spends)
-  claim result.score.total_return == result.earnings.sum()
-    and result.earnings.size == campaign.channels.size
-  claim every i in 0..campaign.channels.size {
-    result.earnings[i] == campaign.channels[i].curve.response(result.split.spends[i])
-  }
 
-  claim result.score.surplus == campaign.surplus(result.split.spends, result.earnings)
+  // Rule 4. The bound is that of all splits, rounded or not.
+  spec unrounded = campaign.unrounded()
+  claim bounds_outlines(result.score.bound, unrounded, outlines_for(unrounded, effort.tolerance))
+  claim bounds_curves_of_points(result.score.bound, unrounded)
 
-  // Rule 7 of NOTES.md. A hurdle's units are ten-thousandths, and a spend's are hundredths.
+  // Rule 5.
+  claim result.is_optimal()
+    == (result.score.bound <= most_tolerated(result.score, effort.tolerance))
+
+  // Rule 6. The look for worthwhile budgets calls `best_split`, and has to get what a run would.
+  claim best_split(campaign, effort) == (result.split, result.hit_node_limit)
+
+  // Rule 7. A hurdle's units are ten-thousandths, and a spend's are hundredths.
   claim every i in 0..campaign.channels.size {
     if result.split.spends[i] > 0 and campaign.hurdle is some(hurdle) {
       result.earnings[i] * 10_000 * 100 > hurdle.units * result.split.spends[i] * 1_000_000
     }
   }
 
-  // Rule 8 of NOTES.md.
-  claim every spend in result.split.spends { campaign.is_on_step(spend) }
+  // Rule 9.
+  claim campaign.earns(result.split.spends, result.earnings)
+  claim result.score.total_return == result.earnings.sum()
+  claim result.score.surplus == campaign.surplus(result.split.spends, result.earnings)
 
-  // The look for worthwhile budgets calls `best_split`, and relies on getting what a run would.
-  claim best_split(campaign, effort) == (result.split, result.hit_node_limit)
-
-  // The tolerance's units are ten-thousandths of a percent.
-  claim result.is_optimal()
-    == ((result.score.bound - result.score.surplus) * 100 * 10_000
-      <= effort.tolerance.units * result.score.total_return)
-
-  // The bound is that of all splits, rounded or not.
-  spec unrounded = campaign.unrounded()
-
-  // A curve that's given as points is proved to be under its outline. For the others, that's
-  // tested.
-  claim every spends: List<Int> {
-    every earnings: List<Int> {
-      if is_possible(unrounded, outlines_for(unrounded, effort.tolerance), spends, earnings) {
-        campaign.surplus(spends, earnings) <= result.score.bound
-      }
-    }
+  // Rule 10. For an optimal split, it follows from rules 4 and 5, whatever the curves.
+  claim if campaign.is_rounded and not result.may_miss_better_multiples {
+    limit = most_tolerated(result.score, effort.tolerance)
+    (result.is_optimal()
+        or bounds_outlines(limit, campaign, outlines_for(campaign, effort.tolerance)))
+      and bounds_curves_of_points(limit, campaign)
   }
 
-  // With only curves of points, rule 4 of NOTES.md therefore rests on nothing that's just tested.
-  claim if campaign.channels.all(channel => channel.curve is :points(_)) {
-    every spends: List<Int> {
-      every earnings: List<Int> {
-        if unrounded.allows(spends) and campaign.earns(spends, earnings) {
-          campaign.surplus(spends, earnings) <= result.score.bound
-        }
-      }
-    }
-  }
+  // Rule 11.
+  claim has_no_strays(campaign, result.split.spends)
 
-  // Rule 10 of NOTES.md. For an optimal split, it follows from the bound.
-  claim if campaign.is_rounded
-      and not result.is_optimal()
-      and not result.may_miss_better_multiples {
-    every spends: List<Int> {
-      every earnings: List<Int> {
-        if is_possible(campaign, outlines_for(campaign, effort.tolerance), spends, earnings) {
-          (campaign.surplus(spends, earnings) - result.score.surplus) * 100 * 10_000
-            <= effort.tolerance.units * result.score.total_return
-        }
-      }
-    }
-  }
-
-  // With only curves of points, that too rests on nothing that's just tested.
-  claim if campaign.is_rounded
-      and not result.may_miss_better_multiples
-      and campaign.channels.all(channel => channel.curve is :points(_)) {
-    every spends: List<Int> {
-      every earnings: List<Int> {
-        if campaign.allows(spends) and campaign.earns(spends, earnings) {
-          (campaign.surplus(spends, earnings) - result.score.surplus) * 100 * 10_000
-            <= effort.tolerance.units * result.score.total_return
-        }
-      }
-    }
-  }
+  // Only rounding can leave a channel that would do better with more of the budget, or with less.
+  claim if not campaign.is_rounded { is_well_spent(campaign, result.split.spends) }
 
   outcome = solve(campaign, effort)
   bound = outcome.first_bound else outcome.first.bound(campaign.unrounded())
@@ -180,6 +141,38 @@ fn kept_if_optimal(campaign: Campaign, simple: Split, bound: Int, tolerance: Tol
   // Settling can give back some of the return that the tolerance is a share of.
   split = settled(campaign, spends)
   if Score.of(campaign, split, bound).is_within(tolerance) { split } else { none }
+}
+
+// The highest surplus that's within the tolerance of a score's. The tolerance is a share of the
+// return, and its units are ten-thousandths of a percent.
+spec fn most_tolerated(score: Score, tolerance: Tolerance) -> Int {
+  score.surplus + (tolerance.units * score.total_return).floor_div(100 * 10_000)
+}
+
+// Says that no split has a surplus above `limit`, if its returns are under the outlines. That a
+// formula's always are is only tested.
+spec fn bounds_outlines(limit: Int, campaign: Campaign, outlines: [Polyline]) -> Bool {
+  every spends: List<Int> {
+    every earnings: List<Int> {
+      if is_possible(campaign, outlines, spends, earnings) {
+        campaign.surplus(spends, earnings) <= limit
+      }
+    }
+  }
+}
+
+// Says the same of the real returns, if all the curves are of points. That rests on nothing that's
+// only tested.
+spec fn bounds_curves_of_points(limit: Int, campaign: Campaign) -> Bool {
+  every spends: List<Int> {
+    every earnings: List<Int> {
+      if campaign.channels.all(channel => channel.curve is :points(_))
+          and campaign.allows(spends)
+          and campaign.earns(spends, earnings) {
+        campaign.surplus(spends, earnings) <= limit
+      }
+    }
+  }
 }
 
 // The outlines' error takes up at most half of the tolerance, so the search can close the rest.
