@@ -71,6 +71,10 @@ fn use_room(edit rooms: List<Int>, groups: GroupPositions, amount: Int) {
 // than its minimum buy.
 pub fn Ledger.most_for(self, i: Size) -> Int {
   require i < @spends.size
+  claim result - @spends[i] <= @unspent and every g, room in @rooms {
+    if @campaign.is_in_group(i, g) { result - @spends[i] <= room }
+  }
+
   claim every spend: Cents {
     if @campaign.allows(@spends.with_item_at(i, spend)) { spend <= result }
   }
