@@ -31,11 +31,7 @@ pub fn Ledger.of(campaign: Campaign, spends: [Int]) -> Ledger {
   claim identical(result.campaign, campaign) and result.spends == spends
 
   var ledger = Ledger.new(campaign)
-  for i, spend in spends {
-    invariant every j in 0..i { ledger.spends[j] == spends[j] }
-
-    ledger.set(i, spend)
-  }
+  for i, spend in spends { ledger.set(i, spend) }
 
   ledger
 }
