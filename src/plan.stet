@@ -26,7 +26,7 @@ pub fn Plan.is_optimal(self) -> Bool { @verdict == :optimal }
 
 // The split to show, and the searches behind it. The first is of all splits. The second is of those
 // in multiples, and is only made if simple rounding isn't optimal.
-data Outcome {
+data Searches {
   split: Split,
   first: Findings,
   first_bound: Int? = none,  // if it's been worked out already, to judge the rounding
@@ -65,8 +65,8 @@ pub fn best(campaign: Campaign, effort: Effort) -> Plan {
   // Rule 10. For an optimal split, it follows from rules 4 and 5, whatever the curves.
   claim if campaign.is_rounded and not result.may_miss_better_multiples {
     limit = most_tolerated(result.score, effort.tolerance)
-    (result.is_optimal()
-        or bounds_outlines(limit, campaign, outlines_for(campaign, effort.tolerance)))
+    outlines = outlines_for(campaign, effort.tolerance)
+    (result.is_optimal() or bounds_outlines(limit, campaign, outlines))
       and bounds_curves_of_points(limit, campaign)
   }
 
@@ -76,27 +76,32 @@ pub fn best(campaign: Campaign, effort: Effort) -> Plan {
   // Only rounding can leave a channel that would do better with more of the budget, or with less.
   claim if not campaign.is_rounded { is_well_spent(campaign, result.split.spends) }
 
-  outcome = solve(campaign, effort)
-  bound = outcome.first_bound else outcome.first.bound(campaign.unrounded())
-  bound_on_multiples = outcome.second.map(second => second.bound(campaign)) else bound
-  score = Score.of(campaign, outcome.split, bound)
+  searches = solve(campaign, effort)
+  bound = searches.first_bound else searches.first.bound(campaign.unrounded())
+  bound_on_multiples = searches.second.map(second => second.bound(campaign)) else bound
+  score = Score.of(campaign, searches.split, bound)
   if min(bound, bound_on_multiples) < score.surplus { panic("an outline is below its curve") }
 
+  // A split in multiples is one of all splits, so both bounds hold for it.
+  prove bounds_curves_of_points(bound, unrounded)
+  prove bounds_curves_of_points(bound, campaign)
+  prove bounds_curves_of_points(bound_on_multiples, campaign)
+
   // Each search is judged by its own split and its own bound.
-  first = Score.of(campaign, outcome.first.split, bound).progress(campaign, effort.tolerance)
+  first = Score.of(campaign, searches.first.split, bound).progress(campaign, effort.tolerance)
   second: Progress = if campaign.is_rounded {
     Score { ..score, bound: bound_on_multiples }.progress(campaign, effort.tolerance)
   } else {
     :closed
   }
 
-  (is_optimal, hit_node_limit) = (score.is_within(effort.tolerance), outcome.hit_node_limit())
+  (is_optimal, hit_node_limit) = (score.is_within(effort.tolerance), searches.hit_node_limit())
   Plan {
-    split: outcome.split,
-    earnings: outcome.split.responses(campaign),
+    split: searches.split,
+    earnings: searches.split.responses(campaign),
     score,
     verdict: if is_optimal { :optimal } else { cause_of_gap(first, second, hit_node_limit) },
-    node_count: outcome.first.certificate.nodes.size,
+    node_count: searches.first.certificate.nodes.size,
     hit_node_limit,
     may_miss_better_multiples: not is_optimal and second != :closed,
   }
@@ -107,26 +112,38 @@ pub fn best(campaign: Campaign, effort: Effort) -> Plan {
 pub fn best_split(campaign: Campaign, effort: Effort) -> (Split, Bool) {
   claim every spend in result.0.spends { campaign.is_on_step(spend) }
 
-  outcome = solve(campaign, effort)
-  (outcome.split, outcome.hit_node_limit())
+  searches = solve(campaign, effort)
+  (searches.split, searches.hit_node_limit())
 }
 
-fn solve(campaign: Campaign, effort: Effort) -> Outcome {
+// Finds the best split and rounds it, if that's asked for. It works out a bound only if it has to.
+fn solve(campaign: Campaign, effort: Effort) -> Searches {
+  claim result.split.is_valid_for(campaign) and has_no_strays(campaign, result.split.spends)
+  claim if not campaign.is_rounded { is_well_spent(campaign, result.split.spends) }
+  claim identical(result.first.outlines, outlines_for(campaign.unrounded(), effort.tolerance))
+  claim if result.first_bound is some(bound) {
+    bounds_outlines(bound, campaign.unrounded(), result.first.outlines)
+  }
+
+  claim if result.second is some(second) {
+    identical(second.outlines, outlines_for(campaign, effort.tolerance))
+  }
+
   unrounded = campaign.unrounded()
   first = search.run(unrounded, outlines_for(unrounded, effort.tolerance), effort)
-  if not campaign.is_rounded { return Outcome { split: first.split, first } }
+  if not campaign.is_rounded { return Searches { split: first.split, first } }
 
   first_bound = first.bound(unrounded)
   simple = rounded(campaign, first.split)
   if kept_if_optimal(campaign, simple, first_bound, effort.tolerance) is some(split) {
-    return Outcome { split, first, first_bound }
+    return Searches { split, first, first_bound }
   }
 
   second = search.run(campaign, outlines_for(campaign, effort.tolerance), effort, start: simple)
-  Outcome { split: second.split, first, first_bound, second }
+  Searches { split: second.split, first, first_bound, second }
 }
 
-fn Outcome.hit_node_limit(self) -> Bool {
+fn Searches.hit_node_limit(self) -> Bool {
   @first.hit_node_limit or (@second is some(second) and second.hit_node_limit)
 }
 

@@ -62,6 +62,7 @@ pub fn run(
 ) -> Findings {
   claim result.split.is_valid_for(campaign) and is_well_spent(campaign, result.split.spends)
   claim has_no_strays(campaign, result.split.spends)
+  claim identical(result.outlines, outlines)
 
   var search = Search {
     campaign,
