@@ -18,46 +18,52 @@
 10. With `--round`, no split in the same multiples beats mine by more than the tolerance, unless I'm
     told that the search gave up.
 11. No channel is funded with money that would all earn more in one other channel that can take it,
-    whatever the options. A gain of up to two millionths doesn't count, as rounding can make one.
+    whatever the options. A gain of up to two millionths doesn't count, as rounding can make one. Such
+    money moves, largest spend first, to where it earns the most, and on a tie to the first listed.
 
 ## Other rules
-- Without `--round`, money stays unspent if the limits leave it nowhere to go, or if it would add less
-  than a millionth to the surplus, and only then. No one channel could raise the surplus, beyond
-  rounding, by giving money back or by taking what's unspent. That counts dropped channels too,
-  whatever the tolerance or node limit. What the search leaves over is offered first to the channel
-  that would gain the most.
-- Money that breaks rule 11 goes to the channel where it earns the most, and on a tie to the one listed
-  first. The largest spends move first.
-- Breaking even is judged a channel at a time. Of two splits that fund different channels for the
-  same surplus, either may be chosen.
-- If no channel beats the hurdle within its limits, spending nothing is optimal, with a bound of 0.
-- Returns of billions on a Hill or logistic curve have errors of more than a millionth. If such a
-  curve exactly breaks even at best, those errors decide. It may then be funded for a surplus that's
-  only such an error, or be "none found" and leave a gap that's put down to rounding.
-- A hurdle of 0 gives the same split and worthwhile budgets as none, in the report for a hurdle.
-- The file's hurdle has to be valid even if `--hurdle` overrides it, and can't be null.
-- Among identical channels, those listed first get the most, unless simple rounding stands, and had to
-  drop one whose spend can go neither down nor up.
+
+### The campaign file
 - Names are matched without regard to case or surrounding spaces, and have to be unique among the
   channels and among the groups. A field that isn't known is refused.
+- The file's hurdle has to be valid even if `--hurdle` overrides it, and can't be null.
 - The highest returns of all the channels together can't be more than a trillion.
+
+### The split
+- Unless an optimal simple rounding stands as it is, no channel keeps money that it could give back at
+  no loss of surplus. Money then stays unspent only if the limits leave it nowhere to go, or if it would
+  add less than a millionth to any one channel's surplus, whatever the tolerance or node limit. What's
+  left over is offered first to the channel that would gain the most, funded or dropped.
+- Breaking even is judged a channel at a time. Of two splits that fund different channels for the
+  same surplus, either may be chosen.
+- Among identical channels, those listed first get the most, unless simple rounding stands, and had to
+  drop one whose spend can go neither down nor up.
+
+### Returns and gaps
 - A channel's return is worked out to a millionth: rounded down between points, and to the nearest on
   a Hill or logistic curve. The total and the bound are of those returns.
 - The text report shows returns and surpluses to two places, or to six if the total return is under
-  1,000. Each is rounded by itself, and the bound and the gap are rounded up.
+  1,000. Each is rounded by itself.
 - A gap of a few millionths for each channel can be left by rounding, and a Hill or logistic curve
-  can leave about 0.00005% more. A tolerance that's finer than that is reported as not met. If a
-  search ends with a wider gap before it reaches `--max-nodes`, the text report says that it got stuck.
+  can leave about 0.00005% more. A tolerance that's finer than that is reported as not met. The gap is
+  put down to rounding, unless either search missed the tolerance for another reason. One that ends with
+  a wider gap before it reaches `--max-nodes` is said to have got stuck.
+- Returns of billions on a Hill or logistic curve have errors of more than a millionth. If such a
+  curve exactly breaks even at best, those errors decide. It may then be funded for a surplus that's
+  only such an error, or be "none found" and leave a gap that's put down to rounding.
+
+### Worthwhile budgets
 - A worthwhile budget is the first above the given one that's found to fund the channel, rounded up to
-  four significant digits. It's only as sharp as the tolerance, and the channel may be dropped again
-  at a higher budget. It's `--up-to` itself, unrounded, if that's the first to fund the channel.
-- Without `--up-to`, the look ends at the budget plus enough for each channel to earn all that it can
-  on a curve of points. On a Hill or logistic curve that's 99%, or its greatest surplus if it only
-  beats the hurdle beyond that. An `--up-to` that isn't above the budget skips the look.
-- The exit code is about the split alone, and rough thresholds don't change it.
+  four significant digits. It needn't be a multiple of `--round`'s amount, and the channel may be dropped
+  again at a higher budget. It's `--up-to` itself, unrounded, if that's the first to fund the channel.
+- In the look's default end, a Hill or logistic curve that only beats the hurdle beyond 99% counts as
+  far as its greatest surplus. With `--round`, each channel's part goes up to a multiple.
+- The reasons for "never" take no account of `--round`, so a channel whose limits allow no multiple is
+  "none found".
+- The exit code is about the split alone, and rough budgets don't change it.
 
 ### Rounding
-- With `--round`, simple rounding is tried first:
+- Simple rounding goes in this order:
   - Each spend of the unrounded split goes down to the multiple at or below it.
   - If that multiple isn't 0, and is under the minimum buy or has no positive surplus, the channel
     gives all its money back. It then gets the next multiple up, if that has a positive surplus and
@@ -67,13 +73,4 @@
     to the one listed first. A channel is passed over if the amount would break its maximum or a
     group's limit, or leave it under its minimum buy. Once a Hill or logistic curve has been handed
     10,000 amounts, floating-point errors in its further gains may be overlooked.
-- If that split is optimal, it stands, unless money has to move for rule 11. Otherwise the splits in
-  multiples are searched, and only a better one replaces it. After a move or a search, no channel keeps
-  money that it could give back at no loss of surplus, or could gain from what's unspent.
-- That search has a node limit of its own, as large as the first one's. The JSON's `nodes` counts only
-  the first. A worthwhile budget is rough if either ran out.
-- The bound is the unrounded split's. The gap, "optimal" and the exit code are the rounded split's. A
-  gap is put down to rounding, unless either search missed the tolerance for another reason.
-- Worthwhile budgets are those at which the rounded split funds the channel, and needn't be multiples
-  themselves. Each channel's part of where the look ends goes up to a multiple. The reasons for "never"
-  take no account of the amount, so a channel whose limits allow no multiple is "none found".
+- The search in multiples has a node limit of its own, as large as the first one's.
